@@ -1,0 +1,151 @@
+// Cuts one level's strokes into the rock.
+import vectors { vec2 }
+import ./grid { Cell, Point, cell_at, cell_count, cell_size, center, columns, rows }
+import ./plan { Level, Plan }
+import ./regions { Cells, Ground }
+import ./route
+
+// A shaft has a round landing on each of its levels, so it never ends in solid rock.
+pub const landing_radius = 21.0
+
+// How far a hewn wall strays from a smooth one, at most.
+const roughness = 1.8
+
+// Openness only matters this close to a wall.
+const reach = 8.0
+
+pub const no_loop = -1
+
+pub data Carving {
+  // How far inside a wall each cell is. It's negative in rock, and puts the walls between cells.
+  openness: Cells<F64>,
+  // The first of the plan's loops that opened each cell, counting in the order they were drawn.
+  loop_at: Cells<Int>,
+}
+
+// A stroke's route, with the outline of each loop in it and the number of the first.
+pub data Cut { stroke: plan.Stroke, route: List<Point>, loops: List<List<Point>>, first_loop: Int }
+
+pub fn cuts(strokes: [plan.Stroke]) -> List<Cut> {
+  var found = List<Cut>(), first_loop = 0
+  for stroke in strokes {
+    line = stroke.route()
+    loops = if stroke.work == :dig { route.loops(line) } else { [] }
+    found.push(Cut { stroke, route: line, loops, first_loop })
+    first_loop += loops.size
+  }
+
+  found
+}
+
+pub fn carve(level_cuts: [Cut], landings: [Cell]) -> Carving {
+  var carving = Carving {
+    openness: List.filled(cell_count, -reach),
+    loop_at: List.filled(cell_count, no_loop),
+  }
+
+  for cut in level_cuts {
+    radius = cut.stroke.bore.radius
+    match cut.stroke.work {
+      :dig => carving.dig(cut.route, radius)
+      :backfill => carving.backfill(cut.route, radius)
+    }
+
+    for i, outline in cut.loops { carving.open_chamber(outline, radius, cut.first_loop + i) }
+  }
+
+  for cell in landings { carving.dig([center(cell)], landing_radius) }
+  carving.roughen()
+  carving
+}
+
+pub fn Carving.ground(self) -> Cells<Ground> {
+  List.filled_by(cell_count, cell => {
+    if @openness[cell] <= 0.0 { return Ground.rock }
+    if grid.gap_to_edge(cell) == 0 { return Ground.entrance }
+    if @loop_at[cell] == no_loop { Ground.tunnel } else { Ground.chamber }
+  })
+}
+
+fn Carving.dig(edit self, line: [Point], radius: F64) {
+  each_cell_along(line, radius, (cell, inside) => @openness[cell] = max(@openness[cell], inside))
+}
+
+fn Carving.backfill(edit self, line: [Point], radius: F64) {
+  each_cell_along(line, radius, (cell, inside) => {
+    @openness[cell] = min(@openness[cell], -inside)
+    if inside > roughness { @loop_at[cell] = no_loop }
+  })
+}
+
+fn Carving.open_chamber(edit self, outline: [Point], radius: F64, loop_number: Int) {
+  each_cell_along(outline + [outline[0]], radius, (cell, inside) => {
+    @open(cell, inside, loop_number)
+  })
+
+  each_cell_inside(outline, cell => @open(cell, radius, loop_number))
+}
+
+fn Carving.open(edit self, cell: Cell, inside: F64, loop_number: Int) {
+  @openness[cell] = max(@openness[cell], inside)
+  if inside > -roughness and @loop_at[cell] == no_loop { @loop_at[cell] = loop_number }
+}
+
+// The bumps depend only on where they are, so a wall stays put while the rest of the map changes.
+fn Carving.roughen(edit self) {
+  for cell in 0..cell_count {
+    if @openness[cell].abs() >= reach { continue }
+    Point { x, y } = center(cell)
+    swell =
+      (x * 0.093 + 2.0 * (y * 0.061).sin()).sin() * (y * 0.107 + 2.0 * (x * 0.053).sin()).cos()
+    chip = (x * 0.41 + y * 0.23).sin() * (y * 0.37 - x * 0.19).sin()
+    @openness[cell] += roughness * (0.6 * swell + 0.4 * chip)
+  }
+}
+
+// Visits each cell in or near a band along the line, with how far inside the band it is. A cell may
+// be visited more than once.
+fn each_cell_along(line: [Point], radius: F64, visit: fn(Cell, F64)) {
+  margin = vec2(radius + reach, radius + reach)
+  for i, from in line {
+    to = line[min(i + 1, line.size - 1)]
+    first = grid.nearest_cell(from.min(to) - margin)
+    last = grid.nearest_cell(from.max(to) + margin)
+    for y in grid.row(first)..=grid.row(last) {
+      for x in grid.column(first)..=grid.column(last) {
+        cell = cell_at(x, y)
+        visit(cell, radius - route.distance_to_segment(center(cell), from, to))
+      }
+    }
+  }
+}
+
+// Visits each cell that the outline winds round.
+fn each_cell_inside(outline: [Point], visit: fn(Cell)) {
+  for y in 0..rows {
+    crossings = crossings_of(outline, F64(y * cell_size))
+    var winding = 0
+    for i in 1..crossings.size {
+      winding += crossings[i - 1].turn
+      if winding == 0 { continue }
+      for x in crossings[i - 1].column..crossings[i].column { visit(cell_at(x, y)) }
+    }
+  }
+}
+
+// Where an outline crosses a row: just before `column`, going down if `turn` is 1, and up if
+// it's -1.
+data Crossing { column: Int, turn: Int }
+
+fn crossings_of(outline: [Point], y: F64) -> List<Crossing> {
+  var found = List<Crossing>()
+  for i, from in outline {
+    to = outline[(i + 1) % outline.size]
+    if (from.y <= y) == (to.y <= y) { continue }
+    x = from.x + (to.x - from.x) * (y - from.y) / (to.y - from.y)
+    column = (x / F64(cell_size)).ceil().to_int_clamped(0, columns)
+    found.push(Crossing { column, turn: if from.y < to.y { 1 } else { -1 } })
+  }
+
+  found.sorted_by(crossing => crossing.column)
+}

@@ -1,0 +1,33 @@
+// Strokes for tests to draw with.
+import math { tau }
+import vectors { vec2 }
+import ./grid { Cell }
+import ./plan { Bore, Level, Shaft, Spot, Stroke }
+
+pub fn cell(x: Int, y: Int) -> Cell { grid.nearest_cell(vec2(F64(x), F64(y))) }
+
+pub fn line(level: Level, corners: [(Int, Int)], bore: Bore = :tunnel) -> Stroke {
+  Stroke {
+    level,
+    work: :dig,
+    bore,
+    spots: corners.map(((x, y)) => Spot.near(vec2(F64(x), F64(y)))),
+  }
+}
+
+pub fn backfill(level: Level, corners: [(Int, Int)], bore: Bore = :tunnel) -> Stroke {
+  Stroke { ..line(level, corners, bore: bore), work: :backfill }
+}
+
+pub fn ring(level: Level, x: Int, y: Int, radius: Int) -> Stroke {
+  spots = List.filled_by(25, i => {
+    angle = tau * F64(i) / 24.0
+    Spot.near(vec2(F64(x), F64(y)) + vec2(angle.cos(), angle.sin()) * F64(radius))
+  })
+
+  Stroke { level, work: :dig, bore: :tunnel, spots }
+}
+
+pub fn shaft(x: Int, y: Int, upper: Level, lower: Level) -> Shaft {
+  Shaft { cell: cell(x, y), upper, lower }
+}
