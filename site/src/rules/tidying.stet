@@ -1,0 +1,55 @@
+// Clears up the crumbs that a hand-drawn line leaves, before anything is drawn or listed. Without
+// this, a loop that overshot its start would have an exit that nobody meant.
+import ./distance
+import ./doorways
+import ./grid { Cell, cell_count }
+import ./regions { Cells, Ground, Regions }
+
+// A region with fewer cells than this is a crumb.
+const least_cells = 8
+const least_chamber_cells = 30
+
+// A dead end that goes no further than this from a chamber, in map units, is part of the chamber.
+const alcove_depth = 24
+
+pub fn tidy(ground: Cells<Ground>) -> Regions {
+  Regions(settle_dead_ends(Regions(clear_crumbs(Regions(ground)))))
+}
+
+// A crumb of rock is dug away, and what's left of a backfilled chamber becomes tunnel.
+fn clear_crumbs(level: Regions) -> Cells<Ground> {
+  var sizes = List.filled(cell_count, 0)
+  for seed in level.seed { sizes[seed] += 1 }
+
+  List.filled_by(cell_count, cell => {
+    size = sizes[level.seed[cell]]
+    match level.ground[cell] {
+      :rock if size < least_cells and grid.gap_to_edge(cell) > 0 => Ground.tunnel
+      :chamber if size < least_chamber_cells => Ground.tunnel
+      else => level.ground[cell]
+    }
+  })
+}
+
+// An alcove joins its chamber, and a sealed crumb of floor is filled in.
+fn settle_dead_ends(level: Regions) -> Cells<Ground> {
+  openings = doorways.find(level)
+  from_chamber = distance.to_nearest(cell => level.ground[cell] == :chamber)
+  var ground = level.ground
+  for seed, cells in level.floors() {
+    neighbors = Set.of(openings.filter(doorway => doorway.from == seed).map(doorway => doorway.to))
+    kind = level.ground[seed]
+    is_sealed_crumb = neighbors.size == 0 and (cells.size < least_cells or kind == :entrance)
+    is_alcove = kind == :tunnel
+      and neighbors.size == 1
+      and neighbors.all(other => level.ground[other] == :chamber)
+      and cells.all(cell => from_chamber[cell] <= alcove_depth)
+
+    if not is_sealed_crumb and not is_alcove { continue }
+    for cell in cells {
+      ground[cell] = if is_alcove { :chamber } else { :rock }
+    }
+  }
+
+  ground
+}
