@@ -41,6 +41,10 @@ pub data Shaft { cell: Cell, upper: Level, lower: Level } where upper < lower
 
 pub fn Shaft.opens_on(self, level: Level) -> Bool { level == @upper or level == @lower }
 
+pub fn Shaft.other_end(self, level: Level) -> Level {
+  if level == @upper { @lower } else { @upper }
+}
+
 pub data Plan { strokes: List<Stroke> = [], shafts: List<Shaft> = [] }
 
 pub Plan is Json
