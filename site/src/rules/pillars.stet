@@ -1,0 +1,123 @@
+// Decides where a pillar may stand. Every pillar goes through `raise`, whether the page proposed it
+// or a person did. Lengths here are gaps between cells.
+import ./doorways { Sill, is_sill }
+import ./grid { Cell, cell_at, cell_size, column, gap, row, units_per_foot }
+import ./layer { Layer }
+
+// A pillar covers its own cell and those that touch it.
+pub const girth = 1
+
+const from_wall = 5
+const from_doorway = 7
+const from_shaft = 8
+const from_pillar = 6
+
+pub type Obstacle = no_chamber | doorway | shaft | wall | pillar
+
+// Stands a pillar on each of the wished-for cells that can take one, giving way to earlier wishes.
+pub fn raise(layer: Layer, landings: [Cell], wishes: [Cell]) -> List<Cell> {
+  // There are five feet of clear floor between a pillar and any part of any doorway.
+  claim every pillar in result {
+    every sill: Sill {
+      if is_sill(layer.regions, sill) { are_feet_apart(pillar, sill.inside, 5) }
+    }
+  }
+
+  // A shaft is a way out too.
+  claim every pillar in result {
+    every landing in landings { are_feet_apart(pillar, landing, 5) }
+  }
+
+  // One can walk all the way round each pillar, so it can't cut one doorway off from another.
+  claim every pillar in result {
+    every cell: Cell {
+      if gap(cell, pillar) <= girth + 3 {
+        layer.ground(cell) == :chamber
+          and every other in result { other == pillar or gap(cell, other) > girth }
+      }
+    }
+  }
+
+  // Only wishes are granted, and a wish is only refused for a reason.
+  claim every pillar in result { wishes.has(pillar) }
+  claim every wish in wishes {
+    result.has(wish) or not can_stand(layer, landings, result, wish)
+  }
+
+  var standing = List<Cell>()
+  for done, wish in wishes {
+    invariant every pillar in standing { wishes.has(pillar) and has_room(layer, landings, pillar) }
+    invariant every a in standing {
+      every b in standing { a == b or gap(a, b) >= from_pillar }
+    }
+
+    invariant every i in 0..done { not can_stand(layer, landings, standing, wishes[i]) }
+
+    if obstacle(layer, landings, standing, wish) is none { standing.push(wish) }
+  }
+
+  standing
+}
+
+// What's in the way of a pillar on this cell, if anything is.
+pub fn obstacle(layer: Layer, landings: [Cell], standing: [Cell], cell: Cell) -> Obstacle? {
+  claim (result is none) == can_stand(layer, landings, standing, cell)
+
+  if layer.ground(cell) != :chamber { return :no_chamber }
+  if layer.doorways.any(
+    doorway => doorway.sills.any(sill => gap(cell, sill.inside) < from_doorway)
+  ) {
+    return :doorway
+  }
+
+  if landings.any(landing => gap(cell, landing) < from_shaft) { return :shaft }
+  if not is_clear_of_walls(layer, cell) { return :wall }
+  if standing.any(pillar => gap(cell, pillar) < from_pillar) { return :pillar }
+  none
+}
+
+fn is_clear_of_walls(layer: Layer, cell: Cell) -> Bool {
+  claim result == is_in_the_open(layer, cell)
+
+  if grid.gap_to_edge(cell) < from_wall { return false }
+  for y in row(cell) - from_wall + 1..row(cell) + from_wall {
+    invariant every near: Cell {
+      if gap(near, cell) < from_wall and row(near) < y { layer.ground(near) == :chamber }
+    }
+
+    for x in column(cell) - from_wall + 1..column(cell) + from_wall {
+      invariant every near: Cell {
+        if gap(near, cell) < from_wall and row(near) == y and column(near) < x {
+          layer.ground(near) == :chamber
+        }
+      }
+
+      if layer.ground(cell_at(x, y)) != :chamber { return false }
+    }
+  }
+
+  true
+}
+
+// The cells between the pillar's side and this one come to at least so many feet.
+spec fn are_feet_apart(pillar: Cell, cell: Cell, feet: Int) -> Bool {
+  (gap(pillar, cell) - girth - 1) * cell_size >= feet * units_per_foot
+}
+
+spec fn is_in_the_open(layer: Layer, cell: Cell) -> Bool {
+  grid.gap_to_edge(cell) >= from_wall and every near: Cell {
+    if gap(near, cell) < from_wall { layer.ground(near) == :chamber }
+  }
+}
+
+spec fn has_room(layer: Layer, landings: [Cell], cell: Cell) -> Bool {
+  is_in_the_open(layer, cell)
+    and (every doorway in layer.doorways {
+      every sill in doorway.sills { gap(cell, sill.inside) >= from_doorway }
+    })
+    and every landing in landings { gap(cell, landing) >= from_shaft }
+}
+
+spec fn can_stand(layer: Layer, landings: [Cell], standing: [Cell], cell: Cell) -> Bool {
+  has_room(layer, landings, cell) and every pillar in standing { gap(cell, pillar) >= from_pillar }
+}
