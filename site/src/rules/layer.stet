@@ -1,7 +1,7 @@
 // One level of the mine, as it's been dug.
 import ./carving { Carving, Cut }
 import ./doorways { Doorway }
-import ./grid { Cell, cell_count }
+import ./grid { Cell }
 import ./plan { Level, Shaft }
 import ./regions { Ground, Regions }
 import ./tidying
@@ -10,6 +10,7 @@ pub type Layer {
   pub readonly carving: Carving,
   pub readonly regions: Regions,
   pub readonly doorways: List<Doorway>,
+  pub readonly landings: List<Cell>,
 }
   claim doorways.are_exact(@regions, @doorways)
 
@@ -18,7 +19,12 @@ pub fn Layer.new(level: Level, cuts: [Cut], shafts: [Shaft]) -> Layer {
   landings = shafts.filter(shaft => shaft.opens_on(level)).map(shaft => shaft.cell)
   carved = carving.carve(cuts.filter(cut => cut.stroke.level == level), landings)
   level_regions = tidying.tidy(carved.ground())
-  Layer { doorways: doorways.find(level_regions), carving: carved, regions: level_regions }
+  Layer {
+    doorways: doorways.find(level_regions),
+    carving: carved,
+    regions: level_regions,
+    landings,
+  }
 }
 
 pub fn Layer.ground(self, cell: Cell) -> Ground { @regions.ground[cell] }

@@ -15,7 +15,7 @@ const from_pillar = 6
 pub type Obstacle = no_chamber | doorway | shaft | wall | pillar
 
 // Stands a pillar on each of the wished-for cells that can take one, giving way to earlier wishes.
-pub fn raise(layer: Layer, landings: [Cell], wishes: [Cell]) -> List<Cell> {
+pub fn raise(layer: Layer, wishes: [Cell]) -> List<Cell> {
   // There are five feet of clear floor between a pillar and any part of any doorway.
   claim every pillar in result {
     every sill: Sill {
@@ -25,7 +25,7 @@ pub fn raise(layer: Layer, landings: [Cell], wishes: [Cell]) -> List<Cell> {
 
   // A shaft is a way out too.
   claim every pillar in result {
-    every landing in landings { are_feet_apart(pillar, landing, 5) }
+    every landing in layer.landings { are_feet_apart(pillar, landing, 5) }
   }
 
   // One can walk all the way round each pillar, so it can't cut one doorway off from another.
@@ -40,28 +40,26 @@ pub fn raise(layer: Layer, landings: [Cell], wishes: [Cell]) -> List<Cell> {
 
   // Only wishes are granted, and a wish is only refused for a reason.
   claim every pillar in result { wishes.has(pillar) }
-  claim every wish in wishes {
-    result.has(wish) or not can_stand(layer, landings, result, wish)
-  }
+  claim every wish in wishes { result.has(wish) or not can_stand(layer, result, wish) }
 
   var standing = List<Cell>()
   for done, wish in wishes {
-    invariant every pillar in standing { wishes.has(pillar) and has_room(layer, landings, pillar) }
+    invariant every pillar in standing { wishes.has(pillar) and has_room(layer, pillar) }
     invariant every a in standing {
       every b in standing { a == b or gap(a, b) >= from_pillar }
     }
 
-    invariant every i in 0..done { not can_stand(layer, landings, standing, wishes[i]) }
+    invariant every i in 0..done { not can_stand(layer, standing, wishes[i]) }
 
-    if obstacle(layer, landings, standing, wish) is none { standing.push(wish) }
+    if obstacle(layer, standing, wish) is none { standing.push(wish) }
   }
 
   standing
 }
 
 // What's in the way of a pillar on this cell, if anything is.
-pub fn obstacle(layer: Layer, landings: [Cell], standing: [Cell], cell: Cell) -> Obstacle? {
-  claim (result is none) == can_stand(layer, landings, standing, cell)
+pub fn obstacle(layer: Layer, standing: [Cell], cell: Cell) -> Obstacle? {
+  claim (result is none) == can_stand(layer, standing, cell)
 
   if layer.ground(cell) != :chamber { return :no_chamber }
   if layer.doorways.any(
@@ -70,7 +68,7 @@ pub fn obstacle(layer: Layer, landings: [Cell], standing: [Cell], cell: Cell) ->
     return :doorway
   }
 
-  if landings.any(landing => gap(cell, landing) < from_shaft) { return :shaft }
+  if layer.landings.any(landing => gap(cell, landing) < from_shaft) { return :shaft }
   if not is_clear_of_walls(layer, cell) { return :wall }
   if standing.any(pillar => gap(cell, pillar) < from_pillar) { return :pillar }
   none
@@ -110,14 +108,14 @@ spec fn is_in_the_open(layer: Layer, cell: Cell) -> Bool {
   }
 }
 
-spec fn has_room(layer: Layer, landings: [Cell], cell: Cell) -> Bool {
+spec fn has_room(layer: Layer, cell: Cell) -> Bool {
   is_in_the_open(layer, cell)
     and (every doorway in layer.doorways {
       every sill in doorway.sills { gap(cell, sill.inside) >= from_doorway }
     })
-    and every landing in landings { gap(cell, landing) >= from_shaft }
+    and every landing in layer.landings { gap(cell, landing) >= from_shaft }
 }
 
-spec fn can_stand(layer: Layer, landings: [Cell], standing: [Cell], cell: Cell) -> Bool {
-  has_room(layer, landings, cell) and every pillar in standing { gap(cell, pillar) >= from_pillar }
+spec fn can_stand(layer: Layer, standing: [Cell], cell: Cell) -> Bool {
+  has_room(layer, cell) and every pillar in standing { gap(cell, pillar) >= from_pillar }
 }

@@ -45,6 +45,16 @@ pub fn Shaft.other_end(self, level: Level) -> Level {
   if level == @upper { @lower } else { @upper }
 }
 
-pub data Plan { strokes: List<Stroke> = [], shafts: List<Shaft> = [] }
+// Where a pillar stands.
+pub data Footing { level: Level, cell: Cell }
+
+// `raised` has the pillars that were added by hand, and `felled` has those of the page's own that
+// were taken away.
+pub data Plan {
+  strokes: List<Stroke> = [],
+  shafts: List<Shaft> = [],
+  raised: List<Footing> = [],
+  felled: List<Footing> = [],
+}
 
 pub Plan is Json

@@ -1,0 +1,68 @@
+// The whole mine, surveyed from a plan. The map and its key are both made from this.
+import graph
+import ./exits { Reach, Workings }
+import ./grid { Cell, gap }
+import ./layer { Layer }
+import ./pillars
+import ./plan { Level, Plan }
+import ./rooms { Chamber, Entrance }
+
+pub data Mine {
+  workings: Workings,
+  // They're numbered from 1 in this order, which is the order that they were dug in.
+  chambers: List<Chamber>,
+  entrances: List<Entrance>,
+  // Each level's pillars.
+  pillars: List<List<Cell>>,
+}
+
+// A pillar that was taken away stays away, even if its row has since shifted by this many cells.
+const felling_reach = 4
+
+pub fn Mine.new(drawn: Plan) -> Mine {
+  workings = Workings(drawn.strokes, drawn.shafts)
+  var chambers = List<Chamber>(), entrances = List<Entrance>(), standing = List<List<Cell>>()
+  for level, layer in workings.layers {
+    found = rooms.chambers(layer, level)
+    standing.push(pillars.raise(layer, pillar_wishes(drawn, level, found)))
+    chambers.append(found)
+    entrances.append(rooms.entrances(layer, level))
+  }
+
+  chambers.sort_by(chamber => (chamber.tags[0].loop_number, chamber.tags[0].piece))
+  Mine { workings, chambers, entrances, pillars: standing }
+}
+
+fn pillar_wishes(drawn: Plan, level: Level, chambers: [Chamber]) -> List<Cell> {
+  by_hand = drawn.raised.filter(it => it.level == level).map(it => it.cell)
+  felled = drawn.felled.filter(it => it.level == level)
+  in_rows = chambers.flat_map(chamber => chamber.pillar_rows)
+  by_hand + in_rows.filter(cell => felled.all(it => gap(it.cell, cell) > felling_reach))
+}
+
+pub fn Mine.layer(self, level: Level) -> read Layer { @workings.layers[level] }
+
+// A chamber's or an entrance's level and seed, or a shaft's position in the plan.
+pub type Stop = room(Level, Cell) | shaft(Size)
+
+// Every room and shaft that someone in this chamber can get to.
+pub fn Mine.reachable_from(self, chamber: Chamber) -> Set<Stop> {
+  graph.reachable([Stop.room(chamber.level, chamber.seed)], stop => @next_stops(stop))
+}
+
+fn Mine.next_stops(self, stop: Stop) -> List<Stop> {
+  match stop {
+    :room(level, seed) => @workings.exits(level, seed).flat_map(exit => match exit.way {
+      :doorway(_) => stops_in(exit.beyond)
+      :shaft(index) => [Stop.shaft(index)]
+    })
+    :shaft(index) => {
+      shaft = @workings.shafts[index]
+      [shaft.upper, shaft.lower].flat_map(level => stops_in(@workings.reach(level, shaft.cell)))
+    }
+  }
+}
+
+fn stops_in(reach: Reach) -> List<Stop> {
+  reach.rooms.map(seed => Stop.room(reach.level, seed)) + reach.shafts.map(i => Stop.shaft(i))
+}

@@ -1,0 +1,103 @@
+// Measures the chambers and entrances of a level.
+import vectors { vec2 }
+import ./carving { no_loop }
+import ./distance
+import ./grid { Cell, Point, Side, center, column, row }
+import ./layer { Layer }
+import ./plan { Level }
+import ./regions { Cells }
+
+// Tells a chamber from all others, and stays the same as more is dug. A chamber has a tag for each
+// loop that opened it. If backfill has split a loop, its pieces are counted in reading order.
+pub data Tag { loop_number: Int, piece: Int }
+
+pub data Chamber {
+  level: Level,
+  seed: Cell,
+  cells: List<Cell>,
+  // The middle of its open floor, which is inside it even if it's shaped like a horseshoe.
+  heart: Cell,
+  // The earliest comes first.
+  tags: List<Tag>,
+  // Where it would have pillars, if nothing were in their way.
+  pillar_rows: List<Cell>,
+}
+
+pub data Entrance { level: Level, seed: Cell, middle: Cell, side: Side }
+
+// Pillars stand in rows this many cells apart, and at least this many map units from a wall.
+const pillar_pitch = 10
+const pillar_inset = 30
+
+pub fn chambers(layer: Layer, level: Level) -> List<Chamber> {
+  clearance = distance.to_nearest(cell => layer.ground(cell) != :chamber)
+  var found = List<Chamber>(), pieces = Map<Int, Int>()
+  for seed, cells in layer.regions.floors() {
+    if layer.ground(seed) != :chamber { continue }
+
+    var tags = List<Tag>()
+    for loop_number in loops_in(layer, cells) {
+      tags.push(Tag { loop_number, piece: pieces.get(loop_number) else 0 })
+      pieces.get_or_insert(loop_number, 0) += 1
+    }
+
+    heart = heart_of(cells, clearance)
+    pillar_rows = cells.filter(cell => clearance[cell] >= pillar_inset and is_in_rows(cell, heart))
+    found.push(Chamber { level, seed, cells, heart, tags, pillar_rows })
+  }
+
+  found
+}
+
+fn loops_in(layer: Layer, cells: [Cell]) -> List<Int> {
+  var numbers = List<Int>()
+  for cell in cells {
+    number = layer.carving.loop_at[cell]
+    if number != no_loop and not numbers.has(number) { numbers.push(number) }
+  }
+
+  numbers.sorted()
+}
+
+// Of the cells that are well away from the walls, the one nearest to the center of the floor.
+fn heart_of(cells: [Cell], clearance: Cells<Int>) -> Cell {
+  widest = cells.map(cell => clearance[cell]).max() else panic("a region has a cell")
+  open = cells.filter(cell => clearance[cell] * 4 >= widest * 3)
+  middle = average(cells)
+  open.min_by(cell => (center(cell) - middle).length()) else panic("the widest cell is open")
+}
+
+// The rows straddle the heart, which leaves that free for the chamber's number.
+fn is_in_rows(cell: Cell, heart: Cell) -> Bool {
+  (column(cell) - column(heart)).floor_mod(pillar_pitch) == pillar_pitch / 2
+    and (row(cell) - row(heart)).floor_mod(pillar_pitch) == pillar_pitch / 2
+}
+
+pub fn average(cells: [Cell]) -> Point {
+  var total = vec2(0.0, 0.0)
+  for cell in cells { total = total + center(cell) }
+  total.scale(1.0 / F64(cells.size))
+}
+
+// How far it reaches from west to east, and from north to south, to the nearest five feet.
+pub fn Chamber.feet(self) -> (Int, Int) { (span(@cells.map(column)), span(@cells.map(row))) }
+
+fn span(positions: [Int]) -> Int {
+  cells = (positions.max() else 0) - (positions.min() else 0) + 1
+  five_feet = 5 * grid.units_per_foot
+  max(1, (cells * grid.cell_size + five_feet / 2) / five_feet) * 5
+}
+
+pub fn entrances(layer: Layer, level: Level) -> List<Entrance> {
+  var found = List<Entrance>()
+  for seed, cells in layer.regions.floors() {
+    if layer.ground(seed) != :entrance { continue }
+
+    middle = cells[cells.size / 2]
+    side = Side.all.first_where(side => grid.beside(middle, side) == middle)
+      else panic("an entrance is on the edge")
+    found.push(Entrance { level, seed, middle, side })
+  }
+
+  found
+}
