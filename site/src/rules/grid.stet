@@ -66,6 +66,16 @@ pub fn gap_to_edge(cell: Cell) -> Int {
   min(min(column(cell), columns - 1 - column(cell)), min(row(cell), rows - 1 - row(cell)))
 }
 
+// The point that's this far past a cell, toward one side.
+pub fn beyond(cell: Cell, side: Side, distance: F64) -> Point {
+  center(cell) + match side {
+    :north => vec2(0.0, -distance)
+    :east => vec2(distance, 0.0)
+    :south => vec2(0.0, distance)
+    :west => vec2(-distance, 0.0)
+  }
+}
+
 expect center(nearest_cell(vec2(13.0, 21.0))) == vec2(15.0, 20.0)
 expect center(nearest_cell(vec2(-40.0, 9000.0))) == vec2(0.0, 720.0)
 expect gap(cell_at(3, 9), cell_at(5, 4)) == 5
