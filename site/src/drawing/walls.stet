@@ -1,0 +1,103 @@
+// Traces the outline of a floor. Outlines pass between cells and never over one, and cells that
+// only share a corner are kept apart, so the drawing is joined up just where the survey is.
+import ../rules/grid { Cell, Point, Side, beside, cell_count, cell_size }
+import ../rules/layer { Layer }
+
+// The side of a floor cell that faces something else.
+data Face { cell: Cell, side: Side }
+
+pub fn of_floor(layer: Layer) -> List<List<Point>> { outlines(layer, cell => layer.is_floor(cell)) }
+
+pub fn of_chambers(layer: Layer) -> List<List<Point>> {
+  outlines(layer, cell => layer.ground(cell) == :chamber)
+}
+
+pub fn of_region(layer: Layer, seed: Cell) -> List<List<Point>> {
+  outlines(layer, cell => layer.region(cell) == seed)
+}
+
+// They go clockwise round floor, and the other way round an island of rock.
+fn outlines(layer: Layer, is_inside: fn(Cell) -> Bool) -> List<List<Point>> {
+  inside = List.filled_by(cell_count, cell => is_inside(cell))
+  var is_traced = List.filled(cell_count, false), found = List<List<Point>>()
+  for cell in 0..cell_count {
+    // Every outline has a face to the north somewhere, so only those need to be tried.
+    if not inside[cell] or is_traced[cell] or step(inside, cell, :north) is not none { continue }
+
+    faces = follow(inside, Face { cell, side: :north })
+    for face in faces {
+      if face.side == :north { is_traced[face.cell] = true }
+    }
+
+    found.push(round_off_doorways(layer, faces))
+  }
+
+  found
+}
+
+fn follow(inside: [Bool], start: Face) -> List<Face> {
+  var faces: List<Face> = [start]
+  loop {
+    next = next_face(inside, faces[faces.size - 1])
+    if next == start { return faces }
+    faces.push(next)
+  }
+}
+
+fn next_face(inside: [Bool], face: Face) -> Face {
+  onward = turned(face.side, 1)
+  ahead = step(inside, face.cell, onward) else return Face { cell: face.cell, side: onward }
+  corner = step(inside, ahead, face.side) else return Face { cell: ahead, side: face.side }
+  Face { cell: corner, side: turned(face.side, 3) }
+}
+
+fn step(inside: [Bool], cell: Cell, side: Side) -> Cell? {
+  next = beside(cell, side)
+  if next != cell and inside[next] { next } else { none }
+}
+
+fn turned(side: Side, quarters: Int) -> Side { Side.all[(Int(side) + quarters) % 4] }
+
+// Across a doorway there's no wall to follow, so the cells' staircase is smoothed instead.
+fn round_off_doorways(layer: Layer, faces: [Face]) -> List<Point> {
+  var points =
+    faces.map(face => grid.beyond(face.cell, face.side, F64(cell_size) * reach(layer, face)))
+  for _ in 0..4 {
+    for i, face in faces {
+      if not layer.is_floor(beside(face.cell, face.side)) { continue }
+      (before, after) = (points[(i + points.size - 1) % points.size], points[(i + 1) % points.size])
+      points[i] = points[i].mix(before.mix(after, 0.5), 0.5)
+    }
+  }
+
+  points
+}
+
+// How far the wall stands from the floor cell, as a share of the way to the next cell.
+fn reach(layer: Layer, face: Face) -> F64 {
+  next = beside(face.cell, face.side)
+  if next == face.cell { return 1.0 }
+
+  // A gap of one cell counts as a way through, so it's drawn wide enough to see.
+  is_narrow = not layer.is_floor(beside(face.cell, turned(face.side, 2)))
+  (here, there) = (layer.carving.openness[face.cell], layer.carving.openness[next])
+  share = if here > 0.0 and there <= 0.0 { here / (here - there) } else { 0.5 }
+  share.clamp(if is_narrow { 0.6 } else { 0.15 }, 0.85)
+}
+
+// The stretches of an outline that are hidden. Each runs one point past the cover at both ends, so
+// that no gap shows between the solid wall and the dashed one.
+pub fn hidden_stretches(outline: [Point], is_covered: fn(Point) -> Bool) -> List<List<Point>> {
+  covered = outline.map(point => is_covered(point))
+  start = covered.find(false) else 0
+  var stretches = List<List<Point>>(), is_going = false
+  for offset in 0..outline.size {
+    (from, to) = ((start + offset) % outline.size, (start + offset + 1) % outline.size)
+    is_hidden = covered[from] or covered[to]
+    if is_hidden and not is_going { stretches.push([outline[from]]) }
+    if is_hidden { stretches[stretches.size - 1].push(outline[to]) }
+    is_going = is_hidden
+  }
+
+  stretches
+}
