@@ -1,0 +1,109 @@
+// Finds room on the map for chambers' numbers, winding wheels and the names of entrances.
+import vectors { vec2 }
+import ../rules/grid { Cell, Point, center }
+import ../rules/names
+import ../rules/plan { Level }
+import ./scene { Scene }
+
+pub data Number { key number: Int, level: Level, at: Point, is_hidden: Bool }
+
+pub data Wheel { key letter: Text, levels: Text, at: Point, tag_at: Point, is_hidden: Bool }
+
+// The name is written in the margin, along the sheet's edge.
+pub data Sign { key name: Text, level: Level, at: Point, side: grid.Side }
+
+// How much a label at this point would crowd the others, each of which wants this much room.
+fn crowding(point: Point, others: [Point], room: F64) -> F64 {
+  others.sum(other => max(0.0, room - (point - other).length()))
+}
+
+fn shaft_points(scene: Scene) -> List<Point> {
+  scene.mine.workings.shafts
+    .filter(shaft => scene.levels.any(level => shaft.opens_on(level)))
+    .map(shaft => center(shaft.cell))
+}
+
+// A number goes as near to its chamber's heart as it can, in sight and clear of other things.
+pub fn place_numbers(scene: Scene) -> List<Number> {
+  var numbers = List<Number>(), taken = shaft_points(scene)
+  for i, chamber in scene.mine.chambers {
+    if not scene.levels.has(chamber.level) { continue }
+
+    pillars = scene.mine.pillars[chamber.level].map(center)
+    candidates = chamber.cells.filter(cell => grid.gap(cell, chamber.heart) <= 20)
+    best = candidates.min_by(cell => {
+      point = center(cell)
+      (point - center(chamber.heart)).length()
+        + 10.0 * (crowding(point, taken, 38.0) + crowding(point, pillars, 26.0))
+        + 30.0 * F64(blocked_corners(scene, chamber.level, cell))
+    }) else chamber.heart
+
+    taken.push(center(best))
+    numbers.push(Number {
+      number: i + 1,
+      level: chamber.level,
+      at: center(best),
+      is_hidden: scene.is_covered(chamber.level, best),
+    })
+  }
+
+  numbers
+}
+
+// How many of the points round a number here wouldn't be on chamber floor that's in sight.
+fn blocked_corners(scene: Scene, level: Level, cell: Cell) -> Int {
+  compass_rose.count(toward => {
+    corner = grid.nearest_cell(center(cell) + toward * 18.0)
+    scene.mine.layer(level).ground(corner) != :chamber or scene.is_covered(level, corner)
+  })
+}
+
+const compass_rose: List<Point> = [
+  vec2(0.0, -1.0), vec2(0.0, 1.0), vec2(1.0, 0.0), vec2(-1.0, 0.0),
+  vec2(0.7, -0.7), vec2(-0.7, -0.7), vec2(0.7, 0.7), vec2(-0.7, 0.7),
+]
+
+pub fn place_wheels(scene: Scene, numbers: [Point]) -> List<Wheel> {
+  var wheels = List<Wheel>(), taken = shaft_points(scene) + numbers
+  for i, shaft in scene.mine.workings.shafts {
+    top = scene.levels.filter(level => shaft.opens_on(level)).min() else continue
+    tag_at = tag_point(scene, center(shaft.cell), taken)
+    taken.push(tag_at)
+    wheels.push(Wheel {
+      letter: names.shaft_letter(i),
+      levels: "{names.numeral(shaft.upper)}–{names.numeral(shaft.lower)}",
+      at: center(shaft.cell),
+      tag_at,
+      is_hidden: scene.is_covered(top, shaft.cell),
+    })
+  }
+
+  wheels
+}
+
+// A wheel's tag goes beside it, over rock if it can, where it hides nothing.
+fn tag_point(scene: Scene, wheel: Point, taken: [Point]) -> Point {
+  choices = compass_rose.map(toward => wheel + toward.times(vec2(58.0, 37.0)))
+  choices.min_by(point => {
+    under = [-28.0, -14.0, 0.0, 14.0, 28.0].map(x => grid.nearest_cell(point + vec2(x, 0.0)))
+    crowding(point, taken.filter(other => other != wheel), 60.0)
+      + 8.0 * F64(under.count(cell => scene.has_floor(cell)))
+      + 40.0 * F64(under.count(cell => grid.gap_to_edge(cell) < 2))
+  }) else wheel
+}
+
+pub fn place_signs(scene: Scene) -> List<Sign> {
+  var signs = List<Sign>()
+  for i, entrance in scene.mine.entrances {
+    if not scene.levels.has(entrance.level) { continue }
+    name = names.capitalized(names.entrance_name(scene.mine.entrances, i))
+    signs.push(Sign {
+      name,
+      level: entrance.level,
+      at: center(entrance.middle),
+      side: entrance.side,
+    })
+  }
+
+  signs
+}

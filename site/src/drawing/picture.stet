@@ -1,0 +1,62 @@
+// Everything that's drawn on the sheet, worked out from a mine.
+import ../rules/grid { Point, center }
+import ../rules/mine { Mine }
+import ../rules/plan { Level }
+import ./hatching { Hatching }
+import ./labels { Number, Sign, Wheel }
+import ./paths
+import ./scene { Scene }
+import ./walls
+
+// One level's paths. What's hidden lies beneath a higher floor, and is drawn dashed.
+pub data Storey {
+  key level: Level,
+  floor: Text,
+  chambers: Text,
+  pillars: List<Point>,
+  hidden_walls: Text,
+  hidden_pillars: List<Point>,
+}
+
+pub data Picture {
+  hatching: Hatching,
+  // The deepest comes first, so that each is painted over by those above it.
+  storeys: List<Storey>,
+  numbers: List<Number>,
+  wheels: List<Wheel>,
+  signs: List<Sign>,
+}
+
+pub fn Picture.new(mine: Mine, levels: [Level]) -> Picture {
+  scene = Scene { mine, levels }
+  numbers = labels.place_numbers(scene)
+  Picture {
+    hatching: hatching.around(cell => scene.has_floor(cell)),
+    storeys: levels.sorted()
+      .reversed()
+      .map(level => storey(scene, level))
+      .filter(it => not it.floor.is_empty()),
+    wheels: labels.place_wheels(scene, numbers.map(number => number.at)),
+    numbers,
+    signs: labels.place_signs(scene),
+  }
+}
+
+fn storey(scene: Scene, level: Level) -> Storey {
+  outlines = walls.of_floor(scene.mine.layer(level))
+  hidden = outlines.flat_map(
+    outline => walls.hidden_stretches(
+      outline,
+      point => scene.is_covered(level, grid.nearest_cell(point)),
+    )
+  )
+  pillars = scene.mine.pillars[level]
+  Storey {
+    level,
+    floor: paths.all_closed(outlines),
+    chambers: paths.all_closed(walls.of_chambers(scene.mine.layer(level))),
+    pillars: pillars.map(center),
+    hidden_walls: paths.all_open(hidden),
+    hidden_pillars: pillars.filter(cell => scene.is_covered(level, cell)).map(center),
+  }
+}

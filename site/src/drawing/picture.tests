@@ -1,0 +1,32 @@
+import vectors { vec2 }
+import ../rules/plan { Plan }
+import ../rules/sketches { line, ring, shaft }
+
+fn picture_of(drawn: Plan, levels: [Level] = [0, 1, 2, 3]) -> Picture {
+  Picture(Mine(drawn), levels)
+}
+
+test "the lower of two tunnels is dashed, whichever was dug first" {
+  (upper, lower) = (line(1, [(100, 300), (500, 300)]), line(3, [(300, 100), (300, 500)]))
+  strokes: List<plan.Stroke> = if each(true, false) { [upper, lower] } else { [lower, upper] }
+  storeys = picture_of(Plan { strokes }).storeys
+  expect storeys.map(it => (it.level, it.hidden_walls.count("M"))) == [(3, 2), (1, 0)]
+}
+
+test "a level that's shown alone has nothing over it" {
+  picture =
+    picture_of(Plan { strokes: [ring(0, 300, 300, 90), ring(1, 300, 300, 65)] }, levels: [1])
+  expect picture.storeys.map(it => (it.level, it.hidden_walls, it.hidden_pillars.size))
+    == [(1, "", 0)]
+  expect picture.numbers.map(it => (it.number, it.is_hidden)) == [(2, false)]
+}
+
+test "stacked chambers and their shaft don't print on top of each other" {
+  strokes: List<plan.Stroke> = [ring(0, 300, 300, 55), ring(1, 300, 300, 50)]
+  picture = picture_of(Plan { strokes, shafts: [shaft(300, 300, 0, 1)] })
+  [first, second] = picture.numbers else panic("there are two chambers")
+  expect second.is_hidden and not first.is_hidden and (first.at - second.at).length() >= 32.0
+  expect picture.numbers.all(it => 32.0 <= (it.at - vec2(300.0, 300.0)).length() <= 50.0)
+  expect picture.wheels.map(it => (it.letter, it.levels, it.at))
+    == [("A", "I–II", vec2(300.0, 300.0))]
+}
