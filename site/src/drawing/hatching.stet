@@ -10,8 +10,8 @@ const pitch = 16.0
 const line_gap = 3.7
 
 // How far into the rock the hatching goes, and then the grit that it fades into.
-const hatched_depth = 13.0
-const grit_depth = 30.0
+const hatched_depth = 17.0
+const grit_depth = 36.0
 
 // Both are paths. The grit is dots, which need round caps.
 pub data Hatching { lines: Text, grit: Text }
@@ -93,7 +93,7 @@ test "only the rock near a floor is hatched" {
   for stroke in hatching.lines[1..].split('M') {
     [x, y] = stroke.cut(' ').0.split(',').list().map(it => it.to_float() else 0.0)
       else panic("not a point")
-    expect 20.0 < max((x - 500.0).abs(), (y - 300.0).abs()) < 90.0
+    expect 20.0 < max((x - 500.0).abs(), (y - 300.0).abs()) < 95.0
   }
 
   expect around(_ => false) == Hatching { lines: "", grit: "" }

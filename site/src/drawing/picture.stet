@@ -45,10 +45,7 @@ pub fn Picture.new(mine: Mine, levels: [Level]) -> Picture {
 fn storey(scene: Scene, level: Level) -> Storey {
   outlines = walls.of_floor(scene.mine.layer(level))
   hidden = outlines.flat_map(
-    outline => walls.hidden_stretches(
-      outline,
-      point => scene.is_covered(level, grid.nearest_cell(point)),
-    )
+    outline => walls.hidden_stretches(outline, point => scene.hides_wall(level, point))
   )
   pillars = scene.mine.pillars[level]
   Storey {

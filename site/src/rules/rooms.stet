@@ -27,7 +27,10 @@ pub data Entrance { level: Level, seed: Cell, middle: Cell, side: Side }
 
 // Pillars stand in rows this many cells apart, and at least this many map units from a wall.
 const pillar_pitch = 10
-const pillar_inset = 30
+const pillar_inset = 27
+
+// A roof needs pillars once some of it is this many map units from any wall.
+const longest_span = 66
 
 pub fn chambers(layer: Layer, level: Level) -> List<Chamber> {
   clearance = distance.to_nearest(cell => layer.ground(cell) != :chamber)
@@ -42,7 +45,9 @@ pub fn chambers(layer: Layer, level: Level) -> List<Chamber> {
     }
 
     heart = heart_of(cells, clearance)
-    pillar_rows = cells.filter(cell => clearance[cell] >= pillar_inset and is_in_rows(cell, heart))
+    is_wide = cells.any(cell => clearance[cell] >= longest_span)
+    pillar_rows =
+      cells.filter(cell => is_wide and clearance[cell] >= pillar_inset and is_in_rows(cell, heart))
     found.push(Chamber { level, seed, cells, heart, tags, pillar_rows })
   }
 

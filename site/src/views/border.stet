@@ -1,0 +1,72 @@
+// The map's frame, with its title, legend, scale and north arrow along the foot.
+import ../rules/grid
+import ../rules/names
+import ../rules/plan { Level }
+import ./ink { bed, ink, paper }
+import ./symbols { Spokes }
+
+const scale_feet = 40
+
+pub view Border(title: Str, levels: List<Level>) {
+  <g fill="none" stroke={ink}>
+    <rect width={grid.width} height={grid.height} stroke-width="1.6"/>
+    <rect x="-6" y="-6" width={grid.width + 12} height={grid.height + 12} stroke-width="3"/>
+  </g>
+  <g transform="translate(0 {grid.height + 64})" fill={ink} font-size="15" text-anchor="start">
+    // A long title is set smaller, so that it stops short of the scale.
+    <text
+      class="map-title"
+      x="-4"
+      font-size={min(34, 1300 / max(1, title.char_count()))}
+      font-weight="bold"
+    >
+      {title}
+    </text>
+    <g transform="translate(-4 30)"><Legend levels={levels}/></g>
+    <g transform="translate({grid.width - 250} 4)"><Scale/></g>
+    <g transform="translate({grid.width - 22} 12)"><NorthArrow/></g>
+  </g>
+}
+
+view Legend(levels: List<Level>) {
+  for i, level in levels key level {
+    <g transform="translate({i * 104} 0)">
+      <rect
+        y="-13"
+        width="24"
+        height="16"
+        fill={bed(level).tunnel}
+        stroke={ink}
+        stroke-width="1.6"
+      />
+      <text x="31">"Level {names.numeral(level)}"</text>
+    </g>
+  }
+  <g transform="translate({levels.size * 104} 0)">
+    <path d="M0,-11H26M0,1H26" stroke={ink} stroke-width="2" stroke-dasharray="6 4"/>
+    <text x="33">"Passes beneath"</text>
+    <g transform="translate(168 -5) scale(0.62)"><Spokes/></g>
+    <text x="185">"Shaft"</text>
+    <circle cx="252" cy="-5" r="6.5"/>
+    <text x="266">"Pillar"</text>
+  </g>
+}
+
+view Scale() {
+  length = scale_feet * grid.units_per_foot
+
+  <g class="scale" text-anchor="middle">
+    <rect width={length} height="7" fill={paper} stroke={ink} stroke-width="1.4"/>
+    <rect width={length / 4} height="7"/>
+    <rect x={length / 2} width={length / 4} height="7"/>
+    <text y="-7">"0"</text>
+    <text x={length} y="-7">"{scale_feet} ft"</text>
+    <text x={length / 2} y="26" font-style="italic">"One square is 5 ft"</text>
+  </g>
+}
+
+view NorthArrow() {
+  <path d="M0,-20L11,20L0,11Z"/>
+  <path d="M0,-20L-11,20L0,11Z" fill={paper} stroke={ink} stroke-width="1.4"/>
+  <text y="-25" text-anchor="middle" font-weight="bold">"N"</text>
+}

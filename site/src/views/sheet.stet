@@ -1,0 +1,76 @@
+// The finished map, as it's shown, printed and downloaded.
+import ../drawing/picture { Picture, Storey }
+import ../rules/grid { Point }
+import ./border { Border }
+import ./ink { bed, ink, paper }
+import ./symbols { ChamberNumber, EntranceSign, WindingWheel }
+
+// The paper round the map. There's more at the foot, for the title and the legend.
+pub const margin = 40
+pub const paper_width = grid.width + 2 * margin
+pub const paper_height = grid.height + margin + 116
+
+// Short enough that a pillar stays on the cells that the rules give it.
+const pillar_radius = 6.5
+
+pub view Sheet(picture: Picture, title: Str) {
+  <svg
+    id="sheet"
+    width={paper_width}
+    height={paper_height}
+    viewBox="{-margin} {-margin} {paper_width} {paper_height}"
+    font-family={ink.serif}
+    text-anchor="middle"
+    stroke-linejoin="round"
+  >
+    <defs>
+      <clipPath id="inside-border"><rect width={grid.width} height={grid.height}/></clipPath>
+      <pattern id="squares" width="20" height="20" patternUnits="userSpaceOnUse">
+        <path d="M0,10H20M10,0V20" stroke={ink} stroke-width="0.6" opacity="0.22"/>
+      </pattern>
+    </defs>
+    <rect x={-margin} y={-margin} width={paper_width} height={paper_height} fill={paper}/>
+    <Border title={title} levels={picture.storeys.map(storey => storey.level).reversed()}/>
+    <g clip-path="url(#inside-border)" fill="none" stroke-linecap="round">
+      <path class="hatching" d={picture.hatching.lines} stroke={ink} stroke-width="0.95"/>
+      <path d={picture.hatching.grit} stroke={ink} stroke-width="1.5" opacity="0.6"/>
+      for storey in picture.storeys { <Floor storey={storey}/> }
+      for storey in picture.storeys { <Dashes storey={storey}/> }
+    </g>
+    for sign in picture.signs { <EntranceSign sign={sign}/> }
+    for wheel in picture.wheels { <WindingWheel wheel={wheel}/> }
+    for number in picture.numbers { <ChamberNumber number={number}/> }
+  </svg>
+}
+
+// The thick wall goes under the floor, so it only shows on the rock's side and can't close a gap.
+view Floor(storey: Storey) {
+  <g class="level-{storey.level}">
+    <path d={storey.floor} stroke={ink} stroke-width="13" opacity="0.14"/>
+    <path d={storey.floor} stroke={ink} stroke-width="5.5"/>
+    <path class="floor" d={storey.floor} fill={bed(storey.level).tunnel}/>
+    <path
+      d={storey.chambers}
+      fill={bed(storey.level).chamber}
+      stroke={ink}
+      stroke-width="1.3"
+      stroke-dasharray="0.1 3.5"
+    />
+    <path d={storey.floor} fill="url(#squares)" stroke={ink} stroke-width="1.3"/>
+    for i, at in storey.pillars key i { <Pillar at={at}/> }
+  </g>
+}
+
+pub view Pillar(at: Point) {
+  <circle class="pillar" cx={at.x} cy={at.y} r={pillar_radius} fill={ink}/>
+  <circle cx={at.x} cy={at.y} r="3.6" fill="none" stroke={paper} stroke-width="0.9"/>
+}
+
+view Dashes(storey: Storey) {
+  <g class="hidden-{storey.level}" stroke={bed(storey.level).dark} stroke-linecap="butt">
+    <path d={storey.hidden_walls} stroke-width="2.2" stroke-dasharray="6 4"/>
+    for i, at in storey.hidden_pillars key i {
+      <circle cx={at.x} cy={at.y} r={pillar_radius} stroke-width="1.4" stroke-dasharray="3 2.1"/>
+    }
+  </g>
+}

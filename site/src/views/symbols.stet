@@ -1,0 +1,96 @@
+// The marks that stand on the map: numbers, winding wheels and signs.
+import ../drawing/labels { Number, Sign, Wheel }
+import ../rules/grid
+import ./ink { bed, ink, paper }
+
+pub view ChamberNumber(number: Number) {
+  colors = bed(number.level)
+
+  <g class="chamber-number" transform="translate({number.at.x} {number.at.y})">
+    <circle
+      r="15"
+      fill={if number.is_hidden { colors.chamber } else { colors.dark }}
+      stroke={colors.dark}
+      stroke-width="2"
+      stroke-dasharray={if number.is_hidden { "5 3" } else { "none" }}
+    />
+    <text
+      y="6.5"
+      font-size="19"
+      font-weight="bold"
+      fill={if number.is_hidden { colors.dark } else { "#fff" }}
+    >
+      "{number.number}"
+    </text>
+  </g>
+}
+
+pub view WindingWheel(wheel: Wheel) {
+  <g class="shaft">
+    <line
+      x1={wheel.at.x}
+      y1={wheel.at.y}
+      x2={wheel.tag_at.x}
+      y2={wheel.tag_at.y}
+      stroke={ink}
+      stroke-width="1.5"
+    />
+    <g class="wheel" transform="translate({wheel.at.x} {wheel.at.y})">
+      <Spokes is_hidden={wheel.is_hidden}/>
+    </g>
+    <g transform="translate({wheel.tag_at.x} {wheel.tag_at.y})">
+      <rect
+        x="-35"
+        y="-11"
+        width="70"
+        height="22"
+        rx="3"
+        fill={paper}
+        stroke={ink}
+        stroke-width="1.5"
+      />
+      <text y="5" font-size="14" fill={ink}>
+        <tspan font-weight="bold" font-size="16">{wheel.letter}</tspan>
+        " {wheel.levels}"
+      </text>
+    </g>
+  </g>
+}
+
+// A wheel that's beneath a higher floor has a dashed rim, like the walls round it.
+pub view Spokes(is_hidden: Bool = false) {
+  <g class="spokes" stroke={ink}>
+    <circle
+      r="15"
+      fill="#e9b949"
+      stroke-width="2.6"
+      stroke-dasharray={if is_hidden { "5 3" } else { "none" }}
+    />
+    <circle r="11" fill={paper} stroke-width="1.2"/>
+    <path d="M-11,0H11M0,-11V11M-7.8,-7.8L7.8,7.8M-7.8,7.8L7.8,-7.8" stroke-width="1.5"/>
+    <circle r="3" fill={ink}/>
+  </g>
+}
+
+pub view EntranceSign(sign: Sign) {
+  turn = [0, 90, 180, 270][Int(sign.side)]
+
+  // On the south edge the words are turned back, or they'd be upside down.
+  words_turn = if sign.side == :south { 180 } else { 0 }
+
+  <g
+    class="entrance"
+    transform="translate({sign.at.x} {sign.at.y}) rotate({turn})"
+    fill={bed(sign.level).dark}
+  >
+    <path d="M-9,-14H9L0,2Z" stroke={paper} stroke-width="2"/>
+    <text
+      transform="translate(0 -24) rotate({words_turn})"
+      y="5"
+      font-size="16"
+      font-style="italic"
+    >
+      {sign.name}
+    </text>
+  </g>
+}
