@@ -1,10 +1,19 @@
-import ./drawing/picture { Picture }
-import ./rules/example
-import ./rules/mine { Mine }
-import ./views/sheet { Sheet }
-
-live picture = Picture(Mine(example.plan()), [0, 1, 2, 3])
+import widgets/tooltips
+import ./state/brush
+import ./views/board { Board }
+import ./views/toolbar { Depths, Toolbar }
 
 view Page() {
-  <main><Sheet picture={@picture} title="The Old Salt Works"/></main>
+  <div class="app dark">
+    <header class="masthead">
+      <h1>"Salt Mine " <em>"Map Brush"</em></h1>
+    </header>
+    <main class="desk">
+      <Toolbar/>
+      <Depths/>
+      <Board/>
+      <p class="hint">{brush.tool.hint}</p>
+    </main>
+    <tooltips.Tooltips/>
+  </div>
 }

@@ -1,10 +1,13 @@
 // The mine that a first visit opens on.
 import math { tau }
 import vectors { vec2 }
+import ./document { Document }
 import ./grid { Point }
 import ./plan { Bore, Level, Plan, Shaft, Spot, Stroke }
 
-pub fn plan() -> Plan {
+pub fn document() -> Document { Document { title: "The Old Salt Works", plan: plan() } }
+
+fn plan() -> Plan {
   Plan {
     strokes: [
       chamber(0, (165, 150), (52, 40)),
