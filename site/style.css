@@ -66,6 +66,7 @@ body { background: var(--coal) }
 #pane { touch-action: none; cursor: crosshair; will-change: transform }
 #pane * { pointer-events: none }
 .cursor { fill: #fff4; stroke-width: 2 }
+.glow { fill: #ffc93c88; stroke: #d98a00; stroke-width: 3; stroke-linejoin: round }
 .scribble { opacity: 0.88 }
 
 /* The depth gauge */

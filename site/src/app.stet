@@ -1,6 +1,7 @@
 import widgets/tooltips
 import ./state/brush
 import ./views/board { Board }
+import ./views/key_panel { KeyPanel }
 import ./views/toolbar { Depths, Toolbar }
 
 view Page() {
@@ -14,6 +15,7 @@ view Page() {
       <Board/>
       <p class="hint">{brush.tool.hint}</p>
     </main>
+    <KeyPanel/>
     <tooltips.Tooltips/>
   </div>
 }

@@ -57,3 +57,7 @@ pub fn extent(lines: [List<Corner>]) -> List<Int> {
   ys = lines.flat_map(line => line.map(corner => (corner.1 / 10.0).round().to_int_clamped() * 10))
   [xs.min(), ys.min(), xs.max(), ys.max()].filter_map(edge => edge)
 }
+
+pub fn exits(tab: BrowserTab, chamber: Int) -> List<Text> {
+  tab.texts(css("#chamber-{chamber} li"))
+}

@@ -15,7 +15,7 @@ pub data Line { key label: Text, words: Text, lead: Lead }
 
 pub data ChamberEntry {
   number: Int,
-  level: Level,
+  inside: Lead,
   tags: List<Tag>,
   size: Text,
   // Nobody can get here from chamber 1.
@@ -34,7 +34,7 @@ pub fn Key.new(mine: Mine) -> Key {
     (across, down) = chamber.feet()
     ChamberEntry {
       number: i + 1,
-      level: chamber.level,
+      inside: Lead { level: chamber.level, cell: chamber.seed },
       tags: chamber.tags,
       size: "{across} × {down} ft",
       is_cut_off: not joined.has(:room(chamber.level, chamber.seed)),
@@ -47,6 +47,15 @@ pub fn Key.new(mine: Mine) -> Key {
     shafts: List.filled_by(mine.workings.shafts.size, i => shaft_entry(mine, i)),
     entrances: List.filled_by(mine.entrances.size, i => entrance_entry(mine, i)),
   }
+}
+
+// Such as "7 chambers · 2 shafts · 1 entrance".
+pub fn Key.tally(self) -> Text {
+  [
+    @chambers.size.with_noun("chamber", "chambers"),
+    @shafts.size.with_noun("shaft", "shafts"),
+    @entrances.size.with_noun("entrance", "entrances"),
+  ].join(" · ")
 }
 
 data Door { doorway: Doorway, beyond: Reach, bearing: F64 }

@@ -4,6 +4,7 @@ import extra/undo
 import ../rules/document { Document }
 import ../rules/example
 import ../rules/key { Key }
+import ../rules/key { Key }
 import ../rules/mine { Mine }
 
 var history = undo.History<Document>.new(max_steps: 200)
@@ -18,6 +19,7 @@ pub live can_redo = @history.can_redo()
 // This is a value of its own so that typing a word doesn't survey the mine again.
 pub live drawn = @current.plan
 pub live surveyed = Mine(@drawn)
+pub live listing = Key(@surveyed)
 
 pub fn change(make_change: pure fn(edit Document)) {
   before = copy @saved.value

@@ -1,11 +1,16 @@
-// Shows what the tool in hand is about to do.
+// Shows what the tool in hand is about to do, and what's being pointed at in the key.
 import ../drawing/paths
 import ../rules/plan { Stroke }
 import ../rules/route
+import ../drawing/walls
+import ../rules/key { Lead }
 import ../state/brush
+import ../state/spotlight
+import ../state/store
 import ./ink { bed, ink }
 
 pub view Preview() {
+  if spotlight.lit is some(lead) { <Glow lead={lead}/> }
   if brush.draft is some(draft) {
     <Scribble stroke={draft.stroke}/>
   }
@@ -49,4 +54,13 @@ view Scribble(stroke: Stroke) {
       />
     }
   </g>
+}
+
+// The whole of the region is lit, even where it runs beneath another level.
+view Glow(lead: Lead) {
+  layer = store.surveyed.layer(lead.level)
+
+  if layer.is_floor(lead.cell) {
+    <path class="glow" d={paths.all_closed(walls.of_region(layer, layer.region(lead.cell)))}/>
+  }
 }

@@ -1,0 +1,51 @@
+.key {
+  grid-area: key;
+  overflow-y: auto;
+  padding: 1rem 1.1rem 2rem;
+  background: var(--paper);
+  color: var(--ink);
+  font-family: var(--serif);
+  line-height: 1.35;
+  --faded: #6b5f55;
+}
+
+h2 { margin: 0; font-size: 1.5rem; overflow-wrap: anywhere }
+.tally { margin: 0.1rem 0 0; padding-bottom: 0.6rem; border-bottom: 3px double var(--ink); color: var(--faded) }
+
+.first-steps { margin: 2.5rem 1rem; color: var(--faded); font-size: 1.05rem; text-align: center }
+.first-steps svg { width: 11rem; margin: 0 auto 0.8rem; fill: none; stroke: #9c3b32; stroke-width: 4; stroke-linecap: round }
+
+.entry { padding: 0.65rem 0 0.55rem; border-bottom: 1px solid #d8cdb6; break-inside: avoid }
+.entry header { display: grid; grid-template-columns: 2.4rem minmax(0, 1fr); align-items: center }
+.entry h3 { margin: 0; font-size: 1.1rem }
+.entry h4 { margin: 0; font-size: 1rem }
+.entry small { color: var(--faded); font-size: 0.85rem }
+
+.roundel {
+  grid-row: span 2;
+  display: grid;
+  place-items: center;
+  width: 1.9rem;
+  height: 1.9rem;
+  border-radius: 50%;
+  color: white;
+  font-weight: bold;
+  print-color-adjust: exact;
+}
+
+.exits { margin: 0.25rem -0.3rem 0; padding: 0; list-style: none; font-size: 0.98rem }
+.exits li { display: flex; gap: 0.4rem; margin: 0; padding: 0.1rem 0.3rem; border-radius: 3px; cursor: default }
+.exits li:hover { background: #ffc93c55 }
+.exits b { flex: none; min-width: 2rem }
+.other .exits b { min-width: 4rem }
+
+.caution { display: flex; align-items: center; gap: 0.4rem; margin: 0.3rem 0 0 2.4rem; color: #9c3b32; font-style: italic }
+
+.part {
+  margin: 1.2rem 0 0;
+  color: var(--faded);
+  font-size: 0.8rem;
+  letter-spacing: 0.14em;
+  text-transform: uppercase;
+  break-after: avoid;
+}

@@ -1,0 +1,68 @@
+// The key: each chamber's exits, and what's at the ends of each shaft and entrance.
+import icons { Icon }
+import ../rules/key { ChamberEntry, Entry, Line }
+import ../rules/names
+import ../state/spotlight
+import ../state/store
+import ./ink { bed }
+
+pub view KeyPanel() {
+  <aside class="key light" aria-label="Key">
+    <h2>{store.current.heading()}</h2>
+    <p class="tally">{store.listing.tally()}</p>
+    if store.listing.chambers.is_empty() {
+      <div class="first-steps">
+        <svg viewBox="0 0 200 80" aria-hidden="true">
+          <path d="M8,62C50,70 90,70 118,52C146,32 128,8 100,10C70,12 66,44 96,58C126,72 160,62 192,44"/>
+        </svg>
+        <p>
+          "Draw a loop on the map to open a chamber. It will be numbered, and its exits listed here."
+        </p>
+      </div>
+    }
+    for chamber in store.listing.chambers key chamber.number { <ChamberCard chamber={chamber}/> }
+    <Others heading="Shafts" entries={store.listing.shafts}/>
+    <Others heading="Entrances" entries={store.listing.entrances}/>
+  </aside>
+}
+
+view ChamberCard(chamber: ChamberEntry) {
+  <article id="chamber-{chamber.number}" class="entry">
+    <header
+      on.pointerenter={spotlight.shine_on(chamber.inside)}
+      on.pointerleave={spotlight.switch_off()}
+    >
+      <span class="roundel" style.background-color={bed(chamber.inside.level).dark}>
+        "{chamber.number}"
+      </span>
+      <h3>{names.chamber_name(chamber.tags[0])}</h3>
+      <small>"Level {names.numeral(chamber.inside.level)} · {chamber.size}"</small>
+    </header>
+    <Exits lines={chamber.lines}/>
+    if chamber.lines.is_empty() {
+      <p class="caution"><Icon name={icons.triangle_alert}/>"No exits."</p>
+    } else if chamber.is_cut_off {
+      <p class="caution"><Icon name={icons.triangle_alert}/>"No way here from chamber 1."</p>
+    }
+  </article>
+}
+
+view Others(heading: Str, entries: List<Entry>) {
+  if entries.is_empty() { return }
+  <h3 class="part">{heading}</h3>
+  for entry in entries {
+    <article class="entry other"><h4>{entry.title}</h4><Exits lines={entry.lines}/></article>
+  }
+}
+
+view Exits(lines: List<Line>) {
+  <ul class="exits">
+    for line in lines {
+      <li on.pointerenter={spotlight.shine_on(line.lead)} on.pointerleave={spotlight.switch_off()}>
+        <b>{line.label}</b>
+        " "
+        <span>{line.words}</span>
+      </li>
+    }
+  </ul>
+}
