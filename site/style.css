@@ -67,6 +67,9 @@ body { background: var(--coal) }
 #pane * { pointer-events: none }
 .cursor { fill: #fff4; stroke-width: 2 }
 .glow { fill: #ffc93c88; stroke: #d98a00; stroke-width: 3; stroke-linejoin: round }
+.no-entry { fill: none; stroke: #c62f22; stroke-width: 3.5; stroke-linecap: round }
+.to-be { opacity: 0.8; fill: var(--ink) }
+.to-be text { font: bold 20px var(--serif); text-anchor: middle; stroke: var(--paper); stroke-width: 5; paint-order: stroke }
 .scribble { opacity: 0.88 }
 
 /* The depth gauge */

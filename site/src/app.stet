@@ -1,3 +1,4 @@
+import widgets/toasts
 import widgets/tooltips
 import ./state/brush
 import ./views/board { Board }
@@ -16,6 +17,7 @@ view Page() {
       <p class="hint">{brush.tool.hint}</p>
     </main>
     <KeyPanel/>
+    <toasts.ToastList/>
     <tooltips.Tooltips/>
   </div>
 }

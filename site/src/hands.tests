@@ -1,6 +1,6 @@
 // What a person does at the board, for page tests. Positions are in map units.
 import json
-import test_tabs { BrowserTab, css, open_blank_tab }
+import test_tabs { BrowserTab, css, open_blank_tab, wait }
 import ./rules/document { Document }
 import ./rules/plan { Plan }
 
@@ -60,4 +60,10 @@ pub fn extent(lines: [List<Corner>]) -> List<Int> {
 
 pub fn exits(tab: BrowserTab, chamber: Int) -> List<Text> {
   tab.texts(css("#chamber-{chamber} li"))
+}
+
+// It waits first, so that two in a row aren't taken for a double click.
+pub fn click_at(tab: BrowserTab, x: Int, y: Int) {
+  wait(1s)
+  draw(tab, [(x, y)])
 }

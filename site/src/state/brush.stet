@@ -1,14 +1,21 @@
 // The tool in hand, and what it does when it's pressed, moved and lifted. A mouse, a finger and the
 // keyboard all work through these.
+import widgets/toasts
 import ../rules/draft { Draft }
 import ../rules/grid { Point }
+import ../rules/moves { Move }
 import ../rules/plan { Bore, Level }
 import ./store
 
 pub table Tool | label: Str | hint: Str {
   dig          | "Dig"      | "Drag to dig a tunnel, and close a loop to open a chamber. Hold Shift for a straight line."
+  shaft        | "Shaft"    | "Click to join this level to the one that crosses it, or to the next. Click a wheel to remove it."
+  pillar       | "Pillar"   | "Click in a chamber to add a pillar. Click a pillar to remove it."
   backfill     | "Backfill" | "Drag to fill this level back in with rock."
 }
+
+// These tools act on one spot, where the others draw a line.
+pub fn Tool.is_stamp(self) -> Bool { self is :shaft | :pillar }
 
 pub var tool = Tool.dig
 pub var level: Level = 0
@@ -17,10 +24,17 @@ pub var bore = Bore.tunnel
 // Whether the other levels are left off the map.
 pub var is_alone = false
 
-pub var draft: Draft? = none
-
 // Where the tool is being held over the map.
 pub var cursor: Point? = none
+pub var is_down = false
+var draft: Draft? = none
+
+// What lifting the tool would do. The preview is drawn from this too, so it can't mislead.
+pub live next_move: Move? = match (@tool, @cursor) {
+  (:shaft, some(at)) => moves.with_shaft_tool(store.surveyed, @level, at)
+  (:pillar, some(at)) => moves.with_pillar_tool(store.surveyed, @level, at)
+  else => @draft.map(line => Move.draw(line.stroke))
+}
 
 pub fn pick_tool(next: Tool) {
   cancel()
@@ -33,10 +47,9 @@ pub fn show_alone(is_wanted: Bool) { @is_alone = is_wanted }
 
 pub fn press(point: Point) {
   @cursor = point
-  match @tool {
-    :dig => @draft = Draft(@level, :dig, @bore, point)
-    :backfill => @draft = Draft(@level, :backfill, @bore, point)
-  }
+  @is_down = true
+  if @tool == :dig { @draft = Draft(@level, :dig, @bore, point) }
+  if @tool == :backfill { @draft = Draft(@level, :backfill, @bore, point) }
 }
 
 pub fn move_to(point: Point, is_straight: Bool = false) {
@@ -47,9 +60,19 @@ pub fn move_to(point: Point, is_straight: Bool = false) {
 }
 
 pub fn lift() {
-  finished = @draft.take() else return
-  store.change(it => it.plan.strokes.push(copy finished.stroke))
+  if not @is_down { return }
+  wanted = copy @next_move
+  cancel()
+  match wanted {
+    some(:refuse(reason)) => toasts.show(reason, kind: :warning)
+    some(move) => store.change(it => moves.make(edit it.plan, move))
+    none => {}
+  }
 }
 
-pub fn cancel() { @draft = none }
+pub fn cancel() {
+  @is_down = false
+  @draft = none
+}
+
 pub fn put_away() { @cursor = none }

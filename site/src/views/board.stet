@@ -2,6 +2,7 @@
 // progress is drawn on the pane, so the sheet's thousands of lines aren't painted again at each
 // move.
 import vectors { vec2 }
+import extra/gestures
 import ../drawing/picture { Picture }
 import ../rules/grid { Point }
 import ../rules/plan { Level }
@@ -17,6 +18,13 @@ fn point_under(event: PointerEvent) -> Point {
   scale = min(event.width / F64(paper_width), event.height / F64(paper_height))
   from_middle = vec2(event.x - event.width / 2.0, event.y - event.height / 2.0) * (1.0 / scale)
   from_middle + vec2(F64(paper_width / 2 - margin), F64(paper_height / 2 - margin))
+}
+
+var taps = gestures.Taps.new()
+
+// A double click counts once. Otherwise it would sink a shaft and then cap it.
+fn lift(event: PointerEvent) {
+  if brush.tool.is_stamp() and @taps.is_double(event) { brush.cancel() } else { brush.lift() }
 }
 
 pub view Board() {
@@ -35,7 +43,7 @@ pub view Board() {
       viewBox="{-margin} {-margin} {paper_width} {paper_height}"
       on.pointerdown={if event.button == 0 { brush.press(point_under(event)) }}
       on.pointermove={brush.move_to(point_under(event), is_straight: event.shift)}
-      on.pointerup={brush.lift()}
+      on.pointerup={lift(event)}
       on.pointercancel={brush.cancel()}
       on.pointerleave={brush.put_away()}
     >

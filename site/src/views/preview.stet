@@ -1,6 +1,8 @@
 // Shows what the tool in hand is about to do, and what's being pointed at in the key.
 import ../drawing/paths
-import ../rules/plan { Stroke }
+import ../rules/grid { Point, center }
+import ../rules/names { numeral }
+import ../rules/plan { Shaft, Stroke }
 import ../rules/route
 import ../drawing/walls
 import ../rules/key { Lead }
@@ -8,21 +10,47 @@ import ../state/brush
 import ../state/spotlight
 import ../state/store
 import ./ink { bed, ink }
+import ./symbols { Spokes }
 
 pub view Preview() {
   if spotlight.lit is some(lead) { <Glow lead={lead}/> }
-  if brush.draft is some(draft) {
-    <Scribble stroke={draft.stroke}/>
-  }
-  if brush.cursor is some(at) {
-    <circle
-      class="cursor"
-      cx={at.x}
-      cy={at.y}
-      r={brush.bore.radius}
-      stroke={bed(brush.level).dark}
+  match brush.next_move {
+    some(:draw(stroke)) => <Scribble stroke={stroke}/>
+    some(:sink(shaft)) => <ShaftToBe shaft={shaft}/>
+    some(:raise(footing)) => <circle
+      class="to-be"
+      cx={center(footing.cell).x}
+      cy={center(footing.cell).y}
+      r="6.5"
     />
+    some(:cap(shaft)) => <Cross at={center(shaft.cell)}/>
+    some(:fell(footing)) => <Cross at={center(footing.cell)}/>
+    else => {}
   }
+  if brush.cursor is some(at) { <Cursor at={at}/> }
+}
+
+view Cursor(at: Point) {
+  <g transform="translate({at.x} {at.y})">
+    if brush.next_move is some(:refuse(_)) {
+      <path class="no-entry" d="M-7,-7A9.9,9.9 0 0 0 7,7A9.9,9.9 0 0 0 -7,-7L7,7"/>
+    } else if not brush.tool.is_stamp() {
+      <circle class="cursor" r={brush.bore.radius} stroke={bed(brush.level).dark}/>
+    }
+  </g>
+}
+
+view ShaftToBe(shaft: Shaft) {
+  at = center(shaft.cell)
+
+  <g class="to-be" transform="translate({at.x} {at.y})">
+    <Spokes/>
+    <text y="-24">"{numeral(shaft.upper)}–{numeral(shaft.lower)}"</text>
+  </g>
+}
+
+view Cross(at: Point) {
+  <path class="no-entry" transform="translate({at.x} {at.y})" d="M-13,-13L13,13M-13,13L13,-13"/>
 }
 
 // A loop fills in as soon as it's closed, so there's no guessing whether it will be a chamber.

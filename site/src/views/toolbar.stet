@@ -22,6 +22,7 @@ pub view Toolbar() {
           aria-label={bore.label}
           data-tip="{bore.label}, {(bore.radius / 2.0).to_fixed(0)} ft wide"
           aria-pressed={brush.bore == bore}
+          disabled={brush.tool.is_stamp()}
           on.click={brush.pick_bore(bore)}
         >
           <svg class="bore" viewBox="-22 -22 44 44" aria-hidden="true">
@@ -56,6 +57,8 @@ pub view Toolbar() {
 view ToolIcon(tool: Tool) {
   match tool {
     :dig => <Icon name={icons.pickaxe}/>
+    :shaft => <Icon name={icons.ship_wheel}/>
+    :pillar => <Icon name={icons.cylinder}/>
     :backfill => <Icon name={icons.eraser}/>
   }
 }
