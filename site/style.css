@@ -64,6 +64,8 @@ body { background: var(--coal) }
 
 /* The pane has a layer of its own, so that drawing on it doesn't repaint the sheet. */
 #pane { touch-action: none; cursor: crosshair; will-change: transform }
+#pane.tool-move { cursor: grab }
+#pane.panning { cursor: grabbing }
 #pane * { pointer-events: none }
 .cursor { fill: #fff4; stroke-width: 2 }
 .glow { fill: #ffc93c88; stroke: #d98a00; stroke-width: 3; stroke-linejoin: round }

@@ -12,9 +12,10 @@ pub table Tool | label: Str | hint: Str {
   shaft        | "Shaft"    | "Click to join this level to the one that crosses it, or to the next. Click a wheel to remove it."
   pillar       | "Pillar"   | "Click in a chamber to add a pillar. Click a pillar to remove it."
   backfill     | "Backfill" | "Drag to fill this level back in with rock."
+  move         | "Move"     | "Zoom in, and drag to move the paper. Two fingers or the middle button do that with any tool."
 }
 
-// These tools act on one spot, where the others draw a line.
+pub fn Tool.is_brush(self) -> Bool { self is :dig | :backfill }
 pub fn Tool.is_stamp(self) -> Bool { self is :shaft | :pillar }
 
 pub var tool = Tool.dig

@@ -1,53 +1,59 @@
 // The drawing board: the sheet, with a clear pane over it that takes the pointer. The stroke in
-// progress is drawn on the pane, so the sheet's thousands of lines aren't painted again at each
-// move.
+// progress is drawn on the pane, so the sheet's thousands of lines aren't painted at each move.
+import page
 import vectors { vec2 }
-import extra/gestures
+import extra/zoomable/buttons
+import ../drawing/paper
 import ../drawing/picture { Picture }
-import ../rules/grid { Point }
 import ../rules/plan { Level }
 import ../state/brush
+import ../state/camera
+import ../state/pointer
 import ../state/store
 import ./preview { Preview }
-import ./sheet { Sheet, margin, paper_height, paper_width }
+import ./sheet { Sheet }
 
 live shown_levels: List<Level> = if brush.is_alone { [brush.level] } else { [0, 1, 2, 3] }
 live picture = Picture(store.surveyed, @shown_levels)
 
-fn point_under(event: PointerEvent) -> Point {
-  scale = min(event.width / F64(paper_width), event.height / F64(paper_height))
-  from_middle = vec2(event.x - event.width / 2.0, event.y - event.height / 2.0) * (1.0 / scale)
-  from_middle + vec2(F64(paper_width / 2 - margin), F64(paper_height / 2 - margin))
-}
-
-var taps = gestures.Taps.new()
-
-// A double click counts once. Otherwise it would sink a shaft and then cap it.
-fn lift(event: PointerEvent) {
-  if brush.tool.is_stamp() and @taps.is_double(event) { brush.cancel() } else { brush.lift() }
+fn zoom_by(factor: F64) {
+  if page.rect("#pane") is some(box) { camera.zoom_by(factor, vec2(box.width, box.height)) }
 }
 
 pub view Board() {
   <div class="board">
     <svg
       class="paper"
-      viewBox="0 0 {paper_width} {paper_height}"
+      viewBox="0 0 {paper.width} {paper.height}"
       role="img"
       aria-label="Map of {store.current.heading()}"
     >
-      <Sheet picture={@picture} title={store.current.heading()}/>
+      // This is a transform and not a viewBox, so that the print styles can undo it.
+      <g
+        class="zoomed"
+        transform="scale({camera.scale}) translate({-camera.corner.x - F64(paper.margin)} {-camera.corner.y - F64(paper.margin)})"
+      >
+        <Sheet picture={@picture} title={store.current.heading()}/>
+      </g>
     </svg>
     <svg
       id="pane"
       class="tool-{brush.tool.name}"
-      viewBox="{-margin} {-margin} {paper_width} {paper_height}"
-      on.pointerdown={if event.button == 0 { brush.press(point_under(event)) }}
-      on.pointermove={brush.move_to(point_under(event), is_straight: event.shift)}
-      on.pointerup={lift(event)}
-      on.pointercancel={brush.cancel()}
+      class.panning={pointer.is_panning}
+      viewBox="{camera.corner.x} {camera.corner.y} {camera.size.x} {camera.size.y}"
+      on.pointerdown={pointer.press(event)}
+      on.pointermove={pointer.move(event)}
+      on.pointerup={pointer.lift(event)}
+      on.pointercancel={pointer.cancel(event)}
       on.pointerleave={brush.put_away()}
+      on.wheel={pointer.wheel(event)}
     >
       <Preview/>
     </svg>
+    <buttons.Buttons
+      can_zoom_in={camera.can_zoom_in}
+      can_zoom_out={camera.can_zoom_out}
+      on.zoom={zoom_by(value)}
+    />
   </div>
 }

@@ -2,7 +2,7 @@
 import ../rules/grid
 import ../rules/names
 import ../rules/plan { Level }
-import ./ink { bed, ink, paper }
+import ./ink { bed, ink, parchment }
 import ./symbols { Spokes }
 
 const scale_feet = 40
@@ -56,7 +56,7 @@ view Scale() {
   length = scale_feet * grid.units_per_foot
 
   <g class="scale" text-anchor="middle">
-    <rect width={length} height="7" fill={paper} stroke={ink} stroke-width="1.4"/>
+    <rect width={length} height="7" fill={parchment} stroke={ink} stroke-width="1.4"/>
     <rect width={length / 4} height="7"/>
     <rect x={length / 2} width={length / 4} height="7"/>
     <text y="-7">"0"</text>
@@ -67,6 +67,6 @@ view Scale() {
 
 view NorthArrow() {
   <path d="M0,-20L11,20L0,11Z"/>
-  <path d="M0,-20L-11,20L0,11Z" fill={paper} stroke={ink} stroke-width="1.4"/>
+  <path d="M0,-20L-11,20L0,11Z" fill={parchment} stroke={ink} stroke-width="1.4"/>
   <text y="-25" text-anchor="middle" font-weight="bold">"N"</text>
 }

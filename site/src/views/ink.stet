@@ -2,7 +2,7 @@
 // looks the same as the one on the page.
 import ../rules/plan { Level }
 
-pub const paper: Literal = "#f3ecdc"
+pub const parchment: Literal = "#f3ecdc"
 pub const ink: Literal = "#2a2320"
 pub const serif: Literal = "'Iowan Old Style', 'Palatino Linotype', Palatino, Georgia, serif"
 

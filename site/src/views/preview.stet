@@ -34,7 +34,7 @@ view Cursor(at: Point) {
   <g transform="translate({at.x} {at.y})">
     if brush.next_move is some(:refuse(_)) {
       <path class="no-entry" d="M-7,-7A9.9,9.9 0 0 0 7,7A9.9,9.9 0 0 0 -7,-7L7,7"/>
-    } else if not brush.tool.is_stamp() {
+    } else if brush.tool.is_brush() {
       <circle class="cursor" r={brush.bore.radius} stroke={bed(brush.level).dark}/>
     }
   </g>

@@ -1,14 +1,10 @@
 // The finished map, as it's shown, printed and downloaded.
+import ../drawing/paper
 import ../drawing/picture { Picture, Storey }
 import ../rules/grid { Point }
 import ./border { Border }
-import ./ink { bed, ink, paper }
+import ./ink { bed, ink, parchment }
 import ./symbols { ChamberNumber, EntranceSign, WindingWheel }
-
-// The paper round the map. There's more at the foot, for the title and the legend.
-pub const margin = 40
-pub const paper_width = grid.width + 2 * margin
-pub const paper_height = grid.height + margin + 116
 
 // Short enough that a pillar stays on the cells that the rules give it.
 const pillar_radius = 6.5
@@ -16,9 +12,9 @@ const pillar_radius = 6.5
 pub view Sheet(picture: Picture, title: Str) {
   <svg
     id="sheet"
-    width={paper_width}
-    height={paper_height}
-    viewBox="{-margin} {-margin} {paper_width} {paper_height}"
+    width={paper.width}
+    height={paper.height}
+    viewBox="{-paper.margin} {-paper.margin} {paper.width} {paper.height}"
     font-family={ink.serif}
     text-anchor="middle"
     stroke-linejoin="round"
@@ -29,7 +25,13 @@ pub view Sheet(picture: Picture, title: Str) {
         <path d="M0,10H20M10,0V20" stroke={ink} stroke-width="0.6" opacity="0.22"/>
       </pattern>
     </defs>
-    <rect x={-margin} y={-margin} width={paper_width} height={paper_height} fill={paper}/>
+    <rect
+      x={-paper.margin}
+      y={-paper.margin}
+      width={paper.width}
+      height={paper.height}
+      fill={parchment}
+    />
     <Border title={title} levels={picture.storeys.map(storey => storey.level).reversed()}/>
     <g clip-path="url(#inside-border)" fill="none" stroke-linecap="round">
       <path class="hatching" d={picture.hatching.lines} stroke={ink} stroke-width="0.95"/>
@@ -63,7 +65,7 @@ view Floor(storey: Storey) {
 
 pub view Pillar(at: Point) {
   <circle class="pillar" cx={at.x} cy={at.y} r={pillar_radius} fill={ink}/>
-  <circle cx={at.x} cy={at.y} r="3.6" fill="none" stroke={paper} stroke-width="0.9"/>
+  <circle cx={at.x} cy={at.y} r="3.6" fill="none" stroke={parchment} stroke-width="0.9"/>
 }
 
 view Dashes(storey: Storey) {

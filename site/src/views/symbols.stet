@@ -1,7 +1,7 @@
 // The marks that stand on the map: numbers, winding wheels and signs.
 import ../drawing/labels { Number, Sign, Wheel }
 import ../rules/grid
-import ./ink { bed, ink, paper }
+import ./ink { bed, ink, parchment }
 
 pub view ChamberNumber(number: Number) {
   colors = bed(number.level)
@@ -45,7 +45,7 @@ pub view WindingWheel(wheel: Wheel) {
         width="70"
         height="22"
         rx="3"
-        fill={paper}
+        fill={parchment}
         stroke={ink}
         stroke-width="1.5"
       />
@@ -66,7 +66,7 @@ pub view Spokes(is_hidden: Bool = false) {
       stroke-width="2.6"
       stroke-dasharray={if is_hidden { "5 3" } else { "none" }}
     />
-    <circle r="11" fill={paper} stroke-width="1.2"/>
+    <circle r="11" fill={parchment} stroke-width="1.2"/>
     <path d="M-11,0H11M0,-11V11M-7.8,-7.8L7.8,7.8M-7.8,7.8L7.8,-7.8" stroke-width="1.5"/>
     <circle r="3" fill={ink}/>
   </g>
@@ -83,7 +83,7 @@ pub view EntranceSign(sign: Sign) {
     transform="translate({sign.at.x} {sign.at.y}) rotate({turn})"
     fill={bed(sign.level).dark}
   >
-    <path d="M-9,-14H9L0,2Z" stroke={paper} stroke-width="2"/>
+    <path d="M-9,-14H9L0,2Z" stroke={parchment} stroke-width="2"/>
     <text
       transform="translate(0 -24) rotate({words_turn})"
       y="5"

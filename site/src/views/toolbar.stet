@@ -22,7 +22,7 @@ pub view Toolbar() {
           aria-label={bore.label}
           data-tip="{bore.label}, {(bore.radius / 2.0).to_fixed(0)} ft wide"
           aria-pressed={brush.bore == bore}
-          disabled={brush.tool.is_stamp()}
+          disabled={not brush.tool.is_brush()}
           on.click={brush.pick_bore(bore)}
         >
           <svg class="bore" viewBox="-22 -22 44 44" aria-hidden="true">
@@ -59,6 +59,7 @@ view ToolIcon(tool: Tool) {
     :dig => <Icon name={icons.pickaxe}/>
     :shaft => <Icon name={icons.ship_wheel}/>
     :pillar => <Icon name={icons.cylinder}/>
+    :move => <Icon name={icons.hand}/>
     :backfill => <Icon name={icons.eraser}/>
   }
 }
