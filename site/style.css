@@ -66,6 +66,8 @@ body { background: var(--coal) }
 #pane { touch-action: none; cursor: crosshair; will-change: transform }
 #pane.tool-move { cursor: grab }
 #pane.panning { cursor: grabbing }
+#pane:focus { outline: none }
+#pane:focus-visible { outline: 2px solid var(--lamp); outline-offset: -2px }
 #pane * { pointer-events: none }
 .cursor { fill: #fff4; stroke-width: 2 }
 .glow { fill: #ffc93c88; stroke: #d98a00; stroke-width: 3; stroke-linejoin: round }
@@ -141,3 +143,10 @@ body { background: var(--coal) }
 @media (prefers-reduced-motion: reduce) {
   .sheave, .cage { transition: none }
 }
+
+/* Help */
+
+.help { width: min(36rem, 92vw); max-width: none }
+.help h2 { outline: none }
+.help li { margin-block: 0.3rem }
+.help dl.shortcuts { display: block; columns: 2 13rem; column-gap: 2rem }

@@ -76,4 +76,7 @@ pub fn cancel() {
   @draft = none
 }
 
-pub fn put_away() { @cursor = none }
+// A stroke that's being drawn with the keys keeps its place when the mouse wanders off.
+pub fn put_away() {
+  if not @is_down { @cursor = none }
+}

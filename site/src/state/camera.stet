@@ -41,4 +41,10 @@ pub fn zoom_by(factor: F64, frame: Point) {
   follow(Motion { x: frame.x / 2.0, y: frame.y / 2.0, scale: factor }, frame)
 }
 
+pub fn keep_in_view(point: Point) {
+  nearest = point.max(@corner + @size * 0.02).min(@corner + @size * 0.98)
+  shift = (point - nearest).over(paper_size)
+  @current = Zoom(scale: @scale, x: @current.x + shift.x, y: @current.y + shift.y)
+}
+
 pub fn reset() { @current = Zoom.new() }

@@ -5,9 +5,11 @@ import vectors { vec2 }
 import extra/zoomable/buttons
 import ../drawing/paper
 import ../drawing/picture { Picture }
+import ../rules/grid { Point }
 import ../rules/plan { Level }
 import ../state/brush
 import ../state/camera
+import ../state/keyboard
 import ../state/pointer
 import ../state/store
 import ./preview { Preview }
@@ -16,8 +18,9 @@ import ./sheet { Sheet }
 live shown_levels: List<Level> = if brush.is_alone { [brush.level] } else { [0, 1, 2, 3] }
 live picture = Picture(store.surveyed, @shown_levels)
 
-fn zoom_by(factor: F64) {
-  if page.rect("#pane") is some(box) { camera.zoom_by(factor, vec2(box.width, box.height)) }
+fn frame() -> Point {
+  box = page.rect("#pane") else panic("the board is always drawn")
+  vec2(box.width, box.height)
 }
 
 pub view Board() {
@@ -38,6 +41,9 @@ pub view Board() {
     </svg>
     <svg
       id="pane"
+      role="application"
+      aria-label="Drawing board. The arrows move the tool, and Space presses it and lifts it."
+      tabindex="0"
       class="tool-{brush.tool.name}"
       class.panning={pointer.is_panning}
       viewBox="{camera.corner.x} {camera.corner.y} {camera.size.x} {camera.size.y}"
@@ -46,6 +52,8 @@ pub view Board() {
       on.pointerup={pointer.lift(event)}
       on.pointercancel={pointer.cancel(event)}
       on.pointerleave={brush.put_away()}
+      on.keydown={keyboard.steer(event, frame())}
+      on.blur={brush.cancel()}
       on.wheel={pointer.wheel(event)}
     >
       <Preview/>
@@ -53,7 +61,7 @@ pub view Board() {
     <buttons.Buttons
       can_zoom_in={camera.can_zoom_in}
       can_zoom_out={camera.can_zoom_out}
-      on.zoom={zoom_by(value)}
+      on.zoom={camera.zoom_by(value, frame())}
     />
   </div>
 }

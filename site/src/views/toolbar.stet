@@ -10,7 +10,12 @@ pub view Toolbar() {
   <div class="toolbar">
     <div class="segmented" role="group" aria-label="Tool">
       for tool in Tool.all {
-        <button aria-pressed={brush.tool == tool} on.click={brush.pick_tool(tool)}>
+        <button
+          data-tip={tool.label}
+          data-tip-keys={tool.name[..1].upper_ascii()}
+          aria-pressed={brush.tool == tool}
+          on.click={brush.pick_tool(tool)}
+        >
           <ToolIcon tool={tool}/>
           <span class="word">{tool.label}</span>
         </button>
