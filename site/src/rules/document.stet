@@ -1,8 +1,13 @@
 // A map as it's saved: the plan, and the words that go with it.
 import json { Json }
+import ./names
 import ./plan { Plan }
+import ./rooms { Tag }
 
-pub data Document { title: Text = "", plan: Plan = Plan {} }
+// It's tied to a tag and not to a number, since numbers change when chambers merge or split.
+pub data Note { tag: Tag, name: Text = "", text: Text = "" }
+
+pub data Document { title: Text = "", plan: Plan = Plan {}, notes: List<Note> = [] }
 
 pub Document is Json
 
@@ -10,4 +15,23 @@ pub const untitled = "Untitled Mine"
 
 pub fn Document.heading(self) -> Text {
   if @title.is_blank() { untitled } else { @title.trim() }
+}
+
+// The note for the chamber that has these tags. If chambers have merged, it has all of their words.
+pub fn Document.note(self, tags: [Tag]) -> Note {
+  found = tags.flat_map(tag => @notes.filter(note => note.tag == tag))
+  Note {
+    tag: tags[0],
+    name: found.map(note => note.name).filter(name => not name.is_empty()).join(" / "),
+    text: found.map(note => note.text).filter(text => not text.is_empty()).join("\n"),
+  }
+}
+
+pub fn Document.set_note(edit self, tags: [Tag], take note: Note) {
+  @notes.retain(other => not tags.has(other.tag))
+  @notes.push(note)
+}
+
+pub fn Note.heading(self) -> Text {
+  if @name.is_blank() { names.chamber_name(@tag) } else { @name.trim() }
 }

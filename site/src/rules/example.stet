@@ -1,11 +1,21 @@
 // The mine that a first visit opens on.
 import math { tau }
 import vectors { vec2 }
-import ./document { Document }
+import ./document { Document, Note }
 import ./grid { Point }
 import ./plan { Bore, Level, Plan, Shaft, Spot, Stroke }
+import ./rooms { Tag }
 
-pub fn document() -> Document { Document { title: "The Old Salt Works", plan: plan() } }
+pub fn document() -> Document {
+  Document {
+    title: "The Old Salt Works",
+    plan: plan(),
+    notes: [
+      note(0, "Forty lamps on forty hooks. One is still warm."),
+      note(4, "Every saint is carved from salt, and every one has been licked."),
+    ],
+  }
+}
 
 fn plan() -> Plan {
   Plan {
@@ -37,6 +47,8 @@ fn plan() -> Plan {
     shafts: [shaft((790, 100), 0, 1), shaft((680, 620), 1, 2)],
   }
 }
+
+fn note(loop_number: Int, text: Str) -> Note { Note { tag: Tag { loop_number, piece: 0 }, text } }
 
 fn point(at: (Int, Int)) -> Point { vec2(F64(at.0), F64(at.1)) }
 

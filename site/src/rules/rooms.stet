@@ -1,4 +1,5 @@
 // Measures the chambers and entrances of a level.
+import json { Json }
 import vectors { vec2 }
 import ./carving { no_loop }
 import ./distance
@@ -10,6 +11,8 @@ import ./regions { Cells }
 // Tells a chamber from all others, and stays the same as more is dug. A chamber has a tag for each
 // loop that opened it. If backfill has split a loop, its pieces are counted in reading order.
 pub data Tag { loop_number: Int, piece: Int }
+
+pub Tag is Json
 
 pub data Chamber {
   level: Level,

@@ -1,11 +1,12 @@
 // The map that's open. It's saved in the browser at each change, and can be undone.
 import storage
 import extra/undo
-import ../rules/document { Document }
+import ../rules/document { Document, Note }
 import ../rules/example
 import ../rules/key { Key }
 import ../rules/key { Key }
 import ../rules/mine { Mine }
+import ../rules/rooms { Tag }
 
 var history = undo.History<Document>.new(max_steps: 200)
 
@@ -21,15 +22,40 @@ pub live drawn = @current.plan
 pub live surveyed = Mine(@drawn)
 pub live listing = Key(@surveyed)
 
+// Something that can be typed in.
+pub type Field = title | name(List<Tag>) | note(List<Tag>)
+
+// The field that made the latest change. More typing there is part of the same step.
+var typing_in: Field? = none
+
 pub fn change(make_change: pure fn(edit Document)) {
   before = copy @saved.value
   @saved.change(it => make_change(edit it))
   if @saved.value != before { @history.record(before) }
+  @typing_in = none
+}
+
+pub fn type_in(field: Field, text: Str) {
+  if @typing_in == field and @history.can_undo() {
+    @saved.change(it => write(edit it, field, text))
+  } else {
+    change(it => write(edit it, field, text))
+    @typing_in = field
+  }
+}
+
+fn write(edit written: Document, field: Field, text: Str) {
+  match field {
+    :title => written.title = text
+    :name(tags) => written.set_note(tags, Note { ..written.note(tags), name: text })
+    :note(tags) => written.set_note(tags, Note { ..written.note(tags), text })
+  }
 }
 
 pub fn undo() {
   var earlier = copy @saved.value
   if @history.undo(edit earlier) { @saved.set(earlier) }
+  @typing_in = none
 }
 
 pub fn redo() {

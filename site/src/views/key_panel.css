@@ -9,7 +9,40 @@
   --faded: #6b5f55;
 }
 
-h2 { margin: 0; font-size: 1.5rem; overflow-wrap: anywhere }
+/* The fields read as part of the page until they're pointed at. */
+input, textarea {
+  width: calc(100% + 0.6rem);
+  height: auto;
+  min-height: 0;
+  margin: 0 -0.3rem;
+  padding: 0 0.3rem;
+  border: 0;
+  border-radius: 3px;
+  background: none;
+  box-shadow: none;
+  color: inherit;
+  font: inherit;
+}
+
+:is(input, textarea):is(:hover, :focus) { background: #fffaf0; box-shadow: 0 0 0 1px #c9bca2 }
+input { font-weight: bold; text-overflow: ellipsis }
+input::placeholder { color: inherit; opacity: 1 }
+input:focus::placeholder { opacity: 0.4 }
+.title { font-size: 1.5rem }
+.name { font-size: 1.1rem }
+
+textarea {
+  display: block;
+  width: calc(100% - 2.1rem);
+  margin: 0.15rem 0 0 2.1rem;
+  color: #54473d;
+  font-size: 0.95rem;
+  font-style: italic;
+  resize: none;
+}
+
+textarea::placeholder { color: #85786b }
+
 .tally { margin: 0.1rem 0 0; padding-bottom: 0.6rem; border-bottom: 3px double var(--ink); color: var(--faded) }
 
 .first-steps { margin: 2.5rem 1rem; color: var(--faded); font-size: 1.05rem; text-align: center }
@@ -17,7 +50,6 @@ h2 { margin: 0; font-size: 1.5rem; overflow-wrap: anywhere }
 
 .entry { padding: 0.65rem 0 0.55rem; border-bottom: 1px solid #d8cdb6; break-inside: avoid }
 .entry header { display: grid; grid-template-columns: 2.4rem minmax(0, 1fr); align-items: center }
-.entry h3 { margin: 0; font-size: 1.1rem }
 .entry h4 { margin: 0; font-size: 1rem }
 .entry small { color: var(--faded); font-size: 0.85rem }
 

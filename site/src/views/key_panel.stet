@@ -1,5 +1,6 @@
 // The key: each chamber's exits, and what's at the ends of each shaft and entrance.
 import icons { Icon }
+import ../rules/document
 import ../rules/key { ChamberEntry, Entry, Line }
 import ../rules/names
 import ../state/spotlight
@@ -8,7 +9,14 @@ import ./ink { bed }
 
 pub view KeyPanel() {
   <aside class="key light" aria-label="Key">
-    <h2>{store.current.heading()}</h2>
+    <input
+      class="title"
+      aria-label="Title"
+      maxlength="60"
+      placeholder={document.untitled}
+      value={store.current.title}
+      on.input={store.type_in(:title, value)}
+    />
     <p class="tally">{store.listing.tally()}</p>
     if store.listing.chambers.is_empty() {
       <div class="first-steps">
@@ -27,6 +35,8 @@ pub view KeyPanel() {
 }
 
 view ChamberCard(chamber: ChamberEntry) {
+  live note = store.current.note(chamber.tags)
+
   <article id="chamber-{chamber.number}" class="entry">
     <header
       on.pointerenter={spotlight.shine_on(chamber.inside)}
@@ -35,7 +45,13 @@ view ChamberCard(chamber: ChamberEntry) {
       <span class="roundel" style.background-color={bed(chamber.inside.level).dark}>
         "{chamber.number}"
       </span>
-      <h3>{names.chamber_name(chamber.tags[0])}</h3>
+      <input
+        class="name"
+        aria-label="Name of chamber {chamber.number}"
+        placeholder={names.chamber_name(@note.tag)}
+        value={@note.name}
+        on.input={store.type_in(:name(chamber.tags), value)}
+      />
       <small>"Level {names.numeral(chamber.inside.level)} · {chamber.size}"</small>
     </header>
     <Exits lines={chamber.lines}/>
@@ -44,6 +60,13 @@ view ChamberCard(chamber: ChamberEntry) {
     } else if chamber.is_cut_off {
       <p class="caution"><Icon name={icons.triangle_alert}/>"No way here from chamber 1."</p>
     }
+    <textarea
+      rows="1"
+      aria-label="Note on chamber {chamber.number}"
+      placeholder="Add a note…"
+      value={@note.text}
+      on.input={store.type_in(:note(chamber.tags), value)}
+    ></textarea>
   </article>
 }
 
