@@ -1,18 +1,16 @@
+import widgets/dialog
 import widgets/toasts
 import widgets/tooltips
 import ./state/brush
 import ./state/keyboard
 import ./views/board { Board }
-import ./views/help { HelpButton }
 import ./views/key_panel { KeyPanel }
+import ./views/masthead { Masthead }
 import ./views/toolbar { Depths, Toolbar }
 
 view Page() {
   <div class="app dark" on.keydown={keyboard.run_shortcut(event)}>
-    <header class="masthead">
-      <h1>"Salt Mine " <em>"Map Brush"</em></h1>
-      <HelpButton/>
-    </header>
+    <Masthead/>
     <main class="desk">
       <Toolbar/>
       <Depths/>
@@ -20,6 +18,7 @@ view Page() {
       <p class="hint">{brush.tool.hint}</p>
     </main>
     <KeyPanel/>
+    <dialog.ConfirmDialog/>
     <toasts.ToastList/>
     <tooltips.Tooltips/>
   </div>

@@ -7,7 +7,8 @@ import ./rooms { Tag }
 // It's tied to a tag and not to a number, since numbers change when chambers merge or split.
 pub data Note { tag: Tag, name: Text = "", text: Text = "" }
 
-pub data Document { title: Text = "", plan: Plan = Plan {}, notes: List<Note> = [] }
+// The plan has no default, so that some other JSON file isn't opened as an empty map.
+pub data Document { title: Text = "", plan: Plan, notes: List<Note> = [] }
 
 pub Document is Json
 

@@ -23,6 +23,13 @@ pub data ChamberEntry {
   lines: List<Line>,
 }
 
+pub fn ChamberEntry.measurements(self) -> Text { "Level {numeral(@inside.level)} · {@size}" }
+
+pub fn ChamberEntry.caution(self) -> Str? {
+  if @lines.is_empty() { return "No exits." }
+  if @is_cut_off { "No way here from chamber 1." } else { none }
+}
+
 pub data Entry { key title: Text, lines: List<Line> }
 
 pub data Key { chambers: List<ChamberEntry>, shafts: List<Entry>, entrances: List<Entry> }

@@ -42,6 +42,13 @@ pub fn pick_tool(next: Tool) {
   @tool = next
 }
 
+// A fresh map starts at the top, with the pick in hand.
+pub fn start_over() {
+  pick_tool(:dig)
+  @level = 0
+  @is_alone = false
+}
+
 pub fn pick_level(next: Level) { @level = next }
 pub fn pick_bore(next: Bore) { @bore = next }
 pub fn show_alone(is_wanted: Bool) { @is_alone = is_wanted }

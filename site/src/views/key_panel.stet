@@ -52,13 +52,11 @@ view ChamberCard(chamber: ChamberEntry) {
         value={@note.name}
         on.input={store.type_in(:name(chamber.tags), value)}
       />
-      <small>"Level {names.numeral(chamber.inside.level)} · {chamber.size}"</small>
+      <small>{chamber.measurements()}</small>
     </header>
     <Exits lines={chamber.lines}/>
-    if chamber.lines.is_empty() {
-      <p class="caution"><Icon name={icons.triangle_alert}/>"No exits."</p>
-    } else if chamber.is_cut_off {
-      <p class="caution"><Icon name={icons.triangle_alert}/>"No way here from chamber 1."</p>
+    if chamber.caution() is some(caution) {
+      <p class="caution"><Icon name={icons.triangle_alert}/>{caution}</p>
     }
     <textarea
       rows="1"

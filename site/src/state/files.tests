@@ -1,0 +1,103 @@
+import test_tabs { css, open_tab }
+import ../hands { draw, numbers, open_with, square }
+import ../rules/sketches { line, ring, shaft }
+
+with test_tabs
+
+fn small_mine() -> Plan {
+  Plan {
+    strokes: [
+      ring(0, 200, 300, 48),
+      line(0, [(200, 300), (500, 300)]),
+      ring(1, 500, 300, 48),
+      ring(1, 800, 300, 48),
+    ],
+    shafts: [shaft(500, 300, 0, 1)],
+  }
+}
+
+test "the example is cleared at once, but a person's own map only after asking" {
+  tab = open_tab("/")
+  tab.click("Level III")
+  tab.click("New map")
+  expect numbers(tab).is_empty() and tab.attribute("Level I", "aria-pressed") == "true"
+
+  draw(tab, square(200, 300, 50))
+  tab.click("Example")
+  tab.click("Cancel")
+  expect numbers(tab) == ["1"]
+  tab.click("Example")
+  tab.click("Replace")
+  expect numbers(tab).size == 7
+  tab.click("Undo")
+  expect numbers(tab) == ["1"]
+}
+
+test "a saved file opens as the same map in another browser" {
+  tab = open_with(small_mine())
+  tab.type("Title", "Grimm's Pit")
+  tab.type("Note on chamber 2", "Bats.")
+  tab.click("Save")
+  tab.click("File to open here later")
+  [saved] = tab.downloads() else panic("there should be one download")
+  expect saved.name == "Grimm's Pit.json"
+
+  other = open_tab("/", browser: "laptop")
+  other.add_file("pit.json", "application/json", saved.body)
+  other.type(css("input[type=file]"), "pit.json")
+  expect other.screen() == tab.screen()
+}
+
+test "a file that isn't a map is refused, and the map is kept" {
+  tab = open_with(small_mine())
+  upside_down = `{"plan":{"shafts":[{"cell":5000,"upper":2,"lower":1}]}}`
+  tab.add_file(
+    "odd.json",
+    "application/json",
+    each("", "not JSON", `{"name":"x"}`, upside_down).bytes,
+  )
+  tab.type(css("input[type=file]"), "odd.json")
+  expect tab.is_visible("odd.json isn't a map that was saved from this page.")
+  expect numbers(tab).size == 3
+}
+
+test "the key is copied as text" {
+  tab = open_with(small_mine())
+  tab.type("Name of chamber 2", "Crypt")
+  tab.type("Note on chamber 2", "Bats.")
+  tab.click("Save")
+  tab.click("Copy the key as text")
+  expect tab.copied() == """
+    Untitled Mine
+    3 chambers · 1 shaft · 0 entrances
+
+    1. Lamp Room (Level I · 30 × 30 ft)
+    - E: Tunnel to shaft A (down to 2)
+
+    2. Crypt (Level II · 30 × 30 ft)
+    - Shaft A: Up to level I: tunnel to 1
+    Bats.
+
+    3. Pony Stables (Level II · 30 × 30 ft)
+    No exits.
+
+    Shaft A
+    - Level I: Tunnel to 1
+    - Level II: Straight into 2
+
+    """
+}
+
+test "the map downloads whole, even while it's zoomed" {
+  tab = open_with(small_mine())
+  tab.type("Title", "Salt & <Pepper>")
+  tab.click("Zoom in")
+  tab.click("Save")
+  tab.click("Picture of the map (SVG)")
+
+  svg = tab.downloads()[0].text()
+  expect svg.contains(`xmlns="http://www.w3.org/2000/svg"`)
+    and svg.contains(`viewBox="-40 -40 1160 876"`)
+  expect svg.contains(tab.attribute(css(".level-1 .floor"), "d") else "no floor")
+  expect svg.contains("Salt &amp; &lt;Pepper&gt;")
+}
