@@ -47,7 +47,11 @@ body { background: var(--coal) }
 
 .toolbar { grid-area: toolbar; display: flex; flex-wrap: wrap; align-items: center; gap: 0.5rem 0.75rem }
 .toolbar .segmented button[aria-pressed="true"] { background: var(--paper); color: var(--ink) }
-.history { display: flex; margin-inline-start: auto }
+.zoom { margin-inline-start: auto }
+.zoom > * { position: static }
+.zoom button { border: 0; background: none; box-shadow: none }
+.zoom button:hover:enabled { background: var(--seam) }
+.history { display: flex }
 .bore { width: 1.2rem; height: 1.2rem; fill: currentColor }
 
 .hint {
@@ -150,3 +154,44 @@ body { background: var(--coal) }
 .help h2 { outline: none }
 .help li { margin-block: 0.3rem }
 .help dl.shortcuts { display: block; columns: 2 13rem; column-gap: 2rem }
+
+/* On a narrow screen, the levels go in a row and the key goes below the map. */
+
+@media screen and (max-width: 1240px) {
+  .toolbar button:not([aria-pressed="true"]) .word { position: absolute; clip-path: inset(50%); width: 1px; overflow: hidden }
+}
+
+@media screen and (max-width: 860px) {
+  .app { grid-template: "masthead" "desk" "key" / minmax(0, 1fr); height: auto; min-height: 100dvh }
+  .desk { grid-template: "depths" "toolbar" "board" "hint" / minmax(0, 1fr); padding: 0.6rem 0.5rem }
+  .board { aspect-ratio: 1160 / 876 }
+
+  .depths { flex-direction: row; gap: 0.6rem }
+  .headframe, .cage { display: none }
+  .strata { flex: 1; grid-auto-flow: column; grid-auto-columns: 1fr; gap: 2px; border: 0 }
+  .strata button { padding: 0.3rem 0; background-image: none; border-radius: 4px }
+  .strata strong { font-size: 1.15rem }
+  .depths .alone { margin: 0; justify-content: center }
+}
+
+@media screen and (max-width: 720px) {
+  .masthead { gap: 0; padding-inline: 0.5rem }
+  .masthead h1 { font-size: 1rem; line-height: 1.05 }
+  .masthead h1 em { display: block }
+  .zoom { margin-inline: 0 auto }
+  .masthead button, .toolbar .segmented button { padding-inline: 0.6rem }
+  .masthead .word { position: absolute; clip-path: inset(50%); width: 1px; overflow: hidden }
+}
+
+/* On paper, the map has the first page, and the key follows. */
+
+@page { size: landscape; margin: 10mm }
+
+@media print {
+  :root, body, .app, .desk { display: block; height: auto; padding: 0; background: none }
+  .masthead, .toolbar, .depths, .hint, .board > :not(.paper) { display: none }
+  .board { break-after: page }
+  .board > .paper { position: static; display: block; height: 185mm }
+  .zoomed { transform: none }
+  .parchment { fill: white }
+}

@@ -102,3 +102,21 @@ test "two tabs keep each other's strokes, and Undo can't erase the other's" {
   draw(second, square(500, 300, 50))
   expect numbers(first) == ["1", "2"] and first.is_disabled("Undo")
 }
+
+test "a printout has the whole map and the key's words, and no controls" {
+  tab = open_tab("/")
+  tab.type("Name of chamber 1", "Porch")
+  tab.click("Zoom in")
+  tab.set_printing(true)
+  expect tab.texts(css("#chamber-1 .printed"))
+    == ["Porch", "Forty lamps on forty hooks. One is still warm."]
+  expect tab.texts(css("button")).is_empty()
+  expect tab.bounding_box(css(".parchment")).width <= tab.bounding_box(css(".paper")).width
+}
+
+test "the page fits a phone and a tablet" {
+  tab = open_tab("/")
+  tab.resize(each(340, 390, 768, 900), 800)
+  expect not tab.overflows_horizontally(css("html"))
+    and not tab.overflows_horizontally(css(".masthead"))
+}

@@ -58,6 +58,11 @@ pub view Board() {
     >
       <Preview/>
     </svg>
+  </div>
+}
+
+pub view ZoomButtons() {
+  <div class="zoom">
     <buttons.Buttons
       can_zoom_in={camera.can_zoom_in}
       can_zoom_out={camera.can_zoom_out}

@@ -81,3 +81,13 @@ textarea::placeholder { color: #85786b }
   text-transform: uppercase;
   break-after: avoid;
 }
+
+/* A field would cut a long name short, so paper gets plain text. */
+.printed { display: none }
+
+@media print {
+  .key { overflow: visible; padding: 0; background: none; columns: 3; column-gap: 8mm }
+  input, textarea, .first-steps { display: none }
+  .printed { display: block; margin: 0; overflow-wrap: anywhere }
+  p.printed { margin: 0.2rem 0 0 2.4rem; font-style: italic; white-space: pre-line }
+}

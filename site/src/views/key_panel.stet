@@ -17,6 +17,7 @@ pub view KeyPanel() {
       value={store.current.title}
       on.input={store.type_in(:title, value)}
     />
+    <h2 class="title printed">{store.current.heading()}</h2>
     <p class="tally">{store.listing.tally()}</p>
     if store.listing.chambers.is_empty() {
       <div class="first-steps">
@@ -52,6 +53,7 @@ view ChamberCard(chamber: ChamberEntry) {
         value={@note.name}
         on.input={store.type_in(:name(chamber.tags), value)}
       />
+      <h3 class="name printed">{@note.heading()}</h3>
       <small>{chamber.measurements()}</small>
     </header>
     <Exits lines={chamber.lines}/>
@@ -65,6 +67,7 @@ view ChamberCard(chamber: ChamberEntry) {
       value={@note.text}
       on.input={store.type_in(:note(chamber.tags), value)}
     ></textarea>
+    if not @note.text.is_blank() { <p class="printed">{@note.text}</p> }
   </article>
 }
 

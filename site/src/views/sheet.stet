@@ -26,6 +26,7 @@ pub view Sheet(picture: Picture, title: Str) {
       </pattern>
     </defs>
     <rect
+      class="parchment"
       x={-paper.margin}
       y={-paper.margin}
       width={paper.width}

@@ -4,6 +4,7 @@ import ../rules/names
 import ../rules/plan { Bore, level_count }
 import ../state/brush { Tool }
 import ../state/store
+import ./board { ZoomButtons }
 import ./ink { bed }
 
 pub view Toolbar() {
@@ -36,6 +37,7 @@ pub view Toolbar() {
         </button>
       }
     </div>
+    <ZoomButtons/>
     <div class="history">
       <button
         class="ghost icon"
