@@ -9,8 +9,8 @@ pub data Number { key number: Int, level: Level, at: Point, is_hidden: Bool }
 
 pub data Wheel { key letter: Text, levels: Text, at: Point, tag_at: Point, is_hidden: Bool }
 
-// The name is written in the margin, along the sheet's edge.
-pub data Sign { key name: Text, level: Level, at: Point, side: grid.Side }
+// It's written in the margin, along the sheet's edge.
+pub data Sign { words: Text, level: Level, at: Point, side: grid.Side }
 
 // How much a label at this point would crowd the others, each of which wants this much room.
 fn crowding(point: Point, others: [Point], room: F64) -> F64 {
@@ -92,17 +92,28 @@ fn tag_point(scene: Scene, wheel: Point, taken: [Point]) -> Point {
   }) else wheel
 }
 
+// A sign with no room for its whole name has just its letter, and moves along if it must.
 pub fn place_signs(scene: Scene) -> List<Sign> {
+  entrances = scene.mine.entrances
   var signs = List<Sign>()
-  for i, entrance in scene.mine.entrances {
+  for i, entrance in entrances {
     if not scene.levels.has(entrance.level) { continue }
-    name = names.capitalized(names.entrance_name(scene.mine.entrances, i))
-    signs.push(Sign {
-      name,
-      level: entrance.level,
-      at: center(entrance.middle),
-      side: entrance.side,
-    })
+
+    (side, at) = (entrance.side, center(entrance.middle))
+    is_crowded =
+      entrances.count(it => it.side == side and (center(it.middle) - at).length() < 130.0) > 1
+    words = match names.entrance_letter(entrances, i) {
+      some(letter) if is_crowded => letter
+      else => names.capitalized(names.entrance_name(entrances, i))
+    }
+
+    along = if side is :north | :south { vec2(14.0, 0.0) } else { vec2(0.0, 14.0) }
+    var free = at
+    while signs.any(sign => sign.side == side and (sign.at - free).length() < 14.0) {
+      free = free + along
+    }
+
+    signs.push(Sign { words, level: entrance.level, at: free, side })
   }
 
   signs

@@ -30,3 +30,10 @@ test "stacked chambers and their shaft don't print on top of each other" {
   expect picture.wheels.map(it => (it.letter, it.levels, it.at))
     == [("A", "I–II", vec2(300.0, 300.0))]
 }
+
+test "entrances that are close together are signed by their letters, side by side" {
+  strokes = [(0, 100), (0, 400), (1, 400)].map(((level, y)) => line(level, [(-30, y), (100, y)]))
+  signs = picture_of(Plan { strokes }).signs
+  expect signs.map(it => (it.words, it.at.y))
+    == [("West entrance a", 100.0), ("b", 400.0), ("c", 414.0)]
+}

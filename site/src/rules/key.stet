@@ -27,7 +27,7 @@ pub fn ChamberEntry.measurements(self) -> Text { "Level {numeral(@inside.level)}
 
 pub fn ChamberEntry.caution(self) -> Str? {
   if @lines.is_empty() { return "No exits." }
-  if @is_cut_off { "No way here from chamber 1." } else { none }
+  if @is_cut_off { "Not connected to chamber 1." } else { none }
 }
 
 pub data Entry { key title: Text, lines: List<Line> }

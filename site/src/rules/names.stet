@@ -17,12 +17,17 @@ pub fn shaft_letter(index: Size) -> Text {
   if index < 26 { last } else { shaft_letter(index / 26 - 1) + last }
 }
 
-// "west entrance", or "west entrance b" where that side has several.
-pub fn entrance_name(entrances: [Entrance], index: Size) -> Text {
+// Entrances have small letters, but only on a side that has several.
+pub fn entrance_letter(entrances: [Entrance], index: Size) -> Text? {
   side = entrances[index].side
-  if entrances.count(it => it.side == side) == 1 { return "{side.name} entrance" }
-  earlier = entrances[..index].count(it => it.side == side)
-  "{side.name} entrance {shaft_letter(earlier).lower_ascii()}"
+  if entrances.count(it => it.side == side) == 1 { return none }
+  shaft_letter(entrances[..index].count(it => it.side == side)).lower_ascii()
+}
+
+// Such as "west entrance" or "west entrance b".
+pub fn entrance_name(entrances: [Entrance], index: Size) -> Text {
+  name = "{entrances[index].side.name} entrance"
+  if entrance_letter(entrances, index) is some(letter) { "{name} {letter}" } else { name }
 }
 
 pub fn capitalized(words: Str) -> Text {

@@ -36,7 +36,7 @@ test "the key follows the digging" {
 
   draw(tab, [(600, 300), (400, 300)])
   expect exits(tab, 2) == ["W Dead end"]
-  expect tab.texts(css("#chamber-2 .caution")) == ["No way here from chamber 1."]
+  expect tab.texts(css("#chamber-2 .caution")) == ["Not connected to chamber 1."]
 
   draw(tab, [(400, 300), (200, 300)])
   expect exits(tab, 1) == ["E Tunnel to 2"] and exits(tab, 2) == ["W Tunnel to 1"]

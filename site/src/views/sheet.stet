@@ -40,7 +40,7 @@ pub view Sheet(picture: Picture, title: Str) {
       for storey in picture.storeys { <Floor storey={storey}/> }
       for storey in picture.storeys { <Dashes storey={storey}/> }
     </g>
-    for sign in picture.signs { <EntranceSign sign={sign}/> }
+    for i, sign in picture.signs key i { <EntranceSign sign={sign}/> }
     for wheel in picture.wheels { <WindingWheel wheel={wheel}/> }
     for number in picture.numbers { <ChamberNumber number={number}/> }
   </svg>

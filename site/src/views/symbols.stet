@@ -90,7 +90,7 @@ pub view EntranceSign(sign: Sign) {
       font-size="16"
       font-style="italic"
     >
-      {sign.name}
+      {sign.words}
     </text>
   </g>
 }
