@@ -1,5 +1,6 @@
 import ../rules/carving { landing_radius }
-import ../rules/grid { Cell, Point }
+import ../rules/grid { Cell, Point, beside }
+import ../rules/layer { Layer }
 import ../rules/mine { Mine }
 import ../rules/plan { Level }
 
@@ -16,9 +17,16 @@ pub fn Scene.hides_wall(self, level: Level, point: Point) -> Bool {
   cell = grid.nearest_cell(point)
   @levels.any(
     above => above < level
-      and @mine.layer(above).is_floor(cell)
+      and spans(@mine.layer(above), cell)
       and not @is_landing(above, level, point)
   )
+}
+
+// A wall of one cell, with floor on both sides, is too thin for anything to show through.
+fn spans(layer: Layer, cell: Cell) -> Bool {
+  layer.is_floor(cell)
+    or (layer.is_floor(beside(cell, :west)) and layer.is_floor(beside(cell, :east)))
+    or (layer.is_floor(beside(cell, :north)) and layer.is_floor(beside(cell, :south)))
 }
 
 fn Scene.is_landing(self, upper: Level, lower: Level, point: Point) -> Bool {

@@ -58,15 +58,23 @@ fn step(inside: [Bool], cell: Cell, side: Side) -> Cell? {
 
 fn turned(side: Side, quarters: Int) -> Side { Side.all[(Int(side) + quarters) % 4] }
 
-// Across a doorway there's no wall to follow, so the cells' staircase is smoothed instead.
+// An outline keeps this share of a cell away from the centers on both sides of it.
+const leeway = 0.15
+
+fn Face.point(self, share: F64) -> Point { grid.beyond(@cell, @side, F64(cell_size) * share) }
+
+// Across a doorway there's no wall to follow, so the cells' staircase is smoothed instead. Each
+// point only slides between its two cells, so the line can't stray into a neighbor.
 fn round_off_doorways(layer: Layer, faces: [Face]) -> List<Point> {
-  var points =
-    faces.map(face => grid.beyond(face.cell, face.side, F64(cell_size) * reach(layer, face)))
-  for _ in 0..4 {
+  var points = faces.map(face => face.point(reach(layer, face)))
+  for _ in 0..6 {
     for i, face in faces {
-      if not layer.is_floor(beside(face.cell, face.side)) { continue }
-      (before, after) = (points[(i + points.size - 1) % points.size], points[(i + 1) % points.size])
-      points[i] = points[i].mix(before.mix(after, 0.5), 0.5)
+      next = beside(face.cell, face.side)
+      if next == face.cell or not layer.is_floor(next) { continue }
+      between = points[(i + points.size - 1) % points.size].mix(points[(i + 1) % points.size], 0.5)
+      outward = face.point(1.0) - face.point(0.0)
+      share = (between - face.point(0.0)).dot(outward) / outward.length_squared()
+      points[i] = face.point(share.clamp(leeway, 1.0 - leeway))
     }
   }
 
@@ -82,7 +90,7 @@ fn reach(layer: Layer, face: Face) -> F64 {
   is_narrow = not layer.is_floor(beside(face.cell, turned(face.side, 2)))
   (here, there) = (layer.carving.openness[face.cell], layer.carving.openness[next])
   share = if here > 0.0 and there <= 0.0 { here / (here - there) } else { 0.5 }
-  share.clamp(if is_narrow { 0.6 } else { 0.15 }, 0.85)
+  share.clamp(if is_narrow { 0.6 } else { leeway }, 1.0 - leeway)
 }
 
 // The stretches of an outline that are hidden. Each runs one point past the cover at both ends, so

@@ -35,7 +35,7 @@ pub data Entry { key title: Text, lines: List<Line> }
 pub data Key { chambers: List<ChamberEntry>, shafts: List<Entry>, entrances: List<Entry> }
 
 pub fn Key.new(mine: Mine) -> Key {
-  joined = mine.chambers.first().map(first => mine.reachable_from(first)) else Set()
+  joined = if mine.chambers.is_empty() { Set() } else { mine.reachable_from(mine.chambers[0]) }
   chambers = List.filled_by(mine.chambers.size, i => {
     chamber = mine.chambers[i]
     (across, down) = chamber.feet()

@@ -2,7 +2,7 @@
 // this, a loop that overshot its start would have an exit that nobody meant.
 import ./distance
 import ./doorways
-import ./grid { Cell, cell_count }
+import ./grid { Cell, Side, beside, cell_count }
 import ./regions { Cells, Ground, Regions }
 
 // A region with fewer cells than this is a crumb.
@@ -12,8 +12,9 @@ const least_chamber_cells = 30
 // A dead end that goes no further than this from a chamber, in map units, is part of the chamber.
 const alcove_depth = 24
 
-pub fn tidy(ground: Cells<Ground>) -> Regions {
-  Regions(settle_dead_ends(Regions(clear_crumbs(Regions(ground)))))
+pub fn tidy(take ground: Cells<Ground>) -> Regions {
+  cleared = close_pinches(clear_crumbs(Regions(ground)))
+  Regions(settle_dead_ends(Regions(cleared)))
 }
 
 // A crumb of rock is dug away, and what's left of a backfilled chamber becomes tunnel.
@@ -31,11 +32,36 @@ fn clear_crumbs(level: Regions) -> Cells<Ground> {
   })
 }
 
+// Where a tunnel grazes a chamber, two of its cells may meet only at a corner. That would be drawn
+// as a way past the chamber and not listed as one, so the chamber takes over one of the cells.
+fn close_pinches(take ground: Cells<Ground>) -> Cells<Ground> {
+  var has_changed = true
+  while has_changed {
+    has_changed = false
+    for cell in 0..cell_count {
+      if ground[cell] == :tunnel
+          and (is_pinched(ground, cell, :west) or is_pinched(ground, cell, :east)) {
+        ground[cell] = :chamber
+        has_changed = true
+      }
+    }
+  }
+
+  ground
+}
+
+fn is_pinched(ground: Cells<Ground>, cell: Cell, side: Side) -> Bool {
+  below = beside(cell, :south)
+  between = (ground[below], ground[beside(cell, side)])
+  ground[beside(below, side)] == :tunnel
+    and between is (:chamber, :rock) | (:rock, :chamber) | (:chamber, :chamber)
+}
+
 // An alcove joins its chamber, and a sealed crumb of floor is filled in.
 fn settle_dead_ends(level: Regions) -> Cells<Ground> {
   openings = doorways.find(level)
   from_chamber = distance.to_nearest(cell => level.ground[cell] == :chamber)
-  var ground = level.ground
+  var ground = copy level.ground
   for seed, cells in level.floors() {
     neighbors = Set.of(openings.filter(doorway => doorway.from == seed).map(doorway => doorway.to))
     kind = level.ground[seed]

@@ -23,3 +23,17 @@ test "a crumb of rock is dug away, and a sealed crumb of floor is filled in" {
   ground[cell_at(0, 30)] = :entrance
   expect tidy(ground).ground == tidied([ring(0, 300, 300, 80)])
 }
+
+test "two tunnels that meet at a corner on a chamber's rim are parted by the chamber" {
+  var ground = List.filled(cell_count, Ground.rock)
+  for x in 10..20 {
+    for y in 10..20 { ground[cell_at(x, y)] = :chamber }
+  }
+
+  for along in 0..10 {
+    ground[cell_at(19, 9 - along / 2)] = :tunnel
+    ground[cell_at(20 + along, 10)] = :tunnel
+  }
+
+  expect tidy(ground).ground[cell_at(19, 9)] == :chamber
+}

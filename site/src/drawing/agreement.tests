@@ -1,0 +1,158 @@
+// Scribbles mines at random, and checks the brief's rules on the finished picture and the key's
+// words.
+import math { tau }
+import random { Rng }
+import vectors { vec2 }
+import ../rules/grid { Point }
+import ../rules/key { Key, Line }
+import ../rules/mine { Mine }
+import ../rules/moves
+import ../rules/plan { Bore, Level, Plan, Spot, Stroke }
+import ./picture { Picture, Storey }
+import ./reader { Reading, Walk, lines_in }
+
+// The last two found bugs: a tunnel that grazed a chamber, and a wall beneath a very thin one.
+const seeds: List<Int> = List.filled_by(60, seed => seed) + [74, 3924]
+
+fn anywhere(edit rng: Rng) -> Point {
+  keep_in(vec2(rng.float() * F64(reader.width), rng.float() * F64(reader.height)))
+}
+
+fn keep_in(point: Point) -> Point {
+  point.max(vec2(35.0, 35.0)).min(vec2(F64(reader.width - 35), F64(reader.height - 35)))
+}
+
+// Some of these curl into loops, and some wander.
+fn scribble(edit rng: Rng) -> Stroke {
+  curl = if rng.chance(0.45) { 0.22 + 0.25 * rng.float() } else { 0.0 }
+  var at = anywhere(edit rng), heading = rng.float() * tau, spots = List<Spot>()
+  for _ in 0..rng.between(15, 45) {
+    spots.push(Spot.near(at))
+    heading += curl + 0.5 * (rng.float() - 0.5)
+    at = keep_in(at + vec2(heading.cos(), heading.sin()) * 12.0)
+  }
+
+  work = if rng.chance(0.15) { plan.Work.backfill } else { plan.Work.dig }
+  Stroke { level: rng.below(3), work, bore: Bore.all[rng.below(3)], spots }
+}
+
+fn random_mine(seed: Int) -> Mine {
+  var rng = random.new(seed), drawn = Plan {}
+  for _ in 0..30 { moves.make(edit drawn, :draw(scribble(edit rng))) }
+
+  for _ in 0..4 {
+    move = moves.with_shaft_tool(Mine(drawn), rng.below(3), anywhere(edit rng))
+    moves.make(edit drawn, move)
+  }
+
+  // These are wished for with no care at all, as in a file that was edited by hand.
+  for _ in 0..400 {
+    drawn.raised.push(plan.Footing {
+      level: rng.below(3),
+      cell: grid.nearest_cell(anywhere(edit rng)),
+    })
+  }
+
+  Mine(drawn)
+}
+
+// The chambers and shafts that the lines name on their own level, such as "3" and "A".
+fn named_in(lines: [Line]) -> List<Text> {
+  var named = Set<Text>()
+  for line in lines {
+    if line.label.strip_prefix("Shaft ") is some(letter) {
+      named.add(letter)
+      continue
+    }
+
+    var previous = "", is_aside = false
+    for word in line.words.replace(",", "").split(' ') {
+      is_aside = is_aside or word.starts_with("(")
+      is_number = word.to_int() is not none and previous is "to" | "into" | "and" | "number"
+      if not is_aside and (is_number or previous == "shaft") { named.add(word) }
+      is_aside = is_aside and not word.ends_with(")")
+      previous = if is_number { "number" } else { word }
+    }
+  }
+
+  named.keys().sorted()
+}
+
+// What someone comes to on the picture. A shaft that's inside another chamber doesn't count.
+fn found_by(walk: Walk, level: Level, reading: Reading, picture: Picture) -> List<Text> {
+  numeral = ["I", "II", "III", "IV"][level]
+  numbers = picture.numbers.filter(
+    it => it.level == level and walk.reaches(it.at) and not walk.starts_with(it.at)
+  )
+  wheels = picture.wheels.filter(
+    it => it.levels.split_text("–").list().has(numeral)
+      and walk.reaches(it.at)
+      and (walk.starts_with(it.at) or not reading.is_chamber(it.at))
+  )
+  (numbers.map(it => "{it.number}") + wheels.map(it => it.letter)).sorted()
+}
+
+test "the key names just the places that one can walk to on the picture, pillars and all" {
+  set_time_limit(5m)
+  mine = random_mine(seeds[each(0..seeds.size)])
+  (picture, listing) = (Picture(mine, [0, 1, 2, 3]), Key(mine))
+  for storey in picture.storeys {
+    reading = Reading(storey)
+    for number in picture.numbers.filter(it => it.level == storey.level) {
+      found = found_by(reading.walk_from(number.at), storey.level, reading, picture)
+      expect named_in(listing.chambers[number.number - 1].lines) == found
+    }
+
+    for i, wheel in picture.wheels {
+      line = listing.shafts[i].lines.first_where(it => it.lead.level == storey.level) else continue
+      walk = reading.walk_from(wheel.at)
+      found = if reading.is_chamber(wheel.at) {
+        picture.numbers
+          .filter(it => it.level == storey.level and walk.starts_with(it.at))
+          .map(it => "{it.number}")
+      } else {
+        found_by(walk, storey.level, reading, picture).filter(name => name != wheel.letter)
+      }
+
+      expect named_in([line]) == found
+    }
+  }
+}
+
+// A wall within this distance of the edge of a higher floor may be drawn either way.
+const doubt = 8.0
+
+fn is_deep_under(floor: Reading, point: Point) -> Bool {
+  surroundings(point).all(it => floor.is_floor(it))
+}
+
+fn is_near(floor: Reading, point: Point) -> Bool {
+  surroundings(point).any(it => floor.is_floor(it))
+}
+
+fn surroundings(point: Point) -> List<Point> {
+  List.filled_by(49, i => point + vec2(F64(i % 7 - 3), F64(i / 7 - 3)) * (doubt / 3.0))
+}
+
+test "a wall is dashed where a higher floor covers it, and nowhere else" {
+  set_time_limit(5m)
+  picture = Picture(random_mine(seeds[each(0..seeds.size)]), [0, 1, 2, 3])
+  for i, storey in picture.storeys {
+    above = picture.storeys[i + 1..].map(it => Reading(Storey { ..it, pillars: [] }))
+    dashed = lines_in(storey.hidden_walls).flat_map(line => line)
+    for point in dashed { expect above.any(floor => is_near(floor, point)) }
+    for point in lines_in(storey.floor).flat_map(line => line) {
+      is_landing = picture.wheels.any(wheel => (wheel.at - point).length() < 24.1)
+      if not is_landing and above.any(floor => is_deep_under(floor, point)) {
+        expect dashed.has(point)
+      }
+    }
+  }
+}
+
+test "the random mines have plenty to check" {
+  set_time_limit(5m)
+  sample = List.filled_by(10, seed => random_mine(seed))
+  expect sample.sum(mine => Key(mine).chambers.sum(it => named_in(it.lines).size)) > 30
+  expect sample.sum(mine => mine.pillars.sum(level => level.size)) > 30
+}

@@ -1,0 +1,112 @@
+// Reads a finished picture as a person would, knowing nothing of cells, regions or doorways. It
+// paints the SVG paths onto pixels much finer than the survey's cells, and walks on those.
+import vectors { vec2 }
+import ../rules/grid { Point }
+import ./picture { Storey }
+
+// Only the sheet's top left corner is read, which is where the random mines are dug.
+pub const width = 640
+pub const height = 440
+
+const pixel = 1.25
+const across = width * 4 / 5
+const down = height * 4 / 5
+
+// A pillar's radius, and a foot more, so that a gap nobody could squeeze through counts as shut.
+const pillar_reach = 10.5
+
+type Paint = rock | tunnel | chamber
+
+pub type Reading { paint: List<Paint> }
+
+pub fn lines_in(path: Str) -> List<List<Point>> {
+  lines = path.replace("Z", "").split('M').list().filter(line => not line.is_empty())
+  lines.map(line => line.split(' ').list().map(pair => {
+    (x, y) = pair.cut(',')
+    vec2(x.to_float() else panic("no x"), y?.to_float() else panic("no y"))
+  }))
+}
+
+pub fn Reading.new(storey: Storey) -> Reading {
+  var paint = List.filled(across * down, Paint.rock)
+  fill(edit paint, lines_in(storey.floor), :tunnel)
+  fill(edit paint, lines_in(storey.chambers), :chamber)
+  for at in storey.pillars {
+    disc = List.filled_by(
+      16,
+      i => at + vec2((F64(i) * 0.3927).cos(), (F64(i) * 0.3927).sin()) * pillar_reach,
+    )
+    fill(edit paint, [disc], :rock)
+  }
+
+  Reading { paint }
+}
+
+fn fill(edit paint: List<Paint>, outlines: [List<Point>], color: Paint) {
+  var crossings = List.filled(down, List<F64>())
+  for outline in outlines {
+    for i, from in outline {
+      to = outline[(i + 1) % outline.size]
+      for y in first_pixel(min(from.y, to.y), down)..first_pixel(max(from.y, to.y), down) {
+        crossings[y].push(from.mix(to, (position(y) - from.y) / (to.y - from.y)).x)
+      }
+    }
+  }
+
+  for y, row in crossings {
+    edges = row.map(x => first_pixel(x, across)).sorted()
+    for pair in edges.chunks(2) {
+      paint[y * across + pair[0]..y * across + pair[1]].fill(color)
+    }
+  }
+}
+
+// Pixels are a hair off the cells' centers, so that none lies exactly on a line.
+fn position(index: Int) -> F64 { F64(index) * pixel + 0.013 }
+
+fn first_pixel(length: F64, count: Int) -> Int {
+  ((length - 0.013) / pixel).ceil().to_int_clamped(0, count)
+}
+
+fn pixel_at(point: Point) -> Int {
+  (point.y / pixel).round().to_int_clamped(0, down - 1) * across
+    + (point.x / pixel).round().to_int_clamped(0, across - 1)
+}
+
+pub fn Reading.is_floor(self, point: Point) -> Bool { @paint[pixel_at(point)] != :rock }
+
+pub fn Reading.is_chamber(self, point: Point) -> Bool { @paint[pixel_at(point)] == :chamber }
+
+// Where someone gets to by walking every way from one spot, and stopping in the first new chamber.
+pub type Walk { own_chamber: List<Bool>, reached: List<Bool> }
+
+pub fn Reading.walk_from(self, start: Point) -> Walk {
+  own_chamber =
+    flood(pixel_at(start), (from, to) => @paint[from] == :chamber and @paint[to] == :chamber)
+  reached = flood(pixel_at(start), (from, to) => match @paint[to] {
+    :rock => false
+    :chamber => true
+    :tunnel => @paint[from] == :tunnel or own_chamber[from]
+  })
+
+  Walk { own_chamber, reached }
+}
+
+pub fn Walk.reaches(self, point: Point) -> Bool { @reached[pixel_at(point)] }
+pub fn Walk.starts_with(self, point: Point) -> Bool { @own_chamber[pixel_at(point)] }
+
+// The mines keep off the edges, so every pixel that's reached has four neighbors.
+fn flood(start: Int, can_step: fn(Int, Int) -> Bool) -> List<Bool> {
+  var seen = List.filled(across * down, false), waiting: List<Int> = [start]
+  seen[start] = true
+  while waiting.pop() is some(here) {
+    for next in [here - 1, here + 1, here - across, here + across] {
+      if not seen[next] and can_step(here, next) {
+        seen[next] = true
+        waiting.push(next)
+      }
+    }
+  }
+
+  seen
+}
