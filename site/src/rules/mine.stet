@@ -4,17 +4,21 @@ import ./exits { Reach, Workings }
 import ./grid { Cell, gap }
 import ./layer { Layer }
 import ./pillars
-import ./plan { Level, Plan }
+import ./plan { Level, Plan, level_count }
 import ./rooms { Chamber, Entrance }
 
-pub data Mine {
-  workings: Workings,
+pub type Mine {
+  pub readonly workings: Workings,
   // They're numbered from 1 in this order, which is the order that they were dug in.
-  chambers: List<Chamber>,
-  entrances: List<Entrance>,
+  pub readonly chambers: List<Chamber>,
+  pub readonly entrances: List<Entrance>,
   // Each level's pillars.
-  pillars: List<List<Cell>>,
+  pub readonly pillars: List<List<Cell>>,
 }
+  claim @pillars.size == level_count
+  claim every level: Level {
+    pillars.block_nothing(@workings.layers[level], @pillars[level])
+  }
 
 // A pillar that was taken away stays away, even if its row has since shifted by this many cells.
 const felling_reach = 4
@@ -23,6 +27,11 @@ pub fn Mine.new(drawn: Plan) -> Mine {
   workings = Workings(drawn.strokes, drawn.shafts)
   var chambers = List<Chamber>(), entrances = List<Entrance>(), standing = List<List<Cell>>()
   for level, layer in workings.layers {
+    invariant standing.size == level
+    invariant every done in 0..level {
+      pillars.block_nothing(workings.layers[done], standing[done])
+    }
+
     found = rooms.chambers(layer, level)
     standing.push(pillars.raise(layer, pillar_wishes(drawn, level, found)))
     chambers.append(found)

@@ -14,29 +14,30 @@ const from_pillar = 6
 
 pub type Obstacle = no_chamber | doorway | shaft | wall | pillar
 
-// Stands a pillar on each of the wished-for cells that can take one, giving way to earlier wishes.
-pub fn raise(layer: Layer, wishes: [Cell]) -> List<Cell> {
-  // There are five feet of clear floor between a pillar and any part of any doorway.
-  claim every pillar in result {
-    every sill: Sill {
+pub spec fn block_nothing(layer: Layer, standing: [Cell]) -> Bool {
+  every pillar in standing {
+    // There are five feet of clear floor between it and any part of any doorway, or any shaft.
+    spares_doorways = every sill: Sill {
       if is_sill(layer.regions, sill) { are_feet_apart(pillar, sill.inside, 5) }
     }
-  }
 
-  // A shaft is a way out too.
-  claim every pillar in result {
-    every landing in layer.landings { are_feet_apart(pillar, landing, 5) }
-  }
+    spares_shafts = every landing in layer.landings { are_feet_apart(pillar, landing, 5) }
 
-  // One can walk all the way round each pillar, so it can't cut one doorway off from another.
-  claim every pillar in result {
-    every cell: Cell {
+    // One can walk all the way round it, so it can't cut one doorway off from another.
+    has_walkway = every cell: Cell {
       if gap(cell, pillar) <= girth + 3 {
         layer.ground(cell) == :chamber
-          and every other in result { other == pillar or gap(cell, other) > girth }
+          and every other in standing { other == pillar or gap(cell, other) > girth }
       }
     }
+
+    spares_doorways and spares_shafts and has_walkway
   }
+}
+
+// Stands a pillar on each of the wished-for cells that can take one, giving way to earlier wishes.
+pub fn raise(layer: Layer, wishes: [Cell]) -> List<Cell> {
+  claim block_nothing(layer, result)
 
   // Only wishes are granted, and a wish is only refused for a reason.
   claim every pillar in result { wishes.has(pillar) }
