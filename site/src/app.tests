@@ -120,3 +120,10 @@ test "the page fits a phone and a tablet" {
   expect not tab.overflows_horizontally(css("html"))
     and not tab.overflows_horizontally(css(".masthead"))
 }
+
+test "clicking and typing at random breaks nothing" {
+  set_time_limit(2m)
+  tab = open_tab("/")
+  tab.run_random_steps(60)
+  expect tab.count(css("#sheet")) == 1
+}

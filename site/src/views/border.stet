@@ -2,7 +2,7 @@
 import ../rules/grid
 import ../rules/names
 import ../rules/plan { Level }
-import ./ink { bed, ink, parchment }
+import ./ink { bed, ink, parchment, pillar_radius }
 import ./symbols { Spokes }
 
 const scale_feet = 40
@@ -47,7 +47,7 @@ view Legend(levels: List<Level>) {
     <text x="33">"Passes beneath"</text>
     <g transform="translate(168 -5) scale(0.62)"><Spokes/></g>
     <text x="185">"Shaft"</text>
-    <circle cx="252" cy="-5" r="6.5"/>
+    <circle cx="252" cy="-5" r={pillar_radius}/>
     <text x="266">"Pillar"</text>
   </g>
 }

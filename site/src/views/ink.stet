@@ -7,11 +7,14 @@ pub const ink: Literal = "#2a2320"
 pub const serif: Literal = "'Iowan Old Style', 'Palatino Linotype', Palatino, Georgia, serif"
 
 // Each level is cut through a different bed of salt.
-pub table Bed | label: Str   | tunnel: Literal | chamber: Literal | dark: Literal {
-  white       | "White salt" | "#fbf7ec"       | "#ffffff"        | "#4a403a"
-  rose        | "Rose salt"  | "#f2c4bb"       | "#fadfd8"        | "#9c3b32"
-  blue        | "Blue salt"  | "#b5d2de"       | "#d8e9ef"        | "#215b76"
-  amber       | "Amber salt" | "#e6c880"       | "#f4e2b0"        | "#7a5510"
+pub table Bed | tunnel: Literal | chamber: Literal | dark: Literal {
+  white       | "#fbf7ec"       | "#ffffff"        | "#4a403a"
+  rose        | "#f2c4bb"       | "#fadfd8"        | "#9c3b32"
+  blue        | "#b5d2de"       | "#d8e9ef"        | "#215b76"
+  amber       | "#e6c880"       | "#f4e2b0"        | "#7a5510"
 }
 
 pub fn bed(level: Level) -> Bed { Bed.all[level] }
+
+// Short enough that a pillar stays on the cells that the rules give it.
+pub const pillar_radius = 6.5

@@ -8,7 +8,8 @@ import ../state/store
 import ./ink { bed }
 
 pub view KeyPanel() {
-  <aside class="key light" aria-label="Key">
+  // A line that's redrawn under the pointer never hears it leave, so the panel listens too.
+  <aside class="key light" aria-label="Key" on.pointerleave={spotlight.switch_off()}>
     <input
       class="title"
       aria-label="Title"

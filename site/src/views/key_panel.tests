@@ -57,3 +57,12 @@ test "pointing at an exit lights up its tunnel, and no other" {
   tab.hover(css("h1"))
   expect tab.count(css(".glow")) == 0
 }
+
+test "the light goes out even if its line was undone from under the pointer" {
+  tab = open_with(Plan { strokes: [line(0, [(300, 300), (600, 300)])] })
+  draw(tab, square(300, 300, 50))
+  tab.hover(css("#chamber-1 li"))
+  tab.press("ctrl+z")
+  tab.hover(css("h1"))
+  expect tab.count(css(".glow")) == 0
+}

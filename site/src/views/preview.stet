@@ -9,7 +9,7 @@ import ../rules/key { Lead }
 import ../state/brush
 import ../state/spotlight
 import ../state/store
-import ./ink { bed, ink }
+import ./ink { bed, ink, pillar_radius }
 import ./symbols { Spokes }
 
 pub view Preview() {
@@ -21,7 +21,7 @@ pub view Preview() {
       class="to-be"
       cx={center(footing.cell).x}
       cy={center(footing.cell).y}
-      r="6.5"
+      r={pillar_radius}
     />
     some(:cap(shaft)) => <Cross at={center(shaft.cell)}/>
     some(:fell(footing)) => <Cross at={center(footing.cell)}/>

@@ -3,11 +3,8 @@ import ../drawing/paper
 import ../drawing/picture { Picture, Storey }
 import ../rules/grid { Point }
 import ./border { Border }
-import ./ink { bed, ink, parchment }
+import ./ink { bed, ink, parchment, pillar_radius }
 import ./symbols { ChamberNumber, EntranceSign, WindingWheel }
-
-// Short enough that a pillar stays on the cells that the rules give it.
-const pillar_radius = 6.5
 
 pub view Sheet(picture: Picture, title: Str) {
   <svg
@@ -64,7 +61,7 @@ view Floor(storey: Storey) {
   </g>
 }
 
-pub view Pillar(at: Point) {
+view Pillar(at: Point) {
   <circle class="pillar" cx={at.x} cy={at.y} r={pillar_radius} fill={ink}/>
   <circle cx={at.x} cy={at.y} r="3.6" fill="none" stroke={parchment} stroke-width="0.9"/>
 }
