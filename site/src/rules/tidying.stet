@@ -61,7 +61,7 @@ fn is_pinched(ground: Cells<Ground>, cell: Cell, side: Side) -> Bool {
 fn settle_dead_ends(level: Regions) -> Cells<Ground> {
   openings = doorways.find(level)
   from_chamber = distance.to_nearest(cell => level.ground[cell] == :chamber)
-  var ground = copy level.ground
+  var kind_by_seed = List.filled(cell_count, Ground.rock)
   for seed, cells in level.floors() {
     neighbors = Set.of(openings.filter(doorway => doorway.from == seed).map(doorway => doorway.to))
     kind = level.ground[seed]
@@ -71,11 +71,10 @@ fn settle_dead_ends(level: Regions) -> Cells<Ground> {
       and neighbors.all(other => level.ground[other] == :chamber)
       and cells.all(cell => from_chamber[cell] <= alcove_depth)
 
-    if not is_sealed_crumb and not is_alcove { continue }
-    for cell in cells {
-      ground[cell] = if is_alcove { :chamber } else { :rock }
+    if not is_sealed_crumb {
+      kind_by_seed[seed] = if is_alcove { :chamber } else { kind }
     }
   }
 
-  ground
+  level.seed.map(seed => kind_by_seed[seed])
 }
