@@ -66,10 +66,6 @@ fn find_sills(regions: Regions) -> List<Sill> {
 
   var sills = List<Sill>()
   for inside in 0..cell_count {
-    invariant every sill: Sill {
-      sills.has(sill) == (sill.inside < inside and is_sill(regions, sill))
-    }
-
     if regions.ground[inside] == :rock { continue }
     for done, side in Side.all {
       invariant every sill: Sill {

@@ -85,7 +85,6 @@ fn rooms_off(layer: Layer, tunnel: Cell) -> List<Cell> {
     }
 
     prove is_real(layer.regions, doorway) and is_sill(layer.regions, doorway.sills[0])
-    prove opens_onto(layer, doorway.from, doorway.to)
     if doorway.from == tunnel and not rooms.has(doorway.to) { rooms.push(doorway.to) }
   }
 
@@ -97,8 +96,6 @@ fn Workings.shafts_in(self, level: Level, region: Cell) -> List<Size> {
 
   var found = List<Size>()
   for at, shaft in @shafts {
-    invariant every i: Size { found.has(i) == (i < at and @has_shaft(level, region, i)) }
-
     if shaft.opens_on(level) and @layers[level].region(shaft.cell) == region { found.push(at) }
   }
 

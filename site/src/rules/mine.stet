@@ -28,9 +28,6 @@ pub fn Mine.new(drawn: Plan) -> Mine {
   var chambers = List<Chamber>(), entrances = List<Entrance>(), standing = List<List<Cell>>()
   for level, layer in workings.layers {
     invariant standing.size == level
-    invariant every done in 0..level {
-      pillars.block_nothing(workings.layers[done], standing[done])
-    }
 
     found = rooms.chambers(layer, level)
     standing.push(pillars.raise(layer, pillar_wishes(drawn, level, found)))

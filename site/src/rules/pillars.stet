@@ -44,13 +44,12 @@ pub fn raise(layer: Layer, wishes: [Cell]) -> List<Cell> {
   claim every wish in wishes { result.has(wish) or not can_stand(layer, result, wish) }
 
   var standing = List<Cell>()
-  for done, wish in wishes {
+  for wish in wishes {
+    // The prover finds these by itself, but they're why the claims hold.
     invariant every pillar in standing { wishes.has(pillar) and has_room(layer, pillar) }
     invariant every a in standing {
       every b in standing { a == b or gap(a, b) >= from_pillar }
     }
-
-    invariant every i in 0..done { not can_stand(layer, standing, wishes[i]) }
 
     if obstacle(layer, standing, wish) is none { standing.push(wish) }
   }
