@@ -58,12 +58,8 @@ fn loop_start(trail: [Point]) -> Size? {
   end = try trail.last()
   var best: Size? = none, best_gap = closing_gap, twice_area = 0.0
   for i in reverse 0..trail.size - 1 {
-    // This runs for every pair of points at each move of the pointer, so it makes no vectors.
-    (x, y) = (trail[i].x - end.x, trail[i].y - end.y)
-    twice_area += x * (trail[i + 1].y - end.y) - y * (trail[i + 1].x - end.x)
-    if x.abs() >= best_gap or y.abs() >= best_gap { continue }
-
-    gap = (x * x + y * y).sqrt()
+    twice_area += (trail[i] - end).cross(trail[i + 1] - end)
+    gap = (trail[i] - end).length()
     perimeter = F64(trail.size - 1 - i) * pace + gap
 
     // For a circle, twice the area over the perimeter is the radius.
