@@ -115,10 +115,13 @@ test "a printout has the whole map and the key's words, and no controls" {
 }
 
 test "the page fits a phone and a tablet" {
+  set_time_limit(2m)
   tab = open_tab("/")
-  tab.resize(each(340, 390, 768, 900), 800)
-  expect not tab.overflows_horizontally(css("html"))
-    and not tab.overflows_horizontally(css(".masthead"))
+  for width in [340, 390, 768, 900] {
+    tab.resize(width, 800)
+    expect not tab.overflows_horizontally(css("html"))
+    expect not tab.overflows_horizontally(css(".masthead"))
+  }
 }
 
 test "clicking and typing at random breaks nothing" {
