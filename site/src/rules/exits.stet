@@ -6,9 +6,13 @@ import ./grid { Cell }
 import ./layer { Layer }
 import ./plan { Level, Shaft, level_count }
 
-pub data Workings { layers: List<Layer>, shafts: List<Shaft> } where layers.size == level_count
+pub type Workings { pub readonly layers: List<Layer>, pub readonly shafts: List<Shaft> }
+  where layers.size == level_count
+  claim every level: Level { @layers[level].has_landings_of(level, @shafts) }
 
 pub fn Workings.new(strokes: [plan.Stroke], shafts: [Shaft]) -> Workings {
+  claim result.shafts == shafts
+
   cuts = carving.cuts(strokes)
   Workings { layers: List.filled_by(level_count, level => Layer(level, cuts, shafts)), shafts }
 }

@@ -4,7 +4,7 @@ import ./exits { Reach, Workings }
 import ./grid { Cell, gap }
 import ./layer { Layer }
 import ./pillars
-import ./plan { Level, Plan, level_count }
+import ./plan { Level, Plan, Shaft, level_count }
 import ./rooms { Chamber, Entrance }
 
 pub type Mine {
@@ -20,14 +20,34 @@ pub type Mine {
     pillars.block_nothing(@workings.layers[level], @pillars[level])
   }
 
+// No pillar stands within five feet of the middle of a shaft, at either of its ends.
+pub proof fn pillars_spare_shafts(mine: Mine, shaft: Shaft, level: Level) {
+  require mine.workings.shafts.has(shaft) and (level == shaft.upper or level == shaft.lower)
+  claim every pillar in mine.pillars[level] { pillars.are_feet_apart(pillar, shaft.cell, 5) }
+
+  prove mine.layer(level).landings.has(shaft.cell)
+}
+
 // A pillar that was taken away stays away, even if its row has since shifted by this many cells.
 const felling_reach = 4
 
 pub fn Mine.new(drawn: Plan) -> Mine {
+  claim result.workings.shafts == drawn.shafts
+
+  // A pillar that was added by hand stands, unless something is in its way.
+  claim every wish in drawn.raised {
+    pillars.is_heard(result.layer(wish.level), result.pillars[wish.level], wish.cell)
+  }
+
   workings = Workings(drawn.strokes, drawn.shafts)
   var chambers = List<Chamber>(), entrances = List<Entrance>(), standing = List<List<Cell>>()
   for level, layer in workings.layers {
     invariant standing.size == level
+    invariant every wish in drawn.raised {
+      if wish.level < level {
+        pillars.is_heard(workings.layers[wish.level], standing[wish.level], wish.cell)
+      }
+    }
 
     found = rooms.chambers(layer, level)
     standing.push(pillars.raise(layer, pillar_wishes(drawn, level, found)))
@@ -40,6 +60,8 @@ pub fn Mine.new(drawn: Plan) -> Mine {
 }
 
 fn pillar_wishes(drawn: Plan, level: Level, chambers: [Chamber]) -> List<Cell> {
+  claim every wish in drawn.raised { wish.level != level or result.has(wish.cell) }
+
   by_hand = drawn.raised.filter(it => it.level == level).map(it => it.cell)
   felled = drawn.felled.filter(it => it.level == level)
   in_rows = chambers.flat_map(chamber => chamber.pillar_rows)

@@ -35,13 +35,18 @@ pub spec fn block_nothing(layer: Layer, standing: [Cell]) -> Bool {
   }
 }
 
+// There's a pillar on the wished-for cell, or else something is in its way.
+pub spec fn is_heard(layer: Layer, standing: [Cell], wish: Cell) -> Bool {
+  standing.has(wish) or not can_stand(layer, standing, wish)
+}
+
 // Stands a pillar on each of the wished-for cells that can take one, giving way to earlier wishes.
 pub fn raise(layer: Layer, wishes: [Cell]) -> List<Cell> {
   claim block_nothing(layer, result)
 
   // Only wishes are granted, and a wish is only refused for a reason.
   claim every pillar in result { wishes.has(pillar) }
-  claim every wish in wishes { result.has(wish) or not can_stand(layer, result, wish) }
+  claim every wish in wishes { is_heard(layer, result, wish) }
 
   var standing = List<Cell>()
   for wish in wishes {
@@ -98,7 +103,7 @@ fn is_clear_of_walls(layer: Layer, cell: Cell) -> Bool {
 }
 
 // The cells between the pillar's side and this one come to at least so many feet.
-spec fn are_feet_apart(pillar: Cell, cell: Cell, feet: Int) -> Bool {
+pub spec fn are_feet_apart(pillar: Cell, cell: Cell, feet: Int) -> Bool {
   (gap(pillar, cell) - girth - 1) * cell_size >= feet * units_per_foot
 }
 
