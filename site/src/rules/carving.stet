@@ -26,16 +26,52 @@ pub data Carving {
 // A stroke's route, with the outline of each loop in it and the number of the first.
 pub data Cut { stroke: plan.Stroke, route: List<Point>, loops: List<List<Point>>, first_loop: Int }
 
+fn Cut.new(stroke: plan.Stroke, first_loop: Int) -> Cut {
+  line = stroke.route()
+  loops = if stroke.work == :dig { route.loops(line) } else { [] }
+  Cut { stroke, route: line, loops, first_loop }
+}
+
 pub fn cuts(strokes: [plan.Stroke]) -> List<Cut> {
+  claim result.size == strokes.size
+  claim every i in 0..strokes.size { is_cut_of(result, i, strokes[i]) }
+
   var found = List<Cut>(), first_loop = 0
-  for stroke in strokes {
-    line = stroke.route()
-    loops = if stroke.work == :dig { route.loops(line) } else { [] }
-    found.push(Cut { stroke, route: line, loops, first_loop })
-    first_loop += loops.size
+  for done, stroke in strokes {
+    invariant found.size == done and first_loop == loops_before(found, done)
+    invariant every i in 0..done { is_cut_of(found, i, strokes[i]) }
+
+    found.push(Cut(stroke, first_loop))
+    first_loop += found[done].loops.size
   }
 
   found
+}
+
+// A cut comes from its own stroke alone, but for the numbers of its loops.
+pub spec fn is_cut_of(found: [Cut], index: Int, stroke: plan.Stroke) -> Bool {
+  0 <= index < found.size
+    and identical(found[index].stroke, stroke)
+    and found[index].first_loop == loops_before(found, index)
+    and identical(found[index], Cut(stroke, found[index].first_loop))
+}
+
+spec fn loops_before(found: [Cut], index: Int) -> Int {
+  if index <= 0 or index > found.size { return 0 }
+  found[index - 1].first_loop + found[index - 1].loops.size
+}
+
+// Two plans that begin with the same strokes begin with the same cuts.
+pub proof fn earlier_cuts_stay(strokes: [plan.Stroke], before: [Cut], after: [Cut]) {
+  require every i in 0..strokes.size {
+    is_cut_of(before, i, strokes[i]) and is_cut_of(after, i, strokes[i])
+  }
+
+  claim every i in 0..strokes.size { identical(after[i], before[i]) }
+
+  if strokes.size > 0 {
+    earlier_cuts_stay(strokes[..strokes.size - 1], before, after)
+  }
 }
 
 pub fn carve(level_cuts: [Cut], landings: [Cell]) -> Carving {

@@ -4,17 +4,42 @@ import ./carving
 import ./doorways { Doorway, Sill, is_real, is_sill }
 import ./grid { Cell }
 import ./layer { Layer }
-import ./plan { Level, Shaft, level_count }
+import ./plan { Level, Shaft, Stroke, level_count }
 
 pub type Workings { pub readonly layers: List<Layer>, pub readonly shafts: List<Shaft> }
   where layers.size == level_count
   claim every level: Level { @layers[level].has_landings_of(level, @shafts) }
 
-pub fn Workings.new(strokes: [plan.Stroke], shafts: [Shaft]) -> Workings {
+pub fn Workings.new(strokes: [Stroke], shafts: [Shaft]) -> Workings {
   claim result.shafts == shafts
+  claim every level: Level {
+    identical(result.layers[level], Layer(level, carving.cuts(strokes), shafts))
+  }
 
   cuts = carving.cuts(strokes)
   Workings { layers: List.filled_by(level_count, level => Layer(level, cuts, shafts)), shafts }
+}
+
+// One more stroke leaves every other level just as it was: its floor, its regions and its doorways.
+pub proof fn stroke_keeps_to_its_level(
+  strokes: [Stroke],
+  more: [Stroke],
+  shafts: [Shaft],
+  level: Level,
+) {
+  require more.size == strokes.size + 1 and identical(more[..strokes.size], strokes)
+  require more[strokes.size].level != level
+  claim if Workings(strokes, shafts) returns before {
+    if Workings(more, shafts) returns after { identical(after.layers[level], before.layers[level]) }
+  }
+
+  if carving.cuts(strokes) returns earlier {
+    if carving.cuts(more) returns later {
+      carving.earlier_cuts_stay(strokes, earlier, later)
+      prove identical(later, earlier + [later[earlier.size]])
+      prove identical(layer.cuts_on(level, later), layer.cuts_on(level, earlier))
+    }
+  }
 }
 
 // The first rooms and shafts that someone comes to, by every way that they can walk from one spot.

@@ -18,8 +18,21 @@ pub type Layer {
 pub fn Layer.new(level: Level, cuts: [Cut], shafts: [Shaft]) -> Layer {
   claim result.has_landings_of(level, shafts)
 
-  landings = shafts.filter(shaft => shaft.opens_on(level)).map(shaft => shaft.cell)
-  carved = carving.carve(cuts.filter(cut => cut.stroke.level == level), landings)
+  dig_out(cuts_on(level, cuts), landings_on(level, shafts))
+}
+
+pub fn cuts_on(level: Level, cuts: [Cut]) -> List<Cut> {
+  cuts.filter(cut => cut.stroke.level == level)
+}
+
+fn landings_on(level: Level, shafts: [Shaft]) -> List<Cell> {
+  shafts.filter(shaft => shaft.opens_on(level)).map(shaft => shaft.cell)
+}
+
+fn dig_out(own_cuts: [Cut], landings: [Cell]) -> Layer {
+  claim result.landings == landings
+
+  carved = carving.carve(own_cuts, landings)
   level_regions = tidying.tidy(carved.ground())
   Layer {
     doorways: doorways.find(level_regions),

@@ -19,6 +19,30 @@ const shaft_spacing = 9
 const shaft_inset = 6
 
 pub fn make(edit drawn: Plan, move: Move) {
+  // A stroke on the sheet is added after those that are there, and moves no pillar.
+  claim if move is :draw(stroke) {
+    is_on_sheet = stroke.route().any(point => is_near_sheet(point, stroke.bore.radius))
+    identical(
+      drawn.strokes,
+      if is_on_sheet { old drawn.strokes + [stroke] } else { old drawn.strokes },
+    )
+      and drawn.raised == old drawn.raised
+      and drawn.felled == old drawn.felled
+  }
+
+  // It sinks no shaft, and only takes one away by backfilling one of that shaft's own levels.
+  claim if move is :draw(stroke) {
+    (every shaft in drawn.shafts { (old drawn.shafts).has(shaft) })
+      and every shaft in old drawn.shafts {
+        drawn.shafts.has(shaft)
+          or (stroke.work == :backfill
+            and (shaft.upper == stroke.level or shaft.lower == stroke.level))
+      }
+  }
+
+  // Nothing else digs or fills.
+  claim move is :draw(_) or identical(drawn.strokes, old drawn.strokes)
+
   match move {
     :draw(stroke) => {
       line = stroke.route()

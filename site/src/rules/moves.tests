@@ -44,3 +44,11 @@ test "a pillar can be taken away and put back, any number of times" {
     expect Mine(drawn).pillars[0].size == count
   }
 }
+
+test "burying a shaft takes away its other landing, and nothing else of that level" {
+  below = line(1, [(100, 500), (500, 500)])
+  var drawn = Plan { strokes: [below], shafts: [shaft(300, 300, 0, 1), shaft(300, 400, 0, 1)] }
+  make(edit drawn, :draw(backfill(0, [(200, 300), (400, 300)])))
+  never_sunk = Plan { strokes: [below], shafts: [shaft(300, 400, 0, 1)] }
+  expect Mine(drawn).layer(1) == Mine(never_sunk).layer(1)
+}
