@@ -15,6 +15,8 @@ pub type Mine {
   // Each level's pillars.
   pub readonly pillars: List<List<Cell>>,
 }
+  claim lists_chambers(@workings, @chambers, level_count)
+  claim lists_entrances(@workings, @entrances, level_count)
   claim @pillars.size == level_count
   claim every level: Level {
     pillars.block_nothing(@workings.layers[level], @pillars[level])
@@ -40,23 +42,71 @@ pub fn Mine.new(drawn: Plan) -> Mine {
   }
 
   workings = Workings(drawn.strokes, drawn.shafts)
-  var chambers = List<Chamber>(), entrances = List<Entrance>(), standing = List<List<Cell>>()
-  for level, layer in workings.layers {
-    invariant standing.size == level
-    invariant every wish in drawn.raised {
-      if wish.level < level {
-        pillars.is_heard(workings.layers[wish.level], standing[wish.level], wish.cell)
-      }
-    }
+  chambers = find_chambers(workings)
+  standing = List.filled_by(level_count, level => {
+    pillars.raise(workings.layers[level], pillar_wishes(drawn, level, chambers))
+  })
 
-    found = rooms.chambers(layer, level)
-    standing.push(pillars.raise(layer, pillar_wishes(drawn, level, found)))
-    chambers.append(found)
-    entrances.append(rooms.entrances(layer, level))
+  Mine { entrances: find_entrances(workings), workings, chambers, pillars: standing }
+}
+
+fn find_chambers(workings: Workings) -> List<Chamber> {
+  claim lists_chambers(workings, result, level_count)
+
+  var found = List<Chamber>()
+  for level, layer in workings.layers {
+    invariant lists_chambers(workings, found, level)
+
+    found.append(rooms.chambers(layer, level))
   }
 
-  chambers.sort_by(chamber => (chamber.tags[0].loop_number, chamber.tags[0].piece))
-  Mine { workings, chambers, entrances, pillars: standing }
+  found.sort_by(chamber => (chamber.tags[0].loop_number, chamber.tags[0].piece))
+  found
+}
+
+fn find_entrances(workings: Workings) -> List<Entrance> {
+  claim lists_entrances(workings, result, level_count)
+
+  var found = List<Entrance>()
+  for level, layer in workings.layers {
+    invariant lists_entrances(workings, found, level)
+
+    found.append(rooms.entrances(layer, level))
+  }
+
+  found
+}
+
+// Each chamber of the top so many levels is in the list once, and nothing else is.
+pub spec fn lists_chambers(workings: Workings, chambers: [Chamber], depth: Int) -> Bool {
+  are_real = every it in chambers { it.level < depth and it.is_dug_in(workings.layers[it.level]) }
+  has_all = every level: Level {
+    every cell: Cell {
+      if level < depth and workings.layers[level].ground(cell) == :chamber {
+        any it in chambers {
+          it.level == level and it.seed == workings.layers[level].region(cell)
+        }
+      }
+    }
+  }
+
+  are_real and has_all and chambers.all_distinct(it => (it.level, it.seed))
+}
+
+// And likewise each entrance.
+pub spec fn lists_entrances(workings: Workings, entrances: [Entrance], depth: Int) -> Bool {
+  are_real = every it in entrances { it.level < depth and it.is_dug_in(workings.layers[it.level]) }
+  has_all = every level: Level {
+    every cell: Cell {
+      if level < depth and workings.layers[level].ground(cell) == :entrance {
+        any it in entrances {
+          it.level == level and it.seed == workings.layers[level].region(cell)
+        }
+      }
+    }
+  }
+
+  are_real and has_all and entrances.all_distinct(it => (it.level, it.seed))
 }
 
 fn pillar_wishes(drawn: Plan, level: Level, chambers: [Chamber]) -> List<Cell> {
@@ -64,7 +114,7 @@ fn pillar_wishes(drawn: Plan, level: Level, chambers: [Chamber]) -> List<Cell> {
 
   by_hand = drawn.raised.filter(it => it.level == level).map(it => it.cell)
   felled = drawn.felled.filter(it => it.level == level)
-  in_rows = chambers.flat_map(chamber => chamber.pillar_rows)
+  in_rows = chambers.flat_map(it => if it.level == level { it.pillar_rows } else { [] })
   by_hand + in_rows.filter(cell => felled.all(it => gap(it.cell, cell) > felling_reach))
 }
 

@@ -109,8 +109,20 @@ spec fn Flood.covers(self, earlier: Flood) -> Bool {
 
 // The cells of each region that isn't rock, by its seed. Both are in reading order.
 pub fn Regions.floors(self) -> Map<Cell, List<Cell>> {
+  claim every cell: Cell { @ground[cell] == :rock or result.has(@seed[cell]) }
+  claim every seed, cells in result {
+    cells.size > 0 and every cell: Cell { cells.has(cell) == (@seed[cell] == seed) }
+  }
+
   var found = Map<Cell, List<Cell>>()
   for cell in 0..cell_count {
+    invariant every done in 0..cell { @ground[done] == :rock or found.has(@seed[done]) }
+    invariant every seed, cells in found {
+      cells.size > 0
+        and @ground[seed] != :rock
+        and every other: Cell { cells.has(other) == (other < cell and @seed[other] == seed) }
+    }
+
     if @ground[cell] != :rock { found.get_or_insert(@seed[cell], []).push(cell) }
   }
 

@@ -35,10 +35,34 @@ const pillar_inset = 27
 // A roof needs pillars once some of it is this many map units from any wall.
 const longest_span = 66
 
+// It has just the cells of one region of chamber floor.
+pub spec fn Chamber.is_dug_in(self, layer: Layer) -> Bool {
+  layer.ground(@seed) == :chamber
+    and layer.region(@heart) == @seed
+    and every cell: Cell { @cells.has(cell) == (layer.region(cell) == @seed) }
+}
+
+pub spec fn Entrance.is_dug_in(self, layer: Layer) -> Bool {
+  layer.ground(@seed) == :entrance and layer.region(@middle) == @seed
+}
+
 pub fn chambers(layer: Layer, level: Level) -> List<Chamber> {
+  claim every chamber in result { chamber.level == level and chamber.is_dug_in(layer) }
+  claim result.all_distinct(chamber => chamber.seed)
+  claim every cell: Cell {
+    if layer.ground(cell) == :chamber {
+      any chamber in result { chamber.seed == layer.region(cell) }
+    }
+  }
+
   clearance = distance.to_nearest(cell => layer.ground(cell) != :chamber)
   var found = List<Chamber>(), pieces = Map<Int, Int>()
-  for seed, cells in layer.regions.floors() {
+  floors = layer.regions.floors()
+  for seed, cells in floors {
+    invariant every done, _ in floors {
+      _rest.has(done) or layer.ground(done) != :chamber or any it in found { it.seed == done }
+    }
+
     if layer.ground(seed) != :chamber { continue }
 
     var tags = List<Tag>()
@@ -69,6 +93,8 @@ fn loops_in(layer: Layer, cells: [Cell]) -> List<Int> {
 
 // Of the cells that are well away from the walls, the one nearest to the center of the floor.
 fn heart_of(cells: [Cell], clearance: Cells<Int>) -> Cell {
+  claim cells.has(result)
+
   widest = cells.map(cell => clearance[cell]).max() else panic("a region has a cell")
   open = cells.filter(cell => clearance[cell] * 4 >= widest * 3)
   middle = average(cells)
@@ -97,8 +123,21 @@ fn span(positions: [Int]) -> Int {
 }
 
 pub fn entrances(layer: Layer, level: Level) -> List<Entrance> {
+  claim every entrance in result { entrance.level == level and entrance.is_dug_in(layer) }
+  claim result.all_distinct(entrance => entrance.seed)
+  claim every cell: Cell {
+    if layer.ground(cell) == :entrance {
+      any entrance in result { entrance.seed == layer.region(cell) }
+    }
+  }
+
   var found = List<Entrance>()
-  for seed, cells in layer.regions.floors() {
+  floors = layer.regions.floors()
+  for seed, cells in floors {
+    invariant every done, _ in floors {
+      _rest.has(done) or layer.ground(done) != :entrance or any it in found { it.seed == done }
+    }
+
     if layer.ground(seed) != :entrance { continue }
 
     middle = cells[cells.size / 2]
