@@ -35,15 +35,29 @@ pub spec fn are_exact(regions: Regions, doorways: [Doorway]) -> Bool {
   }
 }
 
+// No step is part of two doorways.
+pub spec fn are_separate(doorways: [Doorway]) -> Bool {
+  every i in 0..doorways.size {
+    every j in 0..doorways.size {
+      i == j or every sill in doorways[i].sills { not doorways[j].sills.has(sill) }
+    }
+  }
+}
+
 // Each opening is found twice, once from each side.
 pub fn find(regions: Regions) -> List<Doorway> {
-  claim are_exact(regions, result)
+  claim are_exact(regions, result) and are_separate(result)
 
   sills = find_sills(regions)
   runs = runs_of(sills)
   var doorways = List<Doorway>()
   for i, sill in sills {
     invariant every doorway in doorways { is_real(regions, doorway) }
+    invariant are_separate(doorways)
+    invariant every doorway in doorways {
+      every later in i..sills.size { not doorway.sills.has(sills[later]) }
+    }
+
     invariant every done in 0..i {
       any doorway in doorways { doorway.sills.has(sills[done]) }
     }
@@ -63,6 +77,7 @@ pub fn find(regions: Regions) -> List<Doorway> {
 // They're in the reading order of their inside cells.
 fn find_sills(regions: Regions) -> List<Sill> {
   claim every sill: Sill { result.has(sill) == is_sill(regions, sill) }
+  claim result.all_distinct(sill => sill)
 
   var sills = List<Sill>()
   for inside in 0..cell_count {

@@ -68,6 +68,11 @@ pub fn Workings.exits(self, level: Level, room: Cell) -> List<Exit> {
     }
   }
 
+  // No way out is listed twice.
+  claim every i in 0..result.size {
+    every j in 0..i { not overlap(result[i].way, result[j].way) }
+  }
+
   // Nobody is sent to another level except by a shaft between the two.
   claim every exit in result {
     exit.beyond.level == level
@@ -122,6 +127,7 @@ fn rooms_off(layer: Layer, tunnel: Cell) -> List<Cell> {
 
 fn Workings.shafts_in(self, level: Level, region: Cell) -> List<Size> {
   claim every i: Size { result.has(i) == @has_shaft(level, region, i) }
+  claim result.all_distinct(i => i)
 
   var found = List<Size>()
   for at, shaft in @shafts {
@@ -175,4 +181,12 @@ spec fn Workings.has_shaft(self, level: Level, region: Cell, i: Int) -> Bool {
   0 <= i < @shafts.size
     and (@shafts[i].upper == level or @shafts[i].lower == level)
     and @layers[level].region(@shafts[i].cell) == region
+}
+
+spec fn overlap(first: Way, second: Way) -> Bool {
+  match (first, second) {
+    (:doorway(a), :doorway(b)) => any sill in a.sills { b.sills.has(sill) }
+    (:shaft(a), :shaft(b)) => a == b
+    else => false
+  }
 }

@@ -12,7 +12,7 @@ pub type Layer {
   pub readonly doorways: List<Doorway>,
   pub readonly landings: List<Cell>,
 }
-  claim doorways.are_exact(@regions, @doorways)
+  claim doorways.are_exact(@regions, @doorways) and doorways.are_separate(@doorways)
 
 // Only this level's strokes are cut, so nothing on another level can join them.
 pub fn Layer.new(level: Level, cuts: [Cut], shafts: [Shaft]) -> Layer {
