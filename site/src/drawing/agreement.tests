@@ -1,60 +1,11 @@
-// Scribbles mines at random, and checks the brief's rules on the finished picture and the key's
-// words.
-import math { tau }
-import random { Rng }
+// Checks the brief's rules on the finished pictures of random mines, and on their keys' words.
 import vectors { vec2 }
 import ../rules/grid { Point }
 import ../rules/key { Key, Line }
-import ../rules/mine { Mine }
-import ../rules/moves
-import ../rules/plan { Bore, Level, Plan, Spot, Stroke }
+import ../rules/plan { Level }
 import ./picture { Picture, Storey }
 import ./reader { Reading, Walk, lines_in }
-
-// The last two found bugs: a tunnel that grazed a chamber, and a wall beneath a very thin one.
-const seeds: List<Int> = List.filled_by(60, seed => seed) + [74, 3924]
-
-fn anywhere(edit rng: Rng) -> Point {
-  keep_in(vec2(rng.float() * F64(reader.width), rng.float() * F64(reader.height)))
-}
-
-fn keep_in(point: Point) -> Point {
-  point.max(vec2(35.0, 35.0)).min(vec2(F64(reader.width - 35), F64(reader.height - 35)))
-}
-
-// Some of these curl into loops, and some wander.
-fn scribble(edit rng: Rng) -> Stroke {
-  curl = if rng.chance(0.45) { 0.22 + 0.25 * rng.float() } else { 0.0 }
-  var at = anywhere(edit rng), heading = rng.float() * tau, spots = List<Spot>()
-  for _ in 0..rng.between(15, 45) {
-    spots.push(Spot.near(at))
-    heading += curl + 0.5 * (rng.float() - 0.5)
-    at = keep_in(at + vec2(heading.cos(), heading.sin()) * 12.0)
-  }
-
-  work = if rng.chance(0.15) { plan.Work.backfill } else { plan.Work.dig }
-  Stroke { level: rng.below(3), work, bore: Bore.all[rng.below(3)], spots }
-}
-
-fn random_mine(seed: Int) -> Mine {
-  var rng = random.new(seed), drawn = Plan {}
-  for _ in 0..30 { moves.make(edit drawn, :draw(scribble(edit rng))) }
-
-  for _ in 0..4 {
-    move = moves.with_shaft_tool(Mine(drawn), rng.below(3), anywhere(edit rng))
-    moves.make(edit drawn, move)
-  }
-
-  // These are wished for with no care at all, as in a file that was edited by hand.
-  for _ in 0..400 {
-    drawn.raised.push(plan.Footing {
-      level: rng.below(3),
-      cell: grid.nearest_cell(anywhere(edit rng)),
-    })
-  }
-
-  Mine(drawn)
-}
+import ./scribbles { inland_count, mine_count, random_mine }
 
 // The chambers and shafts that the lines name on their own level, such as "3" and "A".
 fn named_in(lines: [Line]) -> List<Text> {
@@ -94,7 +45,7 @@ fn found_by(walk: Walk, level: Level, reading: Reading, picture: Picture) -> Lis
 
 test "the key names just the places that one can walk to on the picture, pillars and all" {
   set_time_limit(5m)
-  mine = random_mine(seeds[each(0..seeds.size)])
+  mine = random_mine(each(0..inland_count))
   (picture, listing) = (Picture(mine, [0, 1, 2, 3]), Key(mine))
   for storey in picture.storeys {
     reading = Reading(storey)
@@ -136,7 +87,7 @@ fn surroundings(point: Point) -> List<Point> {
 
 test "a wall is dashed where a higher floor covers it, and nowhere else" {
   set_time_limit(5m)
-  picture = Picture(random_mine(seeds[each(0..seeds.size)]), [0, 1, 2, 3])
+  picture = Picture(random_mine(each(0..mine_count)), [0, 1, 2, 3])
   for i, storey in picture.storeys {
     above = picture.storeys[i + 1..].map(it => Reading(Storey { ..it, pillars: [] }))
     dashed = lines_in(storey.hidden_walls).flat_map(line => line)
@@ -155,4 +106,11 @@ test "the random mines have plenty to check" {
   sample = List.filled_by(10, seed => random_mine(seed))
   expect sample.sum(mine => Key(mine).chambers.sum(it => named_in(it.lines).size)) > 30
   expect sample.sum(mine => mine.pillars.sum(level => level.size)) > 30
+}
+
+test "the mines at the edges have entrances on every side, and chambers on every level" {
+  set_time_limit(5m)
+  sample = List.filled_by(4, i => random_mine(inland_count + i))
+  expect Set.of(sample.flat_map(mine => mine.entrances.map(it => it.side))).size == 4
+  expect Set.of(sample.flat_map(mine => mine.chambers.map(it => it.level))).size == 4
 }

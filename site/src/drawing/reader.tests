@@ -4,13 +4,9 @@ import vectors { vec2 }
 import ../rules/grid { Point }
 import ./picture { Storey }
 
-// Only the sheet's top left corner is read, which is where the random mines are dug.
-pub const width = 640
-pub const height = 440
-
 const pixel = 1.25
-const across = width * 4 / 5
-const down = height * 4 / 5
+const across = grid.width * 4 / 5 + 1
+const down = grid.height * 4 / 5 + 1
 
 // A pillar's radius, and a foot more, so that a gap nobody could squeeze through counts as shut.
 const pillar_reach = 10.5
@@ -95,7 +91,7 @@ pub fn Reading.walk_from(self, start: Point) -> Walk {
 pub fn Walk.reaches(self, point: Point) -> Bool { @reached[pixel_at(point)] }
 pub fn Walk.starts_with(self, point: Point) -> Bool { @own_chamber[pixel_at(point)] }
 
-// The mines keep off the edges, so every pixel that's reached has four neighbors.
+// Walks are only taken in mines that keep off the edges, so every pixel that's reached has four neighbors.
 fn flood(start: Int, can_step: fn(Int, Int) -> Bool) -> List<Bool> {
   var seen = List.filled(across * down, false), waiting: List<Int> = [start]
   seen[start] = true
