@@ -1,11 +1,15 @@
 // Checks the brief's rules on the finished pictures of random mines, and on their keys' words.
 import vectors { vec2 }
+import ../rules/document { Document }
 import ../rules/grid { Point }
+import ../rules/handout
 import ../rules/key { Key, Line }
+import ../rules/mine { Mine }
 import ../rules/plan { Level }
 import ./picture { Picture, Storey }
 import ./reader { Reading, Walk, lines_in }
 import ./scribbles { inland_count, mine_count, random_mine }
+import ./visitor { Told, Visit }
 
 // The chambers and shafts that the lines name on their own level, such as "3" and "A".
 fn named_in(lines: [Line]) -> List<Text> {
@@ -70,6 +74,41 @@ test "the key names just the places that one can walk to on the picture, pillars
   }
 }
 
+fn told_by(lines: [Line], visit: Visit) -> List<Told> {
+  lines.map(it => Told {
+    words: "{it.label}: {it.words}",
+    beyond: visit.area_at(it.lead.level, grid.center(it.lead.cell)),
+  })
+}
+
+fn expect_key_to_match_picture(mine: Mine) {
+  (picture, listing) = (Picture(mine, [0, 1, 2, 3]), Key(mine))
+  visit = Visit(picture, mine.chambers.map(it => grid.center(it.heart)))
+  expect visit.labels_per_room().all(count => count == 1) and visit.labels_in_tunnels() == 0
+  expect listing.chambers.map(it => it.number) == picture.numbers.map(it => it.number)
+  expect listing.entrances.size == picture.signs.size and listing.shafts.size == picture.wheels.size
+
+  for i, entry in listing.chambers {
+    expect told_by(entry.lines, visit) == visit.exits(i)
+    expect (entry.caution() else "") == (visit.caution(i) else "")
+  }
+
+  for i, entry in listing.entrances {
+    expect entry.title == visit.entrance_title(listing.chambers.size + i)
+    expect told_by(entry.lines, visit) == visit.exits(listing.chambers.size + i)
+  }
+
+  for i, entry in listing.shafts {
+    expect entry.title == visit.shaft_title(i)
+    expect told_by(entry.lines, visit) == visit.shaft_ends(i)
+  }
+}
+
+test "the key is word for word what a visitor would write from the picture" {
+  set_time_limit(5m)
+  expect_key_to_match_picture(random_mine(each(0..mine_count)))
+}
+
 // A wall within this distance of the edge of a higher floor may be drawn either way.
 const doubt = 8.0
 
@@ -113,4 +152,26 @@ test "the mines at the edges have entrances on every side, and chambers on every
   sample = List.filled_by(4, i => random_mine(inland_count + i))
   expect Set.of(sample.flat_map(mine => mine.entrances.map(it => it.side))).size == 4
   expect Set.of(sample.flat_map(mine => mine.chambers.map(it => it.level))).size == 4
+}
+
+test "the random mines' keys say every kind of thing" {
+  set_time_limit(5m)
+  keys = List.filled_by(mine_count - inland_count, i => Key(random_mine(inland_count + i)))
+  text = keys.map(it => handout.text(Document { plan: plan.Plan {} }, it)).join("")
+  phrases: List<Text> = [
+    "Dead end",
+    "Straight into",
+    "(up to",
+    "(down to",
+    "to a dead end)",
+    "this room's",
+    "Up to level",
+    "Down to level IV",
+    "entrance b",
+    "NNE:",
+    " 2: ",
+    "No exits.",
+    "Not connected to chamber 1.",
+  ]
+  expect phrases.filter(phrase => not text.contains(phrase)) == []
 }

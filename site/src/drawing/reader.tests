@@ -11,7 +11,7 @@ const down = grid.height * 4 / 5 + 1
 // A pillar's radius, and a foot more, so that a gap nobody could squeeze through counts as shut.
 const pillar_reach = 10.5
 
-type Paint = rock | tunnel | chamber
+pub type Paint = rock | tunnel | chamber | entrance
 
 pub type Reading { paint: List<Paint> }
 
@@ -27,6 +27,7 @@ pub fn Reading.new(storey: Storey) -> Reading {
   var paint = List.filled(across * down, Paint.rock)
   fill(edit paint, lines_in(storey.floor), :tunnel)
   fill(edit paint, lines_in(storey.chambers), :chamber)
+  paint_entrances(edit paint)
   for at in storey.pillars {
     disc = List.filled_by(
       16,
@@ -36,6 +37,25 @@ pub fn Reading.new(storey: Storey) -> Reading {
   }
 
   Reading { paint }
+}
+
+// Where floor meets the sheet's edge, its first foot is an entrance.
+fn paint_entrances(edit paint: List<Paint>) {
+  edges = List.filled_by(across, x => (x, across))
+    + List.filled_by(across, x => ((down - 1) * across + x, -across))
+    + List.filled_by(down, y => (y * across, 1))
+    + List.filled_by(down, y => (y * across + across - 1, -1))
+  for (start, inward) in edges {
+    for depth in 0..4 {
+      here = start + depth * inward
+      (x, y) = (here % across, here / across)
+
+      // Two entrances on either side of a corner mustn't run together across its diagonal.
+      is_diagonal = depth > 0 and min(x, across - 1 - x) == min(y, down - 1 - y)
+      if paint[here] is :rock | :chamber or is_diagonal { break }
+      paint[here] = :entrance
+    }
+  }
 }
 
 fn fill(edit paint: List<Paint>, outlines: [List<Point>], color: Paint) {
@@ -82,7 +102,7 @@ pub fn Reading.walk_from(self, start: Point) -> Walk {
   reached = flood(pixel_at(start), (from, to) => match @paint[to] {
     :rock => false
     :chamber => true
-    :tunnel => @paint[from] == :tunnel or own_chamber[from]
+    :tunnel | :entrance => @paint[from] == :tunnel or own_chamber[from]
   })
 
   Walk { own_chamber, reached }
@@ -91,7 +111,8 @@ pub fn Reading.walk_from(self, start: Point) -> Walk {
 pub fn Walk.reaches(self, point: Point) -> Bool { @reached[pixel_at(point)] }
 pub fn Walk.starts_with(self, point: Point) -> Bool { @own_chamber[pixel_at(point)] }
 
-// Walks are only taken in mines that keep off the edges, so every pixel that's reached has four neighbors.
+// Walks are only taken in mines that keep off the edges, so every pixel that's reached has four
+// neighbors.
 fn flood(start: Int, can_step: fn(Int, Int) -> Bool) -> List<Bool> {
   var seen = List.filled(across * down, false), waiting: List<Int> = [start]
   seen[start] = true
@@ -106,3 +127,32 @@ fn flood(start: Int, can_step: fn(Int, Int) -> Bool) -> List<Bool> {
 
   seen
 }
+
+// A patch is all the floor of one paint that hangs together. It goes by its first pixel.
+pub type Patches { paint: List<Paint>, first: List<Int?> }
+
+pub fn Patches.new(storey: Storey) -> Patches {
+  Reading { paint } = take Reading(storey)
+  var first = List<Int?>.filled(across * down, none)
+  for start in 0..across * down {
+    if paint[start] == :rock or first[start] is not none { continue }
+    first[start] = start
+    var waiting: List<Int> = [start]
+    while waiting.pop() is some(here) {
+      (x, y) = (here % across, here / across)
+      for (next_x, next_y) in [(x - 1, y), (x + 1, y), (x, y - 1), (x, y + 1)] {
+        if not (0 <= next_x < across and 0 <= next_y < down) { continue }
+        next = next_y * across + next_x
+        if paint[next] == paint[start] and first[next] is none {
+          first[next] = start
+          waiting.push(next)
+        }
+      }
+    }
+  }
+
+  Patches { paint, first }
+}
+
+pub fn Patches.at(self, point: Point) -> Int? { @first[pixel_at(point)] }
+pub fn Patches.paint_of(self, patch: Int) -> Paint { @paint[patch] }

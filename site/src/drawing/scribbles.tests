@@ -15,6 +15,8 @@ data Site { corner: Point, levels: Int, strokes: Int, shafts: Int }
 
 // The last two found bugs: a tunnel that grazed a chamber, and a wall beneath a very thin one.
 const inland_seeds: List<Int> = List.filled_by(60, seed => seed) + [74, 3924]
+
+// Seeds 9, 13 and 18 found doorways that were listed as one, and a way back through a chamber.
 const edge_seeds: List<Int> = List.filled_by(40, seed => seed)
 
 // The inland mines come first.
@@ -22,7 +24,11 @@ pub const inland_count = inland_seeds.size
 pub const mine_count = inland_count + edge_seeds.size
 
 pub fn random_mine(index: Int) -> Mine {
-  if index < inland_count { inland_mine(inland_seeds[index]) } else { edge_mine(edge_seeds[index - inland_count]) }
+  if index < inland_count {
+    inland_mine(inland_seeds[index])
+  } else {
+    edge_mine(edge_seeds[index - inland_count])
+  }
 }
 
 // It has three levels, and keeps off the sheet's edges.

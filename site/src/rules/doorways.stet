@@ -49,7 +49,7 @@ pub fn find(regions: Regions) -> List<Doorway> {
   claim are_exact(regions, result) and are_separate(result)
 
   sills = find_sills(regions)
-  runs = runs_of(sills)
+  runs = runs_of(regions, sills)
   var doorways = List<Doorway>()
   for i, sill in sills {
     invariant every doorway in doorways { is_real(regions, doorway) }
@@ -96,18 +96,24 @@ fn find_sills(regions: Regions) -> List<Sill> {
   sills
 }
 
-// Gives each sill a number, which it shares with those that it touches.
-fn runs_of(sills: [Sill]) -> List<Size> {
+// Gives each sill a number, which it shares with those that it touches between the same two
+// regions.
+fn runs_of(regions: Regions, sills: [Sill]) -> List<Size> {
   var runs = graph.UnionFind.new()
   for i, sill in sills {
     for j in reverse 0..i {
       other = sills[j]
       if sill.inside - other.inside > grid.columns + 1 { break }
-      if gap(sill.inside, other.inside) <= 1 and gap(sill.outside(), other.outside()) <= 1 {
+      if are_near(regions, sill.inside, other.inside)
+          and are_near(regions, sill.outside(), other.outside()) {
         _ = runs.union(i, j)
       }
     }
   }
 
   runs.labels(sills.size)
+}
+
+fn are_near(regions: Regions, a: Cell, b: Cell) -> Bool {
+  gap(a, b) <= 1 and regions.seed[a] == regions.seed[b]
 }

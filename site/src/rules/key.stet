@@ -90,11 +90,15 @@ fn door_lines(mine: Mine, room: Cell, doors: [Door]) -> List<Line> {
     Door { doorway, beyond, .. } = doors[i]
     var onward = room_names(mine, beyond.level, beyond.rooms.filter(other => other != room))
     for index in beyond.shafts { onward.push(shaft_and_beyond(mine, beyond.level, index)) }
+
+    // A tunnel may come back to this room. A way back through another room isn't listed.
+    lead = Lead { level: beyond.level, cell: doorway.sills[0].outside() }
     for j, other in doors {
-      if j != i and other.doorway.to == doorway.to { onward.push("this room's {labels[j]} exit") }
+      if j != i and other.doorway.to == doorway.to and is_tunnel(mine, lead) {
+        onward.push("this room's {labels[j]} exit")
+      }
     }
 
-    lead = Lead { level: beyond.level, cell: doorway.sills[0].outside() }
     Line { label: labels[i], words: capitalized(passage(mine, lead, onward)), lead }
   })
 }
@@ -130,9 +134,14 @@ fn entrance_entry(mine: Mine, index: Size) -> Entry {
 
 fn passage(mine: Mine, lead: Lead, onward: [Text]) -> Text {
   if onward.is_empty() { return "dead end" }
-  is_tunnel = mine.layer(lead.level).ground(lead.cell) == :tunnel
-  if is_tunnel { "tunnel to {listed(onward)}" } else { "straight into {listed(onward)}" }
+  if is_tunnel(mine, lead) {
+    "tunnel to {listed(onward)}"
+  } else {
+    "straight into {listed(onward)}"
+  }
 }
+
+fn is_tunnel(mine: Mine, lead: Lead) -> Bool { mine.layer(lead.level).ground(lead.cell) == :tunnel }
 
 // Such as "shaft A (down to 5 and 6)".
 fn shaft_and_beyond(mine: Mine, level: Level, index: Size) -> Text {

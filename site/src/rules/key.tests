@@ -1,5 +1,5 @@
 import ./plan { Plan, Shaft, Stroke }
-import ./sketches { line, ring, shaft }
+import ./sketches { backfill, line, ring, shaft }
 
 fn key_of(strokes: List<Stroke>, shafts: List<Shaft> = []) -> Key {
   Key(Mine(Plan { strokes, shafts }))
@@ -54,4 +54,9 @@ test "chambers on the edge open straight onto entrances, which are told apart" {
   key = key_of([ring(0, 20, 200, 60), ring(1, 20, 200, 60)])
   expect spoken(key.chambers[0].lines) == ["W: Straight into the west entrance a"]
   expect spoken(key.chambers[1].lines) == ["W: Straight into the west entrance b"]
+}
+
+test "an exit doesn't list a way back that goes through another room" {
+  key = key_of([ring(0, 20, 200, 80), backfill(0, [(15, 200)])])
+  expect spoken(key.entrances[0].lines) == ["NE: Straight into 1", "SE: Straight into 1"]
 }
