@@ -150,7 +150,7 @@ spec fn Workings.is_exit(self, level: Level, room: Cell, exit: Exit) -> Bool {
 }
 
 // From a room, one has arrived. From a tunnel, one gets to whatever that tunnel opens onto.
-spec fn Workings.is_reach(self, level: Level, start: Cell, reach: Reach) -> Bool {
+pub spec fn Workings.is_reach(self, level: Level, start: Cell, reach: Reach) -> Bool {
   layer = @layers[level]
   (ground, region) = (layer.ground(start), layer.region(start))
   has_rooms = every room: Cell {

@@ -1,17 +1,18 @@
 // Puts the mine's exits into words.
 import ./doorways { Doorway }
-import ./exits { Reach }
+import ./exits { Exit, Reach }
 import ./grid { Cell, Point, center }
 import ./mine { Mine }
 import ./names { capitalized, listed, numeral, shaft_letter }
+import ./places { Place }
 import ./plan { Level }
 import ./rooms { Chamber, Tag }
 
 // Where a line of the key leads: the first step beyond the exit.
 pub data Lead { level: Level, cell: Cell }
 
-// One line of the key, such as "NE" and "Tunnel to 2 and 3".
-pub data Line { key label: Text, words: Text, lead: Lead }
+// One line of the key, such as "NE" and "Tunnel to 2 and 3". `onward` has the places that it names.
+pub data Line { key label: Text, words: Text, lead: Lead, onward: List<Place> }
 
 pub data ChamberEntry {
   number: Int,
@@ -35,6 +36,31 @@ pub data Entry { key title: Text, lines: List<Line> }
 pub data Key { chambers: List<ChamberEntry>, shafts: List<Entry>, entrances: List<Entry> }
 
 pub fn Key.new(mine: Mine) -> Key {
+  // Each chamber has one entry, numbered from 1, with a line for each of its exits.
+  claim result.chambers.size == mine.chambers.size
+  claim every i, chamber in mine.chambers {
+    entry = result.chambers[i]
+    entry.number == i + 1
+      and entry.inside == Lead { level: chamber.level, cell: chamber.seed }
+      and entry.tags == chamber.tags
+      and are_lines_for(mine, chamber.level, chamber.seed, entry.lines)
+  }
+
+  // So has each entrance.
+  claim result.entrances.size == mine.entrances.size
+  claim every i, entrance in mine.entrances {
+    are_lines_for(mine, entrance.level, entrance.seed, result.entrances[i].lines)
+  }
+
+  // Each shaft has one entry, with a line for each of its ends.
+  claim result.shafts.size == mine.workings.shafts.size
+  claim every i, shaft in mine.workings.shafts {
+    lines = result.shafts[i].lines
+    lines.size == 2
+      and is_landing_line(mine, i, mine.workings.reach(shaft.upper, shaft.cell), lines[0])
+      and is_landing_line(mine, i, mine.workings.reach(shaft.lower, shaft.cell), lines[1])
+  }
+
   joined = if mine.chambers.is_empty() { Set() } else { mine.reachable_from(mine.chambers[0]) }
   chambers = List.filled_by(mine.chambers.size, i => {
     chamber = mine.chambers[i]
@@ -65,57 +91,89 @@ pub fn Key.tally(self) -> Text {
   ].join(" · ")
 }
 
-data Door { doorway: Doorway, beyond: Reach, bearing: F64 }
-
 // The doorways go clockwise from north, and the shafts come after them.
 fn exit_lines(mine: Mine, level: Level, room: Cell, heart: Point) -> List<Line> {
-  var doors = List<Door>(), shaft_lines = List<Line>()
-  for exit in mine.workings.exits(level, room) {
-    match exit.way {
-      :doorway(doorway) => {
-        middle = rooms.average(doorway.sills.map(sill => sill.inside))
-        doors.push(Door { doorway, beyond: exit.beyond, bearing: names.bearing(heart, middle) })
-      }
-      :shaft(index) => shaft_lines.push(shaft_line(mine, level, index, exit.beyond))
-    }
-  }
+  claim are_lines_for(mine, level, room, result)
 
-  doors.sort_by(door => (door.bearing + 22.5).floor_mod(360.0).to_int_clamped(0, 360))
-  door_lines(mine, room, doors) + shaft_lines
-}
-
-fn door_lines(mine: Mine, room: Cell, doors: [Door]) -> List<Line> {
-  labels = names.compass_points(doors.map(door => door.bearing))
-  List.filled_by(doors.size, i => {
-    Door { doorway, beyond, .. } = doors[i]
-    var onward = room_names(mine, beyond.level, beyond.rooms.filter(other => other != room))
-    for index in beyond.shafts { onward.push(shaft_and_beyond(mine, beyond.level, index)) }
-
-    // A tunnel may come back to this room. A way back through another room isn't listed.
-    lead = Lead { level: beyond.level, cell: doorway.sills[0].outside() }
-    for j, other in doors {
-      if j != i and other.doorway.to == doorway.to and is_tunnel(mine, lead) {
-        onward.push("this room's {labels[j]} exit")
-      }
-    }
-
-    Line { label: labels[i], words: capitalized(passage(mine, lead, onward)), lead }
+  ordered = mine.workings.exits(level, room).sorted_by(exit => rank(exit, heart))
+  labels = names.compass_points(ordered.filter_map(exit => bearing_of(exit, heart)))
+  List.filled_by(ordered.size, i => match ordered[i].way {
+    :doorway(doorway) => door_line(
+      mine,
+      room,
+      doorway,
+      ordered[i].beyond,
+      labels[i],
+      ways_back(mine, ordered, labels, i),
+    )
+    :shaft(index) => shaft_line(mine, level, index, ordered[i].beyond)
   })
 }
 
+fn bearing_of(exit: Exit, heart: Point) -> F64? {
+  :doorway(doorway) = exit.way else return none
+  names.bearing(heart, rooms.average(doorway.sills.map(sill => sill.inside)))
+}
+
+fn rank(exit: Exit, heart: Point) -> Int {
+  bearing = bearing_of(exit, heart) else return 361
+  (bearing + 22.5).floor_mod(360.0).to_int_clamped(0, 360)
+}
+
+// The room's other exits that open on the same tunnel. A way back through another room isn't one.
+fn ways_back(mine: Mine, ordered: [Exit], labels: [Text], index: Size) -> List<Text> {
+  :doorway(doorway) = ordered[index].way else return []
+  if not is_tunnel(mine, Lead { level: ordered[index].beyond.level, cell: doorway.to }) {
+    return []
+  }
+
+  var found = List<Text>()
+  for i, exit in ordered {
+    if i != index and exit.way is :doorway(other) and other.to == doorway.to {
+      found.push("this room's {labels[i]} exit")
+    }
+  }
+
+  found
+}
+
+fn door_line(
+  mine: Mine,
+  room: Cell,
+  doorway: Doorway,
+  beyond: Reach,
+  label: Str,
+  back: [Text],
+) -> Line {
+  lead = Lead { level: beyond.level, cell: doorway.sills[0].outside() }
+  onward = places.in_reach(mine, beyond, :room(beyond.level, room))
+  named = onward.map(place => match place {
+    :shaft(index) => shaft_and_beyond(mine, beyond.level, index)
+    else => name_of(mine, place)
+  })
+
+  Line { label, words: capitalized(passage(mine, lead, named + back)), lead, onward }
+}
+
 fn shaft_line(mine: Mine, level: Level, index: Size, beyond: Reach) -> Line {
-  lead = Lead { level: beyond.level, cell: mine.workings.shafts[index].cell }
+  line = landing_line(mine, index, beyond)
   climb = "{capitalized(direction(level, beyond.level))} to level {numeral(beyond.level)}"
-  words = "{climb}: {passage(mine, lead, from_landing(mine, index, beyond))}"
-  Line { label: "Shaft {shaft_letter(index)}", words, lead }
+  Line { ..line, label: "Shaft {shaft_letter(index)}", words: "{climb}: {line.words}" }
+}
+
+// Where someone can walk to after stepping out of a shaft.
+fn landing_line(mine: Mine, index: Size, reach: Reach) -> Line {
+  lead = Lead { level: reach.level, cell: mine.workings.shafts[index].cell }
+  onward = places.in_reach(mine, reach, :shaft(index))
+  words = passage(mine, lead, onward.map(place => name_of(mine, place)))
+  Line { label: "Level {numeral(reach.level)}", words, lead, onward }
 }
 
 fn shaft_entry(mine: Mine, index: Size) -> Entry {
   shaft = mine.workings.shafts[index]
   lines = [shaft.upper, shaft.lower].map(level => {
-    lead = Lead { level, cell: shaft.cell }
-    onward = from_landing(mine, index, mine.workings.reach(level, shaft.cell))
-    Line { label: "Level {numeral(level)}", words: capitalized(passage(mine, lead, onward)), lead }
+    line = landing_line(mine, index, mine.workings.reach(level, shaft.cell))
+    Line { ..line, words: capitalized(line.words) }
   })
 
   Entry { title: "Shaft {shaft_letter(index)}", lines }
@@ -146,33 +204,47 @@ fn is_tunnel(mine: Mine, lead: Lead) -> Bool { mine.layer(lead.level).ground(lea
 // Such as "shaft A (down to 5 and 6)".
 fn shaft_and_beyond(mine: Mine, level: Level, index: Size) -> Text {
   beyond = mine.workings.by_shaft(level, index).beyond
-  onward = from_landing(mine, index, beyond)
+  onward = places.in_reach(mine, beyond, :shaft(index)).map(place => name_of(mine, place))
   ends = if onward.is_empty() { "a dead end" } else { listed(onward) }
   "shaft {shaft_letter(index)} ({direction(level, beyond.level)} to {ends})"
 }
 
-// The places that someone can walk to after stepping out of a shaft.
-fn from_landing(mine: Mine, index: Size, reach: Reach) -> List<Text> {
-  other_shafts = reach.shafts.filter(other => other != index)
-  room_names(mine, reach.level, reach.rooms) + other_shafts.map(i => "shaft {shaft_letter(i)}")
-}
-
-// The chambers' numbers in order, and then the entrances.
-fn room_names(mine: Mine, level: Level, seeds: [Cell]) -> List<Text> {
-  var found = List<Text>()
-  for i, chamber in mine.chambers {
-    if chamber.level == level and seeds.has(chamber.seed) { found.push("{i + 1}") }
+fn name_of(mine: Mine, place: Place) -> Text {
+  match place {
+    :chamber(i) => "{i + 1}"
+    :entrance(i) => "the {names.entrance_name(mine.entrances, i)}"
+    :shaft(i) => "shaft {shaft_letter(i)}"
   }
-
-  for i, entrance in mine.entrances {
-    if entrance.level == level and seeds.has(entrance.seed) {
-      found.push("the {names.entrance_name(mine.entrances, i)}")
-    }
-  }
-
-  found
 }
 
 fn direction(from: Level, to: Level) -> Str {
   if to > from { "down" } else { "up" }
+}
+
+// There are as many lines as exits. Each exit has a line, and each line is about an exit.
+pub spec fn are_lines_for(mine: Mine, level: Level, room: Cell, lines: [Line]) -> Bool {
+  ways_out = mine.workings.exits(level, room)
+  lines.size == ways_out.size
+    and (every exit in ways_out {
+      any line in lines { is_line_for(mine, room, exit, line) }
+    })
+    and every line in lines {
+      any exit in ways_out { is_line_for(mine, room, exit, line) }
+    }
+}
+
+// The line points just beyond the exit, and has just the places that the exit leads to.
+spec fn is_line_for(mine: Mine, room: Cell, exit: Exit, line: Line) -> Bool {
+  match exit.way {
+    :doorway(doorway) => doorway.sills.size > 0
+      and line.lead == Lead { level: exit.beyond.level, cell: doorway.sills[0].outside() }
+      and places.are_in_reach(mine, exit.beyond, :room(exit.beyond.level, room), line.onward)
+    :shaft(index) => is_landing_line(mine, index, exit.beyond, line)
+  }
+}
+
+spec fn is_landing_line(mine: Mine, index: Size, reach: Reach, line: Line) -> Bool {
+  index < mine.workings.shafts.size
+    and line.lead == Lead { level: reach.level, cell: mine.workings.shafts[index].cell }
+    and places.are_in_reach(mine, reach, :shaft(index), line.onward)
 }
