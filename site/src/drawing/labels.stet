@@ -1,8 +1,9 @@
 // Finds room on the map for chambers' numbers, winding wheels and the names of entrances.
 import vectors { vec2 }
 import ../rules/grid { Cell, Point, center }
+import ../rules/mine { Mine }
 import ../rules/names
-import ../rules/plan { Level }
+import ../rules/plan { Level, Shaft }
 import ./scene { Scene }
 
 pub data Number { key number: Int, level: Level, at: Point, is_hidden: Bool }
@@ -25,6 +26,8 @@ fn shaft_points(scene: Scene) -> List<Point> {
 
 // A number goes as near to its chamber's heart as it can, in sight and clear of other things.
 pub fn place_numbers(scene: Scene) -> List<Number> {
+  claim are_numbers_of(scene.mine, scene.levels, result)
+
   var numbers = List<Number>(), taken = shaft_points(scene)
   for i, chamber in scene.mine.chambers {
     if not scene.levels.has(chamber.level) { continue }
@@ -64,8 +67,12 @@ const compass_rose: List<Point> = [
 ]
 
 pub fn place_wheels(scene: Scene, numbers: [Point]) -> List<Wheel> {
+  claim are_wheels_of(scene.mine.workings.shafts, scene.levels, result)
+
   var wheels = List<Wheel>(), taken = shaft_points(scene) + numbers
   for i, shaft in scene.mine.workings.shafts {
+    invariant are_wheels_of(scene.mine.workings.shafts[..i], scene.levels, wheels)
+
     top = scene.levels.filter(level => shaft.opens_on(level)).min() else continue
     tag_at = tag_point(scene, center(shaft.cell), taken)
     taken.push(tag_at)
@@ -117,4 +124,30 @@ pub fn place_signs(scene: Scene) -> List<Sign> {
   }
 
   signs
+}
+
+// Each chamber that's shown has its number once, on its own floor, and there are no other numbers.
+pub spec fn are_numbers_of(mine: Mine, levels: [Level], numbers: [Number]) -> Bool {
+  numbers.all_distinct(it => it.number)
+    and (every it in numbers { levels.has(it.level) and is_in_its_chamber(mine, it) })
+    and every i, chamber in mine.chambers {
+      if levels.has(chamber.level) {
+        any it in numbers { it.number == i + 1 }
+      }
+    }
+}
+
+spec fn is_in_its_chamber(mine: Mine, label: Number) -> Bool {
+  mine.chambers.get(label.number - 1) is some(chamber)
+    and label.level == chamber.level
+    and any cell: Cell {
+      mine.layer(chamber.level).region(cell) == chamber.seed and identical(label.at, center(cell))
+    }
+}
+
+// There's a wheel on each shaft that opens on a level that's shown, and nowhere else.
+pub spec fn are_wheels_of(shafts: [Shaft], levels: [Level], wheels: [Wheel]) -> Bool {
+  shown = shafts.filter(shaft => levels.has(shaft.upper) or levels.has(shaft.lower))
+  wheels.size == shown.size
+    and every i, shaft in shown { identical(wheels[i].at, center(shaft.cell)) }
 }

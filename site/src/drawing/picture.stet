@@ -28,6 +28,12 @@ pub data Picture {
 }
 
 pub fn Picture.new(mine: Mine, levels: [Level]) -> Picture {
+  claim labels.are_numbers_of(mine, levels, result.numbers)
+  claim labels.are_wheels_of(mine.workings.shafts, levels, result.wheels)
+
+  // A level's pillars are drawn where they stand.
+  claim every it in result.storeys { identical(it.pillars, mine.pillars[it.level].map(center)) }
+
   scene = Scene { mine, levels }
   numbers = labels.place_numbers(scene)
   Picture {
