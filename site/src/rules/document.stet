@@ -29,6 +29,12 @@ pub fn Document.note(self, tags: [Tag]) -> Note {
 }
 
 pub fn Document.set_note(edit self, tags: [Tag], take note: Note) {
+  require tags.has(note.tag)
+
+  // The chamber is left with just this note, and no other chamber's words change.
+  claim @notes.filter(it => tags.has(it.tag)) == [old note]
+  claim @notes.filter(it => not tags.has(it.tag)) == (old @notes).filter(it => not tags.has(it.tag))
+
   @notes.retain(other => not tags.has(other.tag))
   @notes.push(note)
 }

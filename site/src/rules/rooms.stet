@@ -8,8 +8,9 @@ import ./layer { Layer }
 import ./plan { Level }
 import ./regions { Cells }
 
-// Tells a chamber from all others, and stays the same as more is dug. A chamber has a tag for each
-// loop that opened it. If backfill has split a loop, its pieces are counted in reading order.
+// Tells a chamber from all others. A chamber has a tag for each loop that opened it. If backfill
+// has split a loop, its pieces are counted in reading order, so a later stroke may change their
+// tags.
 pub data Tag { loop_number: Int, piece: Int }
 
 pub Tag is Json

@@ -73,7 +73,7 @@ pub fn lift() {
   cancel()
   match wanted {
     some(:refuse(reason)) => toasts.show(reason, kind: :warning)
-    some(move) => store.change(it => moves.make(edit it.plan, move))
+    some(move) => store.make(move)
     none => {}
   }
 }

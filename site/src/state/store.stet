@@ -3,9 +3,10 @@ import storage
 import extra/undo
 import ../rules/document { Document, Note }
 import ../rules/example
-import ../rules/key { Key }
+import ../rules/heirs
 import ../rules/key { Key }
 import ../rules/mine { Mine }
+import ../rules/moves { Move }
 import ../rules/rooms { Tag }
 
 var history = undo.History<Document>.new(max_steps: 200)
@@ -33,6 +34,14 @@ pub fn change(make_change: pure fn(edit Document)) {
   @saved.change(it => make_change(edit it))
   if @saved.value != before { @history.record(before) }
   @typing_in = none
+}
+
+// The notes follow in the same step. They wait for the page's own survey, to save making a second.
+pub fn make(move: Move) {
+  before = copy @surveyed.chambers
+  change(it => moves.make(edit it.plan, move))
+  notes = heirs.hand_down(@current.notes, before, @surveyed)
+  if notes != @current.notes { @saved.change(it => it.notes = copy notes) }
 }
 
 pub fn type_in(field: Field, text: Str) {

@@ -1,7 +1,7 @@
-import test_tabs { css }
+import test_tabs { BrowserTab, css }
 import ../hands { draw, numbers, open_with, square }
 import ../rules/plan { Plan }
-import ../rules/sketches { ring }
+import ../rules/sketches { backfill, ring }
 
 with test_tabs
 
@@ -37,6 +37,61 @@ test "a note follows its chamber when the numbers change, and merged chambers ke
   tab.type("Name of chamber 1", "Galley")
   tab.reload()
   expect tab.value("Name of chamber 1") == "Galley" and tab.value("Note on chamber 1") == "Rats."
+}
+
+// Backfill has cut this chamber into a north and a south part, which are then named.
+fn divided_hall() -> BrowserTab {
+  tab = open_with(Plan { strokes: [ring(0, 300, 300, 80), backfill(0, [(180, 300), (420, 300)])] })
+  tab.type("Name of chamber 1", "North")
+  tab.type("Name of chamber 2", "South")
+  tab.type("Note on chamber 2", "Rats.")
+  tab
+}
+
+fn words(tab: BrowserTab) -> List<Text> {
+  numbers(tab).map(n => "{tab.value("Name of chamber {n}")}|{tab.value("Note on chamber {n}")}")
+}
+
+fn fill_in(tab: BrowserTab, corners: [(Int, Int)]) {
+  tab.click("Backfill")
+  draw(tab, corners)
+}
+
+test "each part of a divided chamber has its own name and note" {
+  tab = divided_hall()
+  tab.type("Note on chamber 1", "Bats.")
+  tab.reload()
+  expect words(tab) == ["North|Bats.", "South|Rats."]
+}
+
+test "dividing one part again leaves the other's words alone, and is one step to undo" {
+  tab = divided_hall()
+  fill_in(tab, [(270, 190), (270, 300)])
+  expect words(tab) == ["North|", "|", "South|Rats."]
+  tab.click("Undo")
+  expect words(tab) == ["North|", "South|Rats."]
+  tab.click("Redo")
+  tab.reload()
+  expect words(tab) == ["North|", "|", "South|Rats."]
+}
+
+test "a part keeps its words when it's dug out past the other" {
+  tab = divided_hall()
+  draw(tab, [(370, 350), (520, 350), (520, 150), (440, 150), (440, 330), (370, 330), (370, 350)])
+  expect words(tab) == ["South|Rats.", "North|"]
+}
+
+test "a part that's filled in doesn't leave its words to the other" {
+  tab = divided_hall()
+  tab.click("Gallery")
+  fill_in(tab, [(190, 275), (410, 275), (410, 245), (190, 245), (190, 215), (410, 215)])
+  expect words(tab) == ["South|Rats."]
+}
+
+test "parts that are joined again keep the words of both" {
+  tab = divided_hall()
+  draw(tab, square(300, 300, 40))
+  expect words(tab) == ["North / South|Rats."]
 }
 
 test "undoing a stroke doesn't lose what was typed before it" {

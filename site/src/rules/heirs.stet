@@ -1,0 +1,63 @@
+// Keeps each chamber's words with it as the mine changes. A tag alone can't, since the pieces of a
+// divided loop are counted afresh at each survey.
+import ./document { Note }
+import ./mine { Mine }
+import ./rooms { Chamber, Tag }
+
+// The notes as they should be once the chambers in `before` have become those of `after`.
+pub fn hand_down(notes: [Note], before: [Chamber], after: Mine) -> List<Note> {
+  // Words are only lost if none of their chamber is left.
+  claim every note in notes {
+    (any heir in result { is_handed_down(before, after, note, heir) })
+      or (home_of(before, note.tag) is some(home)
+        and not any it in after.chambers { shares_floor(home, it) })
+  }
+
+  // They never turn up in a chamber that has none of that floor, and aren't copied.
+  claim every heir in result {
+    any note in notes { is_handed_down(before, after, note, heir) }
+  }
+
+  claim result.size <= notes.size
+
+  notes.filter_map(note => {
+    home = home_of(before, note.tag) else return note
+    Note { ..note, tag: try heir_tag(home, note.tag, after) }
+  })
+}
+
+fn home_of(chambers: [Chamber], tag: Tag) -> read Chamber? {
+  chambers.first_where(it => it.tags.has(tag))
+}
+
+// The heir has most of the floor that the tag's own loop opened, or else most of the chamber's.
+fn heir_tag(home: Chamber, tag: Tag, after: Mine) -> Tag? {
+  claim match result {
+    some(next) => any it in after.chambers { shares_floor(home, it) and it.tags.has(next) }
+    none => not any it in after.chambers { shares_floor(home, it) }
+  }
+
+  layer = after.layer(home.level)
+  heirs = after.chambers.filter(
+    it => it.level == home.level and home.cells.any(cell => layer.region(cell) == it.seed)
+  )
+  heir = try heirs.max_by(it => {
+    kept = home.cells.filter(cell => layer.region(cell) == it.seed)
+    (kept.count(cell => layer.carving.loop_at[cell] == tag.loop_number), kept.size)
+  })
+
+  heir.tags.first_where(it => it.loop_number == tag.loop_number) else heir.tags[0]
+}
+
+spec fn shares_floor(earlier: Chamber, later: Chamber) -> Bool {
+  earlier.level == later.level and any cell in earlier.cells { later.cells.has(cell) }
+}
+
+// It has the same words, on a chamber with some of the same floor. A note that no chamber was
+// showing, which another tab may just have written, stays as it is.
+spec fn is_handed_down(before: [Chamber], after: Mine, note: Note, heir: Note) -> Bool {
+  heir.name == note.name and heir.text == note.text and match home_of(before, note.tag) {
+    some(home) => any it in after.chambers { shares_floor(home, it) and it.tags.has(heir.tag) }
+    none => heir.tag == note.tag
+  }
+}
