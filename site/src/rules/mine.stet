@@ -35,6 +35,7 @@ const felling_reach = 4
 
 pub fn Mine.new(drawn: Plan) -> Mine {
   claim result.workings.shafts == drawn.shafts
+  claim identical(result.workings, Workings(drawn.strokes, drawn.shafts))
 
   // A pillar that was added by hand stands, unless something is in its way.
   claim every wish in drawn.raised {
