@@ -39,7 +39,6 @@ pub fn cuts(strokes: [plan.Stroke]) -> List<Cut> {
   var found = List<Cut>(), first_loop = 0
   for done, stroke in strokes {
     invariant found.size == done and first_loop == loops_before(found, done)
-    invariant every i in 0..done { is_cut_of(found, i, strokes[i]) }
 
     found.push(Cut(stroke, first_loop))
     first_loop += found[done].loops.size

@@ -52,7 +52,6 @@ pub fn find(regions: Regions) -> List<Doorway> {
   runs = runs_of(regions, sills)
   var doorways = List<Doorway>()
   for i, sill in sills {
-    invariant every doorway in doorways { is_real(regions, doorway) }
     invariant are_separate(doorways)
     invariant every doorway in doorways {
       every later in i..sills.size { not doorway.sills.has(sills[later]) }

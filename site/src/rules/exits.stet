@@ -36,7 +36,6 @@ pub proof fn stroke_keeps_to_its_level(
   if carving.cuts(strokes) returns earlier {
     if carving.cuts(more) returns later {
       carving.earlier_cuts_stay(strokes, earlier, later)
-      prove identical(later, earlier + [later[earlier.size]])
       prove identical(layer.cuts_on(level, later), layer.cuts_on(level, earlier))
     }
   }

@@ -27,6 +27,7 @@ pub proof fn pillars_spare_shafts(mine: Mine, shaft: Shaft, level: Level) {
   require mine.workings.shafts.has(shaft) and (level == shaft.upper or level == shaft.lower)
   claim every pillar in mine.pillars[level] { pillars.are_feet_apart(pillar, shaft.cell, 5) }
 
+  // Pillars are clear of the landings, and the shaft is among those.
   prove mine.layer(level).landings.has(shaft.cell)
 }
 

@@ -52,6 +52,8 @@ pub fn raise(layer: Layer, wishes: [Cell]) -> List<Cell> {
   for wish in wishes {
     // The prover finds these by itself, but they're why the claims hold.
     invariant every pillar in standing { wishes.has(pillar) and has_room(layer, pillar) }
+
+    // Their spacing is what leaves a way round each one.
     invariant every a in standing {
       every b in standing { a == b or gap(a, b) >= from_pillar }
     }
