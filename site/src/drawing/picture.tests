@@ -37,3 +37,12 @@ test "entrances that are close together are signed by their letters, side by sid
   expect signs.map(it => (it.words, it.at.y))
     == [("West entrance a", 100.0), ("b", 400.0), ("c", 414.0)]
 }
+
+test "a crowded entrance's arrow points at its own opening, and not past its neighbor's" {
+  strokes = [(0, 300), (0, 330), (1, 300), (2, 300)].map(
+    ((level, y)) => line(level, [(-30, y), (100, y)], bore: :crawl)
+  )
+  signs = picture_of(Plan { strokes }).signs
+  expect signs.map(it => (it.words, it.at.y))
+    == [("a", 300.0), ("b", 330.0), ("c", 300.0), ("d", 300.0)]
+}

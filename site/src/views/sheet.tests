@@ -27,3 +27,9 @@ test "the scale's forty feet are eight of the five-foot squares" {
   expect tab.attribute(css("#squares"), "width") == "20"
   expect tab.attribute(css(".scale rect:first-child"), "width") == "160"
 }
+
+test "the sign of an entrance in a corner isn't cut off by the paper's edge" {
+  tab = open_with(Plan { strokes: [line(0, [(1110, -30), (1000, 80)])] })
+  (words, sheet) = (tab.bounding_box(css(".entrance text")), tab.bounding_box(css(".parchment")))
+  expect words.x + words.width <= sheet.x + sheet.width
+}
