@@ -4,6 +4,7 @@ import ../rules/grid { Cell, Point, center }
 import ../rules/mine { Mine }
 import ../rules/names
 import ../rules/plan { Level, Shaft }
+import ../rules/rooms { Entrance }
 import ./scene { Scene }
 
 pub data Number { key number: Int, level: Level, at: Point, is_hidden: Bool }
@@ -101,9 +102,13 @@ fn tag_point(scene: Scene, wheel: Point, taken: [Point]) -> Point {
 
 // A sign with no room for its whole name has just its letter, and moves along if it must.
 pub fn place_signs(scene: Scene) -> List<Sign> {
+  claim are_signs_of(scene.mine.entrances, scene.levels, result)
+
   entrances = scene.mine.entrances
   var signs = List<Sign>()
   for i, entrance in entrances {
+    invariant are_signs_of(entrances[..i], scene.levels, signs)
+
     if not scene.levels.has(entrance.level) { continue }
 
     (side, at) = (entrance.side, center(entrance.middle))
@@ -150,4 +155,15 @@ pub spec fn are_wheels_of(shafts: [Shaft], levels: [Level], wheels: [Wheel]) -> 
   shown = shafts.filter(shaft => levels.has(shaft.upper) or levels.has(shaft.lower))
   wheels.size == shown.size
     and every i, shaft in shown { identical(wheels[i].at, center(shaft.cell)) }
+}
+
+// Each entrance that's shown has a sign, whose arrow points at the middle of its own opening. There
+// are no other signs.
+pub spec fn are_signs_of(entrances: [Entrance], levels: [Level], signs: [Sign]) -> Bool {
+  shown = entrances.filter(entrance => levels.has(entrance.level))
+  signs.size == shown.size and every i, entrance in shown {
+    identical(signs[i].at, center(entrance.middle))
+      and signs[i].level == entrance.level
+      and signs[i].side == entrance.side
+  }
 }

@@ -30,6 +30,7 @@ pub data Picture {
 pub fn Picture.new(mine: Mine, levels: [Level]) -> Picture {
   claim labels.are_numbers_of(mine, levels, result.numbers)
   claim labels.are_wheels_of(mine.workings.shafts, levels, result.wheels)
+  claim labels.are_signs_of(mine.entrances, levels, result.signs)
 
   // A level's pillars are drawn where they stand.
   claim every it in result.storeys { identical(it.pillars, mine.pillars[it.level].map(center)) }

@@ -91,11 +91,7 @@ fn Visit.entrance_at(self, signs: [Sign], index: Int) -> Room {
   middle = @spots[area][@spots[area].size / 2]
   viewpoint = middle + outward(sign.side) * 100.0
   expect @area_at(sign.level, middle + outward(sign.side)) is none
-
-  // A sign only moves along from the middle of its entrance to get past other signs.
-  moved = (sign.at - middle).length()
-  in_the_way = signs[..index].count(it => (it.at - middle).length() < moved + 14.0)
-  expect moved <= 28.0 * F64(in_the_way)
+  expect sign.at == middle
 
   is_letter = not sign.words.contains("entrance")
   name = if is_letter { "{sign.side.name} entrance {sign.words}" } else { sign.words.lower_ascii() }

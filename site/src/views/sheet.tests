@@ -1,4 +1,5 @@
-import test_tabs { BrowserTab, css }
+import random
+import test_tabs { BoundingBox, BrowserTab, css }
 import ../hands { open_with }
 import ../rules/plan { Plan }
 import ../rules/sketches { line, ring }
@@ -32,4 +33,28 @@ test "the sign of an entrance in a corner isn't cut off by the paper's edge" {
   tab = open_with(Plan { strokes: [line(0, [(1110, -30), (1000, 80)])] })
   (words, sheet) = (tab.bounding_box(css(".entrance text")), tab.bounding_box(css(".parchment")))
   expect words.x + words.width <= sheet.x + sheet.width
+}
+
+fn is_within(inner: BoundingBox, outer: BoundingBox) -> Bool {
+  outer.x <= inner.x <= outer.x + outer.width - inner.width
+    and outer.y <= inner.y <= outer.y + outer.height - inner.height
+}
+
+fn are_apart(boxes: [BoundingBox]) -> Bool {
+  boxes.all(box => boxes.count(other => other.overlaps(box)) == 1)
+}
+
+test "however entrances crowd the corners, their signs are on the paper and clear of each other" {
+  set_time_limit(2m)
+  var rng = random.new(each(0..8)), drawn = Plan {}
+  for (x, y) in [(0, 0), (1080, 0), (1080, 720), (0, 720)] {
+    for _ in 0..rng.between(1, 7) {
+      outside = (x + rng.between(-60, 60), y + rng.between(-60, 60))
+      drawn.strokes.push(line(rng.below(4), [outside, (540, 360)], bore: :crawl))
+    }
+  }
+
+  tab = open_with(drawn)
+  (words, sheet) = (tab.bounding_boxes(css(".entrance text")), tab.bounding_box(css(".parchment")))
+  expect words.all(box => is_within(box, sheet)) and are_apart(words)
 }
