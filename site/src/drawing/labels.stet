@@ -11,8 +11,12 @@ pub data Number { key number: Int, level: Level, at: Point, is_hidden: Bool }
 
 pub data Wheel { key letter: Text, levels: Text, at: Point, tag_at: Point, is_hidden: Bool }
 
-// It's written in the margin, along the sheet's edge.
-pub data Sign { words: Text, level: Level, at: Point, side: grid.Side }
+// It's written in the margin, along the sheet's edge. Its arrow points to `at`, and its words have
+// moved clockwise from there by `shift`.
+pub data Sign { words: Text, level: Level, at: Point, side: grid.Side, shift: F64 = 0.0 }
+
+// About how much of the edge its words take up, with a little room on each side.
+pub fn Sign.width(self) -> F64 { 11.0 + 7.0 * F64(@words.size) }
 
 // How much a label at this point would crowd the others, each of which wants this much room.
 fn crowding(point: Point, others: [Point], room: F64) -> F64 {
@@ -100,7 +104,7 @@ fn tag_point(scene: Scene, wheel: Point, taken: [Point]) -> Point {
   }) else wheel
 }
 
-// A sign with no room for its whole name has just its letter, and moves along if it must.
+// A sign with no room for its whole name has just its letter.
 pub fn place_signs(scene: Scene) -> List<Sign> {
   claim are_signs_of(scene.mine.entrances, scene.levels, result)
 
@@ -119,16 +123,41 @@ pub fn place_signs(scene: Scene) -> List<Sign> {
       else => names.capitalized(names.entrance_name(entrances, i))
     }
 
-    along = if side is :north | :south { vec2(14.0, 0.0) } else { vec2(0.0, 14.0) }
-    var free = at
-    while signs.any(sign => sign.side == side and (sign.at - free).length() < 14.0) {
-      free = free + along
-    }
-
-    signs.push(Sign { words, level: entrance.level, at: free, side })
+    signs.push(Sign { words, level: entrance.level, at, side })
   }
 
-  signs
+  var shifts = List.filled(signs.size, 0.0)
+  for side in grid.Side.all { spread_along(side, signs, edit shifts) }
+  List.filled_by(signs.size, i => Sign { ..signs[i], shift: shifts[i] })
+}
+
+// Moves the words on one side clear of each other and of the corners. They keep the order of their
+// entrances, so no arrows cross. If there are too many to fit, they overlap evenly.
+fn spread_along(side: grid.Side, signs: [Sign], edit shifts: List<F64>) {
+  row = List.filled_by(signs.size, i => i)
+    .filter(i => signs[i].side == side)
+    .sorted_by(i => along_edge(signs[i]).to_int_clamped())
+  length = F64(if side is :north | :south { grid.width } else { grid.height })
+  squeeze = length / max(length, row.sum(i => signs[i].width()))
+
+  var used = 0.0, still_needed = squeeze * row.sum(i => signs[i].width())
+  for i in row {
+    (wanted, width) = (along_edge(signs[i]), squeeze * signs[i].width())
+    start = min(max(wanted - width / 2.0, used), length - still_needed)
+    shifts[i] = start + width / 2.0 - wanted
+    used = start + width
+    still_needed -= width
+  }
+}
+
+// How far it is from the start of its side, going clockwise.
+fn along_edge(sign: Sign) -> F64 {
+  match sign.side {
+    :north => sign.at.x
+    :east => sign.at.y
+    :south => F64(grid.width) - sign.at.x
+    :west => F64(grid.height) - sign.at.y
+  }
 }
 
 // Each chamber that's shown has its number once, on its own floor, and there are no other numbers.

@@ -34,8 +34,8 @@ test "stacked chambers and their shaft don't print on top of each other" {
 test "entrances that are close together are signed by their letters, side by side" {
   strokes = [(0, 100), (0, 400), (1, 400)].map(((level, y)) => line(level, [(-30, y), (100, y)]))
   signs = picture_of(Plan { strokes }).signs
-  expect signs.map(it => (it.words, it.at.y))
-    == [("West entrance a", 100.0), ("b", 400.0), ("c", 414.0)]
+  expect signs.map(it => (it.words, it.at.y, it.shift))
+    == [("West entrance a", 100.0, 0.0), ("b", 400.0, 0.0), ("c", 400.0, 18.0)]
 }
 
 test "a crowded entrance's arrow points at its own opening, and not past its neighbor's" {

@@ -78,14 +78,18 @@ pub view EntranceSign(sign: Sign) {
   // On the south edge the words are turned back, or they'd be upside down.
   words_turn = if sign.side == :south { 180 } else { 0 }
 
+  // If the words have moved, the arrow leans just far enough to stay under them.
+  slack = sign.width() / 2.0 - 9.0
+  tail = min(max(0.0, sign.shift - slack), sign.shift + slack)
+
   <g
     class="entrance"
     transform="translate({sign.at.x} {sign.at.y}) rotate({turn})"
     fill={bed(sign.level).dark}
   >
-    <path d="M-9,-14H9L0,2Z" stroke={parchment} stroke-width="2"/>
+    <path d="M{tail - 7.0},-13h14L0,1Z" stroke={parchment} stroke-width="3" paint-order="stroke"/>
     <text
-      transform="translate(0 -24) rotate({words_turn})"
+      transform="translate({sign.shift} -24) rotate({words_turn})"
       y="5"
       font-size="16"
       font-style="italic"
