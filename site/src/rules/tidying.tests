@@ -1,7 +1,7 @@
 import ./carving { carve, cuts }
 import ./grid { cell_at }
 import ./plan { Stroke }
-import ./sketches { cell, line, ring }
+import ./sketches { backfill, cell, line, ring }
 
 fn tidied(strokes: [Stroke]) -> Cells<Ground> { tidy(carve(cuts(strokes), []).ground()).ground }
 
@@ -36,4 +36,10 @@ test "two tunnels that meet at a corner on a chamber's rim are parted by the cha
   }
 
   expect tidy(ground).ground[cell_at(19, 9)] == :chamber
+}
+
+test "a long dead end inside a chamber's wall is a tunnel, though the chamber is close by" {
+  wall = backfill(0, [(400, 360), (400, 560)], bore: :gallery)
+  passage = line(0, [(400, 590), (400, 440)], bore: :crawl)
+  expect tidied([ring(0, 400, 500, 100), wall, passage])[cell(400, 440)] == :tunnel
 }
