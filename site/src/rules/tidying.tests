@@ -1,3 +1,4 @@
+import random
 import ./carving { carve, cuts }
 import ./grid { cell_at }
 import ./plan { Stroke }
@@ -42,4 +43,39 @@ test "a long dead end inside a chamber's wall is a tunnel, though the chamber is
   wall = backfill(0, [(400, 360), (400, 560)], bore: :gallery)
   passage = line(0, [(400, 590), (400, 440)], bore: :crawl)
   expect tidied([ring(0, 400, 500, 100), wall, passage])[cell(400, 440)] == :tunnel
+}
+
+// The floor that's within so many steps of a chamber, for someone who can't walk through rock.
+fn near_chambers(before: Cells<Ground>, after: Cells<Ground>, steps: Int) -> List<Bool> {
+  var reached = before.map(kind => kind == :chamber)
+  for _ in 0..steps {
+    reached = List.filled_by(cell_count, it => {
+      reached[it] or (after[it] != :rock and Side.all.any(side => reached[beside(it, side)]))
+    })
+  }
+
+  reached
+}
+
+test "a chamber only takes over floor that's a few steps' walk from it" {
+  set_time_limit(2m)
+  var rng = random.new(each(0..40)), strokes: List<Stroke> = [ring(0, 300, 300, 120)]
+  for _ in 0..3 {
+    (x, y) = (rng.between(230, 370), rng.between(230, 370))
+    (east, south) = (rng.between(-15, 15), rng.between(-15, 15))
+    length = rng.between(0, 8)
+    strokes.push(backfill(0, [(x, y), (x + 10 * east, y + 10 * south)], bore: :gallery))
+    strokes.push(
+      line(
+        0,
+        [(x - 2 * east, y - 2 * south), (x + length * east, y + length * south)],
+        bore: :crawl,
+      )
+    )
+  }
+
+  // Six feet on the slant is seven steps along the rows and columns.
+  (before, after) = (carve(cuts(strokes), []).ground(), tidied(strokes))
+  is_near = near_chambers(before, after, 7)
+  for it, kind in after { expect kind != :chamber or is_near[it] }
 }
