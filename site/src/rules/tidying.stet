@@ -1,16 +1,15 @@
 // Clears up the crumbs that a hand-drawn line leaves, before anything is drawn or listed. Without
 // this, a loop that overshot its start would have an exit that nobody meant.
-import ./distance
-import ./doorways
-import ./grid { Cell, Side, beside, cell_count }
+import ./doorways { Doorway }
+import ./grid { Cell, Side, beside, cell_count, center }
 import ./regions { Cells, Ground, Regions }
 
 // A region with fewer cells than this is a crumb.
 const least_cells = 8
 const least_chamber_cells = 30
 
-// A dead end that goes no further than this from a chamber, in map units, is part of the chamber.
-const alcove_depth = 24
+// A dead end that goes no further than this from its doorway, in map units, is part of the chamber.
+const alcove_depth = 24.0
 
 pub fn tidy(take ground: Cells<Ground>) -> Regions {
   cleared = close_pinches(clear_crumbs(Regions(ground)))
@@ -60,16 +59,16 @@ fn is_pinched(ground: Cells<Ground>, cell: Cell, side: Side) -> Bool {
 // An alcove joins its chamber, and a sealed crumb of floor is filled in.
 fn settle_dead_ends(level: Regions) -> Cells<Ground> {
   openings = doorways.find(level)
-  from_chamber = distance.to_nearest(cell => level.ground[cell] == :chamber)
   var kind_by_seed = List.filled(cell_count, Ground.rock)
   for seed, cells in level.floors() {
-    neighbors = Set.of(openings.filter(doorway => doorway.from == seed).map(doorway => doorway.to))
+    ways_out = openings.filter(doorway => doorway.from == seed)
+    neighbors = Set.of(ways_out.map(doorway => doorway.to))
     kind = level.ground[seed]
     is_sealed_crumb = neighbors.size == 0 and (cells.size < least_cells or kind == :entrance)
     is_alcove = kind == :tunnel
       and neighbors.size == 1
       and neighbors.all(other => level.ground[other] == :chamber)
-      and cells.all(cell => from_chamber[cell] <= alcove_depth)
+      and cells.all(cell => ways_out.any(doorway => is_just_inside(doorway, cell)))
 
     if not is_sealed_crumb {
       kind_by_seed[seed] = if is_alcove { :chamber } else { kind }
@@ -77,4 +76,8 @@ fn settle_dead_ends(level: Regions) -> Cells<Ground> {
   }
 
   level.seed.map(seed => kind_by_seed[seed])
+}
+
+fn is_just_inside(doorway: Doorway, cell: Cell) -> Bool {
+  doorway.sills.any(sill => (center(sill.outside()) - center(cell)).length() <= alcove_depth)
 }
