@@ -1,4 +1,5 @@
-import test_tabs { BrowserTab, css }
+import json
+import test_tabs { BrowserTab, css, open_blank_tab }
 import ../hands { draw, numbers, open_with, square }
 import ../rules/plan { Plan }
 import ../rules/sketches { backfill, ring }
@@ -86,6 +87,30 @@ test "a part that's filled in doesn't leave its words to the other" {
   tab.click("Gallery")
   fill_in(tab, [(190, 275), (410, 275), (410, 245), (190, 245), (190, 215), (410, 215)])
   expect words(tab) == ["South|Rats."]
+}
+
+test "a chamber that's filled in leaves its words on the page, even after a reload" {
+  tab = divided_hall()
+  tab.type("Note on chamber 1", "Bats.")
+  tab.click("Gallery")
+  fill_in(tab, [(190, 275), (410, 275), (410, 245), (190, 245), (190, 215), (410, 215)])
+  tab.reload()
+  expect words(tab) == ["South|Rats."]
+  expect tab.screen().contains("North") and tab.screen().contains("Bats.")
+}
+
+test "a saved note that belongs to no chamber is shown, and doesn't turn up in one later" {
+  tab = open_blank_tab()
+  stray = Note { tag: Tag { loop_number: 0, piece: 1 }, text: "Rats." }
+  tab.store(:local, "salt-mine-map", json.encode(Document {
+    plan: three_chambers(),
+    notes: [stray],
+  }))
+
+  tab.visit("/")
+  expect tab.screen().contains("Rats.")
+  fill_in(tab, [(120, 300), (280, 300)])
+  expect words(tab) == ["|", "|", "|", "|"] and tab.screen().contains("Rats.")
 }
 
 test "parts that are joined again keep the words of both" {
