@@ -134,7 +134,8 @@ pub fn place_signs(scene: Scene) -> List<Sign> {
 // Moves the words on one side clear of each other and of the corners. They keep the order of their
 // entrances, so no arrows cross. If there are too many to fit, they overlap evenly.
 fn spread_along(side: grid.Side, signs: [Sign], edit shifts: List<F64>) {
-  row = List.filled_by(signs.size, i => i)
+  row = List
+    .filled_by(signs.size, i => i)
     .filter(i => signs[i].side == side)
     .sorted_by(i => along_edge(signs[i]).to_int_clamped())
   length = F64(if side is :north | :south { grid.width } else { grid.height })

@@ -2,23 +2,13 @@
 // divided loop are counted afresh at each survey.
 import ./document { Note }
 import ./mine { Mine }
-import ./rooms { Chamber, Tag }
+import ./rooms { Chamber, Tag, no_chamber }
 
 // The notes as they should be once the chambers in `before` have become those of `after`.
 pub fn hand_down(notes: [Note], before: [Chamber], after: Mine) -> List<Note> {
-  // Words are only lost if none of their chamber is left.
-  claim every note in notes {
-    (any heir in result { is_handed_down(before, after, note, heir) })
-      or (home_of(before, note.tag) is some(home)
-        and not any it in after.chambers { shares_floor(home, it) })
-  }
-
-  // They never turn up in a chamber that has none of that floor, and aren't copied.
-  claim every heir in result {
-    any note in notes { is_handed_down(before, after, note, heir) }
-  }
-
-  claim result.size <= notes.size
+  // No words are lost or copied, and they never turn up in a chamber that they weren't written for.
+  claim result.size == notes.size
+  claim every i, note in notes { is_handed_down(before, after, note, result[i]) }
 
   notes.filter_map(note => {
     home = home_of(before, note.tag) else return note
@@ -53,11 +43,13 @@ spec fn shares_floor(earlier: Chamber, later: Chamber) -> Bool {
   earlier.level == later.level and any cell in earlier.cells { later.cells.has(cell) }
 }
 
-// It has the same words, on a chamber with some of the same floor. A note that no chamber was
-// showing, which another tab may just have written, stays as it is.
+// It has the same words, on a chamber with some of the same floor. If there's no such chamber, it
+// has the tag that no chamber ever has.
 spec fn is_handed_down(before: [Chamber], after: Mine, note: Note, heir: Note) -> Bool {
   heir.name == note.name and heir.text == note.text and match home_of(before, note.tag) {
-    some(home) => any it in after.chambers { shares_floor(home, it) and it.tags.has(heir.tag) }
-    none => heir.tag == note.tag
+    some(home) if after.chambers.any(it => shares_floor(home, it)) => any it in after.chambers {
+      shares_floor(home, it) and it.tags.has(heir.tag)
+    }
+    else => heir.tag == no_chamber
   }
 }

@@ -15,6 +15,9 @@ pub data Tag { loop_number: Int, piece: Int }
 
 pub Tag is Json
 
+// The tag for words whose chamber has gone.
+pub const no_chamber = Tag { loop_number: no_loop, piece: 0 }
+
 pub data Chamber {
   level: Level,
   seed: Cell,
@@ -49,6 +52,7 @@ pub spec fn Entrance.is_dug_in(self, layer: Layer) -> Bool {
 
 pub fn chambers(layer: Layer, level: Level) -> List<Chamber> {
   claim every chamber in result { chamber.level == level and chamber.is_dug_in(layer) }
+  claim every chamber in result { not chamber.tags.has(no_chamber) }
   claim result.all_distinct(chamber => chamber.seed)
   claim every cell: Cell {
     if layer.ground(cell) == :chamber {
@@ -83,6 +87,8 @@ pub fn chambers(layer: Layer, level: Level) -> List<Chamber> {
 }
 
 fn loops_in(layer: Layer, cells: [Cell]) -> List<Int> {
+  claim not result.has(no_loop)
+
   var numbers = List<Int>()
   for cell in cells {
     number = layer.carving.loop_at[cell]
