@@ -39,6 +39,8 @@ pub fn Document.set_note(edit self, tags: [Tag], take note: Note) {
   @notes.push(note)
 }
 
+pub fn Note.is_blank(self) -> Bool { @name.is_blank() and @text.is_blank() }
+
 pub fn Note.heading(self) -> Text {
   if @name.is_blank() { names.chamber_name(@tag) } else { @name.trim() }
 }

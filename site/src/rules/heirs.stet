@@ -10,10 +10,24 @@ pub fn hand_down(notes: [Note], before: [Chamber], after: Mine) -> List<Note> {
   claim result.size == notes.size
   claim every i, note in notes { is_handed_down(before, after, note, result[i]) }
 
-  notes.filter_map(note => {
-    home = home_of(before, note.tag) else return note
-    Note { ..note, tag: try heir_tag(home, note.tag, after) }
+  notes.map(note => {
+    tag = if home_of(before, note.tag) is some(home) {
+      heir_tag(home, note.tag, after)
+    } else {
+      none
+    }
+
+    Note { ..note, tag: tag else no_chamber }
   })
+}
+
+// The notes that the key shows by themselves, since no chamber's entry does.
+pub fn set_aside(notes: [Note], chambers: [Chamber]) -> List<Note> {
+  claim every note in notes {
+    result.has(note) == not (note.is_blank() or any it in chambers { it.tags.has(note.tag) })
+  }
+
+  notes.filter(note => not note.is_blank() and home_of(chambers, note.tag) is none)
 }
 
 fn home_of(chambers: [Chamber], tag: Tag) -> read Chamber? {

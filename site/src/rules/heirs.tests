@@ -49,9 +49,9 @@ test "a merged chamber keeps its words when its first loop is filled in" {
   expect names_in(written) == ["Kitchen"]
 }
 
-test "a note that no chamber was showing is left alone" {
+test "a note that no chamber was showing is set aside for good" {
   stray = Note { tag: Tag { loop_number: 7, piece: 0 }, text: "Bats." }
-  expect hand_down([stray], [], Mine(Plan {})) == [stray]
+  expect hand_down([stray], [], Mine(Plan {})) == [Note { ..stray, tag: no_chamber }]
 }
 
 // Loops and cuts in one small place, so that chambers often merge, divide and vanish.
@@ -81,6 +81,8 @@ test "each line of a note stays in one chamber, on some of the floor that it was
       for line in lines_of(earlier, home) {
         showing = mine.chambers.filter(it => lines_of(written, it).has(line))
         expect showing.size == if is_left { 1 } else { 0 }
+        aside = set_aside(written.notes, mine.chambers)
+        expect aside.count(it => it.text.lines().has(line)) == if is_left { 0 } else { 1 }
         expect showing.all(it => it.level == home.level and it.cells.any(c => home.cells.has(c)))
       }
     }

@@ -22,6 +22,7 @@ pub live can_redo = @history.can_redo()
 pub live drawn = @current.plan
 pub live surveyed = Mine(@drawn)
 pub live listing = Key(@surveyed)
+pub live set_aside = heirs.set_aside(@current.notes, @surveyed.chambers)
 
 // Something that can be typed in.
 pub type Field = title | name(List<Tag>) | note(List<Tag>)
@@ -59,6 +60,10 @@ fn write(edit written: Document, field: Field, text: Str) {
     :name(tags) => written.set_note(tags, Note { ..written.note(tags), name: text })
     :note(tags) => written.set_note(tags, Note { ..written.note(tags), text })
   }
+}
+
+pub fn delete_note(note: Note) {
+  change(it => if it.notes.find(note) is some(at) { _ = it.notes.remove(at) })
 }
 
 pub fn undo() {

@@ -113,6 +113,22 @@ test "a saved note that belongs to no chamber is shown, and doesn't turn up in o
   expect words(tab) == ["|", "|", "|", "|"] and tab.screen().contains("Rats.")
 }
 
+test "words that were set aside aren't printed, and deleting them can be undone" {
+  tab = divided_hall()
+  tab.click("Gallery")
+  fill_in(tab, [(190, 275), (410, 275), (410, 245), (190, 245), (190, 215), (410, 215)])
+  fill_in(tab, [(190, 325), (410, 325), (410, 355), (190, 355), (190, 385), (410, 385)])
+  expect tab.value("Set-aside note 1") == "North"
+    and tab.value("Set-aside note 2") == "South\nRats."
+
+  tab.click("Delete set-aside note 1")
+  expect tab.value("Set-aside note 1") == "South\nRats." and not tab.is_visible("Set-aside note 2")
+  tab.click("Undo")
+  expect tab.value("Set-aside note 1") == "North"
+  tab.set_printing(true)
+  expect not tab.is_visible(css(".set-aside"))
+}
+
 test "parts that are joined again keep the words of both" {
   tab = divided_hall()
   draw(tab, square(300, 300, 40))

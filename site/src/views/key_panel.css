@@ -82,12 +82,17 @@ textarea::placeholder { color: #85786b }
   break-after: avoid;
 }
 
+.set-aside { padding-bottom: 0.55rem; border-bottom: 1px solid #d8cdb6 }
+.set-aside p { margin: 0.2rem 0; color: var(--faded); font-size: 0.85rem }
+.set-aside div { display: flex; align-items: center; gap: 0.4rem }
+.set-aside textarea { flex: 1; margin: 0.15rem 0 0 -0.3rem }
+
 /* A field would cut a long name short, so paper gets plain text. */
 .printed { display: none }
 
 @media print {
   .key { overflow: visible; padding: 0; background: none; columns: 3; column-gap: 8mm }
-  input, textarea, .first-steps { display: none }
+  input, textarea, .first-steps, .set-aside { display: none }
   .printed { display: block; margin: 0; overflow-wrap: anywhere }
   p.printed { margin: 0.2rem 0 0 2.4rem; font-style: italic; white-space: pre-line }
 }

@@ -1,6 +1,6 @@
 // The key: each chamber's exits, and what's at the ends of each shaft and entrance.
 import icons { Icon }
-import ../rules/document
+import ../rules/document { Note }
 import ../rules/key { ChamberEntry, Entry, Line }
 import ../rules/names
 import ../state/spotlight
@@ -30,6 +30,7 @@ pub view KeyPanel() {
         </p>
       </div>
     }
+    <SetAside notes={store.set_aside}/>
     for chamber in store.listing.chambers key chamber.number { <ChamberCard chamber={chamber}/> }
     <Others heading="Shafts" entries={store.listing.shafts}/>
     <Others heading="Entrances" entries={store.listing.entrances}/>
@@ -70,6 +71,32 @@ view ChamberCard(chamber: ChamberEntry) {
     ></textarea>
     if not @note.text.is_blank() { <p class="printed">{@note.text}</p> }
   </article>
+}
+
+// They're in fields, so that they can be selected with the keys.
+view SetAside(notes: List<Note>) {
+  if notes.is_empty() { return }
+  <section class="set-aside" aria-label="Set aside">
+    <h3 class="part">"Set aside"</h3>
+    <p>"These words have lost their chamber. Copy them to another, or delete them."</p>
+    for i, note in notes key i {
+      <div>
+        <textarea
+          readonly
+          rows="1"
+          aria-label="Set-aside note {i + 1}"
+          value={"{note.name}\n{note.text}".trim()}
+        ></textarea>
+        <button
+          class="ghost icon"
+          aria-label="Delete set-aside note {i + 1}"
+          on.click={store.delete_note(note)}
+        >
+          <Icon name={icons.trash}/>
+        </button>
+      </div>
+    }
+  </section>
 }
 
 view Others(heading: Str, entries: List<Entry>) {
