@@ -1,3 +1,4 @@
+import random
 import ./sketches { backfill, cell, line, ring }
 
 fn ground_of(strokes: [plan.Stroke]) -> Cells<Ground> { carve(cuts(strokes), []).ground() }
@@ -40,4 +41,22 @@ test "a tunnel that runs off the sheet has an entrance on the edge" {
 test "a landing is open, even under backfill" {
   carving = carve(cuts([backfill(0, [(200, 200)], bore: :gallery)]), [cell(200, 200)])
   expect carving.ground()[cell(210, 210)] == :tunnel
+}
+
+test "whatever floor backfill has turned to rock is tunnel when it's dug again" {
+  var rng = random.new(each(0..30))
+  room = ring(0, 300, 300, 120)
+  filled = [room] + List.filled_by(8, _ => {
+    ends = List.filled_by(3, _ => (rng.between(150, 450), rng.between(150, 450)))
+    backfill(0, ends, bore: plan.Bore.all[rng.below(3)])
+  })
+
+  everywhere =
+    List.filled_by(12, i => line(0, [(100, 140 + 30 * i), (500, 140 + 30 * i)], bore: :gallery))
+  (before, between, after) = (ground_of([room]), ground_of(filled), ground_of(filled + everywhere))
+  for it, kind in before {
+    if kind == :chamber {
+      expect after[it] == if between[it] == :rock { :tunnel } else { :chamber }
+    }
+  }
 }
