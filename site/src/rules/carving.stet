@@ -21,6 +21,9 @@ pub data Carving {
   openness: Cells<F64>,
   // The first of the plan's loops that opened each cell, counting in the order they were drawn.
   loop_at: Cells<Int>,
+  // Backfill has left it rock since a loop opened it, so it's tunnel if it's dug again. At a
+  // stroke's rim it keeps its loop all the same, since saved notes are tagged by those.
+  is_buried: Cells<Bool>,
 }
 
 // A stroke's route, with the outline of each loop in it and the number of the first.
@@ -77,6 +80,7 @@ pub fn carve(level_cuts: [Cut], landings: [Cell]) -> Carving {
   var carving = Carving {
     openness: List.filled(cell_count, -reach),
     loop_at: List.filled(cell_count, no_loop),
+    is_buried: List.filled(cell_count, false),
   }
 
   for cut in level_cuts {
@@ -98,7 +102,7 @@ pub fn Carving.ground(self) -> Cells<Ground> {
   List.filled_by(cell_count, cell => {
     if @openness[cell] <= 0.0 { return Ground.rock }
     if grid.gap_to_edge(cell) == 0 { return Ground.entrance }
-    if @loop_at[cell] == no_loop { Ground.tunnel } else { Ground.chamber }
+    if @loop_at[cell] == no_loop or @is_buried[cell] { Ground.tunnel } else { Ground.chamber }
   })
 }
 
@@ -110,6 +114,9 @@ fn Carving.backfill(edit self, line: [Point], radius: F64) {
   each_cell_along(line, radius, (cell, inside) => {
     @openness[cell] = min(@openness[cell], -inside)
     if inside > roughness { @loop_at[cell] = no_loop }
+    if inside > -reach and @loop_at[cell] != no_loop and @openness[cell] + bump(cell) <= 0.0 {
+      @is_buried[cell] = true
+    }
   })
 }
 
@@ -123,19 +130,23 @@ fn Carving.open_chamber(edit self, outline: [Point], radius: F64, loop_number: I
 
 fn Carving.open(edit self, cell: Cell, inside: F64, loop_number: Int) {
   @openness[cell] = max(@openness[cell], inside)
-  if inside > -roughness and @loop_at[cell] == no_loop { @loop_at[cell] = loop_number }
+  if inside <= -roughness { return }
+  @is_buried[cell] = false
+  if @loop_at[cell] == no_loop { @loop_at[cell] = loop_number }
+}
+
+fn Carving.roughen(edit self) {
+  for cell in 0..cell_count {
+    if @openness[cell].abs() < reach { @openness[cell] += bump(cell) }
+  }
 }
 
 // The bumps depend only on where they are, so a wall stays put while the rest of the map changes.
-fn Carving.roughen(edit self) {
-  for cell in 0..cell_count {
-    if @openness[cell].abs() >= reach { continue }
-    Point { x, y } = center(cell)
-    swell =
-      (x * 0.093 + 2.0 * (y * 0.061).sin()).sin() * (y * 0.107 + 2.0 * (x * 0.053).sin()).cos()
-    chip = (x * 0.41 + y * 0.23).sin() * (y * 0.37 - x * 0.19).sin()
-    @openness[cell] += roughness * (0.6 * swell + 0.4 * chip)
-  }
+fn bump(cell: Cell) -> F64 {
+  Point { x, y } = center(cell)
+  swell = (x * 0.093 + 2.0 * (y * 0.061).sin()).sin() * (y * 0.107 + 2.0 * (x * 0.053).sin()).cos()
+  chip = (x * 0.41 + y * 0.23).sin() * (y * 0.37 - x * 0.19).sin()
+  roughness * (0.6 * swell + 0.4 * chip)
 }
 
 // Visits each cell in or near a band along the line, with how far inside the band it is. A cell may
