@@ -32,6 +32,11 @@ test "a wide room has pillars, and a small one has none" {
   expect mine.pillars[1].is_empty()
 }
 
+test "a wide room with a shaft in its middle still has pillars" {
+  drawn = Plan { strokes: [ring(0, 300, 300, 88)], shafts: [shaft(300, 300, 0, 1)] }
+  expect Mine(drawn).pillars[0].size > 0
+}
+
 test "a pillar gives way to a doorway that's dug later" {
   var drawn = Plan {
     strokes: [ring(0, 300, 300, 40)],
