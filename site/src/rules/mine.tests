@@ -1,3 +1,4 @@
+import random
 import ./rooms { Tag }
 import ./sketches { backfill, cell, line, ring, shaft }
 
@@ -68,4 +69,26 @@ test "a tunnel through a chamber that was filled in doesn't open a chamber" {
   expect Mine(Plan { strokes: filled }).layer(0).regions.floors().is_empty()
   tunnel = line(0, [(100, 320), (500, 320)])
   expect Mine(Plan { strokes: filled + [tunnel] }).chambers.size == 0
+}
+
+test "a wide room has a pillar if there's anywhere that one may stand, whatever else is in it" {
+  set_time_limit(2m)
+  var rng = random.new(each(0..60))
+  var drawn = Plan { strokes: [ring(0, 300, 300, rng.between(60, 100))] }
+  for _ in 0..rng.below(8) {
+    far_end = (300 + rng.between(-200, 200), 300 + rng.between(-200, 200))
+    drawn.strokes.push(line(0, [(300, 300), far_end], bore: plan.Bore.all[rng.below(3)]))
+  }
+
+  for _ in 0..rng.below(3) {
+    drawn.shafts.push(shaft(rng.between(270, 330), rng.between(270, 330), 0, 1))
+  }
+
+  mine = Mine(drawn)
+  has_room = mine.chambers[0].cells.any(it => pillars.obstacle(mine.layer(0), [], it) is none)
+  expect mine.pillars[0].is_empty() == not has_room
+
+  // Taking them all away doesn't bring others.
+  drawn.felled = mine.pillars[0].map(it => plan.Footing { level: 0, cell: it })
+  expect Mine(drawn).pillars[0].is_empty()
 }
