@@ -5,6 +5,7 @@ import ./carving { no_loop }
 import ./distance
 import ./grid { Cell, Point, Side, center, column, row }
 import ./layer { Layer }
+import ./pillars
 import ./plan { Level }
 import ./regions { Cells }
 
@@ -77,9 +78,7 @@ pub fn chambers(layer: Layer, level: Level) -> List<Chamber> {
     }
 
     heart = heart_of(cells, clearance)
-    is_wide = cells.any(cell => clearance[cell] >= longest_span)
-    pillar_rows =
-      cells.filter(cell => is_wide and clearance[cell] >= pillar_inset and is_in_rows(cell, heart))
+    pillar_rows = lay_out_pillars(layer, cells, heart, clearance)
     found.push(Chamber { level, seed, cells, heart, tags, pillar_rows })
   }
 
@@ -108,10 +107,23 @@ fn heart_of(cells: [Cell], clearance: Cells<Int>) -> Cell {
   open.min_by(cell => (center(cell) - middle).length()) else panic("the widest cell is open")
 }
 
-// The rows straddle the heart, which leaves that free for the chamber's number.
-fn is_in_rows(cell: Cell, heart: Cell) -> Bool {
-  (column(cell) - column(heart)).floor_mod(pillar_pitch) == pillar_pitch / 2
-    and (row(cell) - row(heart)).floor_mod(pillar_pitch) == pillar_pitch / 2
+// The rows straddle the heart, which leaves that free for the chamber's number. If no pillar could
+// stand in those, they go through the nearest cell where one can.
+fn lay_out_pillars(layer: Layer, cells: [Cell], heart: Cell, clearance: Cells<Int>) -> List<Cell> {
+  if cells.all(cell => clearance[cell] < longest_span) { return [] }
+
+  open = cells.filter(cell => clearance[cell] >= pillar_inset)
+  straddling = open.filter(cell => is_in_rows(cell, heart, pillar_pitch / 2))
+  if straddling.any(cell => pillars.obstacle(layer, [], cell) is none) { return straddling }
+
+  free = cells.filter(cell => pillars.obstacle(layer, [], cell) is none)
+  nearest = free.min_by(cell => (center(cell) - center(heart)).length()) else return []
+  free.filter(cell => is_in_rows(cell, nearest, 0))
+}
+
+fn is_in_rows(cell: Cell, origin: Cell, offset: Int) -> Bool {
+  (column(cell) - column(origin)).floor_mod(pillar_pitch) == offset
+    and (row(cell) - row(origin)).floor_mod(pillar_pitch) == offset
 }
 
 pub fn average(cells: [Cell]) -> Point {
