@@ -2,7 +2,7 @@ import random
 import test_tabs { BoundingBox, BrowserTab, css }
 import ../hands { open_with }
 import ../rules/plan { Plan }
-import ../rules/sketches { line, ring }
+import ../rules/sketches { line, ring, shaft }
 
 with test_tabs
 
@@ -57,4 +57,17 @@ test "however entrances crowd the corners, their signs are on the paper and clea
   tab = open_with(drawn)
   (words, sheet) = (tab.bounding_boxes(css(".entrance text")), tab.bounding_box(css(".parchment")))
   expect words.all(box => is_within(box, sheet)) and are_apart(words)
+}
+
+test "a number doesn't cover a wheel's tag, and a tag doesn't cover a pillar" {
+  stacked = List.filled_by(4, level => ring(level, 400, 200, 20))
+  tab = open_with(Plan {
+    strokes: stacked + [ring(0, 800, 500, 88)],
+    shafts: [shaft(400, 200, 0, 1), shaft(800, 500, 0, 1)],
+  })
+
+  marks = tab.bounding_boxes(css(".chamber-number, .pillar"))
+  for words in tab.bounding_boxes(css(".shaft text")) {
+    expect marks.count(mark => mark.overlaps(words)) == 0
+  }
 }
