@@ -140,6 +140,27 @@ test "a wall is dashed where a higher floor covers it, and nowhere else" {
   }
 }
 
+// How far a point is from a wheel's tag, which is 70 by 22.
+fn gap_to_tag(tag: Point, point: Point) -> F64 {
+  ((point - tag).map(length => length.abs()) - vec2(35.0, 11.0)).max(vec2(0.0, 0.0)).length()
+}
+
+test "every tag is on the sheet, and clear of the numbers, wheels, pillars and other tags" {
+  set_time_limit(5m)
+  picture = Picture(random_mine(each(0..mine_count)), [0, 1, 2, 3])
+  discs = picture.numbers.map(it => (it.at, 15.0))
+    + picture.wheels.map(it => (it.at, 15.0))
+    + picture.storeys.flat_map(it => it.pillars.map(at => (at, 6.5)))
+  for i, wheel in picture.wheels {
+    tag = wheel.tag_at
+    expect 35.0 <= tag.x <= F64(grid.width - 35) and 11.0 <= tag.y <= F64(grid.height - 11)
+    for (at, radius) in discs { expect gap_to_tag(tag, at) >= radius }
+    for other in picture.wheels[..i] {
+      expect (other.tag_at.x - tag.x).abs() >= 70.0 or (other.tag_at.y - tag.y).abs() >= 22.0
+    }
+  }
+}
+
 test "the random mines have plenty to check" {
   set_time_limit(5m)
   sample = List.filled_by(10, seed => random_mine(seed))
