@@ -29,6 +29,10 @@ fn shaft_points(scene: Scene) -> List<Point> {
     .map(shaft => center(shaft.cell))
 }
 
+fn pillar_points(mine: Mine, levels: [Level]) -> List<Point> {
+  levels.flat_map(level => mine.pillars[level].map(center))
+}
+
 // A number goes as near to its chamber's heart as it can, in sight and clear of other things.
 pub fn place_numbers(scene: Scene) -> List<Number> {
   claim are_numbers_of(scene.mine, scene.levels, result)
@@ -37,7 +41,7 @@ pub fn place_numbers(scene: Scene) -> List<Number> {
   for i, chamber in scene.mine.chambers {
     if not scene.levels.has(chamber.level) { continue }
 
-    pillars = scene.mine.pillars[chamber.level].map(center)
+    pillars = pillar_points(scene.mine, scene.levels.filter(level => level <= chamber.level))
     candidates = chamber.cells.filter(cell => grid.gap(cell, chamber.heart) <= 20)
     best = candidates.min_by(cell => {
       point = center(cell)
@@ -74,13 +78,13 @@ const compass_rose: List<Point> = [
 pub fn place_wheels(scene: Scene, numbers: [Point]) -> List<Wheel> {
   claim are_wheels_of(scene.mine.workings.shafts, scene.levels, result)
 
-  var wheels = List<Wheel>(), taken = shaft_points(scene) + numbers
+  var wheels = List<Wheel>(), marks = round_marks(scene, numbers)
   for i, shaft in scene.mine.workings.shafts {
     invariant are_wheels_of(scene.mine.workings.shafts[..i], scene.levels, wheels)
 
     top = scene.levels.filter(level => shaft.opens_on(level)).min() else continue
-    tag_at = tag_point(scene, center(shaft.cell), taken)
-    taken.push(tag_at)
+    tag_at = tag_point(scene, center(shaft.cell), marks)
+    marks.push(Mark { at: tag_at, half_size: tag_half_size })
     wheels.push(Wheel {
       letter: names.shaft_letter(i),
       levels: "{names.numeral(shaft.upper)}–{names.numeral(shaft.lower)}",
@@ -93,15 +97,41 @@ pub fn place_wheels(scene: Scene, numbers: [Point]) -> List<Wheel> {
   wheels
 }
 
-// A wheel's tag goes beside it, over rock if it can, where it hides nothing.
-fn tag_point(scene: Scene, wheel: Point, taken: [Point]) -> Point {
-  choices = compass_rose.map(toward => wheel + toward.times(vec2(58.0, 37.0)))
-  choices.min_by(point => {
-    under = [-28.0, -14.0, 0.0, 14.0, 28.0].map(x => grid.nearest_cell(point + vec2(x, 0.0)))
-    crowding(point, taken.filter(other => other != wheel), 60.0)
-      + 8.0 * F64(under.count(cell => scene.has_floor(cell)))
-      + 40.0 * F64(under.count(cell => grid.gap_to_edge(cell) < 2))
-  }) else wheel
+// Something that's drawn on the map: a box, widened all round by `radius`.
+data Mark { at: Point, half_size: Point = vec2(0.0, 0.0), radius: F64 = 1.0 }
+
+const tag_half_size = vec2(35.0, 11.0)
+
+fn round_marks(scene: Scene, numbers: [Point]) -> List<Mark> {
+  pillars = pillar_points(scene.mine, scene.levels)
+  (shaft_points(scene) + numbers).map(at => Mark { at, radius: 15.5 })
+    + pillars.map(at => Mark { at, radius: 7.0 })
+}
+
+fn Mark.is_touched_by(self, tag: Point) -> Bool {
+  apart = (tag - @at).map(length => length.abs()) - @half_size - tag_half_size
+  apart.max(vec2(0.0, 0.0)).length() < @radius
+}
+
+// A wheel's tag goes as near to it as it can without touching another mark or leaving the sheet.
+// Among such places, it prefers rock.
+fn tag_point(scene: Scene, wheel: Point, marks: [Mark]) -> Point {
+  last_on_sheet = vec2(F64(grid.width), F64(grid.height)) - tag_half_size
+  for step in 0..12 {
+    reach = vec2(58.0, 37.0) + vec2(1.0, 1.0) * (10.0 * F64(step))
+    clear = compass_rose.map(toward => wheel + toward.times(reach)).filter(
+      point => point == point.max(tag_half_size).min(last_on_sheet)
+        and not marks.any(mark => mark.is_touched_by(point))
+    )
+    if clear.min_by(point => floor_under_tag(scene, point)) is some(best) { return best }
+  }
+
+  // It has to cover something, so it stays close.
+  wheel + vec2(0.0, if wheel.y < F64(grid.height / 2) { 37.0 } else { -37.0 })
+}
+
+fn floor_under_tag(scene: Scene, tag: Point) -> Int {
+  [-28.0, -14.0, 0.0, 14.0, 28.0].count(x => scene.has_floor(grid.nearest_cell(tag + vec2(x, 0.0))))
 }
 
 // A sign with no room for its whole name has just its letter.

@@ -46,3 +46,9 @@ test "a crowded entrance's arrow points at its own opening, and not past its nei
   expect signs.map(it => (it.words, it.at.y))
     == [("a", 300.0), ("b", 330.0), ("c", 300.0), ("d", 300.0)]
 }
+
+test "a lower chamber's number doesn't hide a pillar of the room above" {
+  picture = picture_of(Plan { strokes: [ring(0, 300, 300, 65), ring(1, 280, 280, 25)] })
+  pillars = picture.storeys[1].pillars
+  expect pillars.size == 4 and pillars.all(it => (it - picture.numbers[1].at).length() >= 21.5)
+}
