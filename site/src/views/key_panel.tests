@@ -66,3 +66,12 @@ test "the light goes out even if its line was undone from under the pointer" {
   tab.hover(css("h1"))
   expect tab.count(css(".glow")) == 0
 }
+
+test "an exit can be lit up with the keyboard" {
+  tab = open_with(Plan {
+    strokes: [ring(0, 300, 300, 58), line(0, [(300, 300), (600, 300)], bore: :gallery)],
+  })
+
+  tab.press_in("Name of chamber 1", "tab")
+  expect extent(lines_of(tab, ".glow")) == [370, 280, 620, 320]
+}
