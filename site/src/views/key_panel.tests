@@ -1,4 +1,4 @@
-import test_tabs { css, open_tab }
+import test_tabs { BrowserTab, css, open_tab }
 import ../hands { draw, exits, extent, lines_of, open_with, square }
 import ../rules/plan { Plan }
 import ../rules/sketches { line, ring }
@@ -74,4 +74,32 @@ test "an exit can be lit up with the keyboard" {
 
   tab.press_in("Name of chamber 1", "tab")
   expect extent(lines_of(tab, ".glow")) == [370, 280, 620, 320]
+}
+
+fn glow(tab: BrowserTab) -> Text? {
+  if tab.count(css(".glow")) == 0 { none } else { tab.attribute(css(".glow"), "d") }
+}
+
+test "tabbing through the key lights up all that pointing does, in the same order" {
+  set_time_limit(2m)
+  tab = open_tab("/")
+  var pointed = List<Text>(), tabbed = List<Text>()
+  for entry in 1..=tab.count(css(".entry")) {
+    card = "article:nth-of-type({entry})"
+    rows = List.filled_by(tab.count(css("{card} li")), i => "{card} li:nth-child({i + 1})")
+    for target in ["{card} header"].list() + rows {
+      if tab.count(css(target)) == 0 { continue }
+      tab.hover(css(target))
+      pointed.push(glow(tab) else panic("pointing lights something"))
+    }
+  }
+
+  tab.hover(css("h1"))
+  tab.focus("Title")
+  for _ in 0..40 {
+    tab.press("tab")
+    if glow(tab) is some(path) { tabbed.push(path) }
+  }
+
+  expect pointed.size == 28 and tabbed == pointed
 }
