@@ -67,7 +67,7 @@ textarea::placeholder { color: #85786b }
 
 .exits { margin: 0.25rem -0.3rem 0; padding: 0; list-style: none; font-size: 0.98rem }
 .exits li { display: flex; gap: 0.4rem; margin: 0; padding: 0.1rem 0.3rem; border-radius: 3px; cursor: default }
-.exits li:hover { background: #ffc93c55 }
+.exits li:is(:hover, :focus-visible) { background: #ffc93c55 }
 .exits b { flex: none; min-width: 2rem }
 .other .exits b { min-width: 4rem }
 
@@ -91,8 +91,9 @@ textarea::placeholder { color: #85786b }
 .printed { display: none }
 
 @media print {
-  .key { overflow: visible; padding: 0; background: none; columns: 3; column-gap: 8mm }
+  .key { overflow: visible; padding: 0; columns: 3; column-gap: 8mm }
   input, textarea, .first-steps, .set-aside { display: none }
+  .key, .exits li:is(:hover, :focus-visible) { background: none; outline: none }
   .printed { display: block; margin: 0; overflow-wrap: anywhere }
   p.printed { margin: 0.2rem 0 0 2.4rem; font-style: italic; white-space: pre-line }
 }

@@ -8,8 +8,14 @@ import ../state/store
 import ./ink { bed }
 
 pub view KeyPanel() {
-  // A line that's redrawn under the pointer never hears it leave, so the panel listens too.
-  <aside class="key light" aria-label="Key" on.pointerleave={spotlight.switch_off()}>
+  // A line that's removed never hears the pointer or the focus leave, so the panel listens too.
+  <aside
+    class="key light"
+    aria-label="Key"
+    tabindex="-1"
+    on.pointerleave={spotlight.switch_off()}
+    on.focus={spotlight.switch_off()}
+  >
     <input
       class="title"
       aria-label="Title"
@@ -54,6 +60,8 @@ view ChamberCard(chamber: ChamberEntry) {
         placeholder={names.chamber_name(@note.tag)}
         value={@note.name}
         on.input={store.type_in(:name(chamber.tags), value)}
+        on.focus={spotlight.shine_on(chamber.inside)}
+        on.blur={spotlight.switch_off()}
       />
       <h3 class="name printed">{@note.heading()}</h3>
       <small>{chamber.measurements()}</small>
@@ -110,7 +118,13 @@ view Others(heading: Str, entries: List<Entry>) {
 view Exits(lines: List<Line>) {
   <ul class="exits">
     for line in lines {
-      <li on.pointerenter={spotlight.shine_on(line.lead)} on.pointerleave={spotlight.switch_off()}>
+      <li
+        tabindex="0"
+        on.pointerenter={spotlight.shine_on(line.lead)}
+        on.pointerleave={spotlight.switch_off()}
+        on.focus={spotlight.shine_on(line.lead)}
+        on.blur={spotlight.switch_off()}
+      >
         <b>{line.label}</b>
         " "
         <span>{line.words}</span>

@@ -67,6 +67,15 @@ test "the light goes out even if its line was undone from under the pointer" {
   expect tab.count(css(".glow")) == 0
 }
 
+test "the light goes out if its line is undone while it has the focus" {
+  tab = open_with(Plan { strokes: [line(0, [(300, 300), (600, 300)])] })
+  draw(tab, square(300, 300, 50))
+  tab.press_in("Name of chamber 1", "tab")
+  expect tab.count(css(".glow")) == 1
+  tab.press("ctrl+z")
+  expect tab.count(css(".glow")) == 0
+}
+
 test "an exit can be lit up with the keyboard" {
   tab = open_with(Plan {
     strokes: [ring(0, 300, 300, 58), line(0, [(300, 300), (600, 300)], bore: :gallery)],
