@@ -146,6 +146,24 @@ test "undoing a stroke doesn't lose what was typed before it" {
   expect tab.value("Note on chamber 1") == "Bats." and numbers(tab).size == 3
 }
 
+fn paste_over(tab: BrowserTab, field: Str, text: Str) {
+  tab.press_in(field, "ctrl+a")
+  tab.paste(field, text)
+}
+
+test "typing that starts by changing nothing is still a step of its own" {
+  tab = open_with(Plan {})
+  tab.type("Title", "Pit")
+  draw(tab, square(200, 300, 50))
+  draw(tab, square(500, 300, 50))
+  tab.click("Undo")
+  paste_over(tab, "Title", "Pit")
+  tab.press("s")
+  expect tab.value("Title") == "Pits" and tab.is_disabled("Redo")
+  tab.click("Undo")
+  expect tab.value("Title") == "Pit" and numbers(tab) == ["1"]
+}
+
 test "drawing goes on when the browser has no room to save" {
   tab = open_with(Plan {})
   tab.set_storage_full(true)
