@@ -1,6 +1,7 @@
 import json
+import random
 import test_tabs { BrowserTab, css, open_blank_tab }
-import ../hands { draw, numbers, open_with, square }
+import ../hands { draw, lines_of, numbers, open_with, square }
 import ../rules/plan { Plan }
 import ../rules/sketches { backfill, ring }
 
@@ -162,6 +163,26 @@ test "typing that starts by changing nothing is still a step of its own" {
   expect tab.value("Title") == "Pits" and tab.is_disabled("Redo")
   tab.click("Undo")
   expect tab.value("Title") == "Pit" and numbers(tab) == ["1"]
+}
+
+test "whatever came before, new words end Redo, and undoing them leaves the map alone" {
+  set_time_limit(2m)
+  var rng = random.new(each(0..3))
+  tab = open_with(Plan { strokes: [ring(0, 200, 300, 45)] })
+  field = each("Title", "Name of chamber 1", "Note on chamber 1")
+  for step in 0..14 {
+    if rng.chance(0.3) { draw(tab, [(400 + 40 * step, 300)]) }
+    if rng.chance(0.3) and tab.is_enabled("Undo") { tab.click("Undo") }
+
+    (earlier, floor) = (tab.value(field), lines_of(tab, ".level-0 .floor"))
+    paste_over(tab, field, if rng.chance(0.5) { "A" } else { "B" })
+    if tab.value(field) == earlier { continue }
+
+    expect tab.is_disabled("Redo")
+    tab.click("Undo")
+    expect lines_of(tab, ".level-0 .floor") == floor and tab.value(field) == earlier
+    tab.click("Redo")
+  }
 }
 
 test "drawing goes on when the browser has no room to save" {
