@@ -49,8 +49,9 @@ pub fn type_in(field: Field, text: Str) {
   if @typing_in == field and @history.can_undo() {
     @saved.change(it => write(edit it, field, text))
   } else {
+    before = copy @current
     change(it => write(edit it, field, text))
-    @typing_in = field
+    if @current != before { @typing_in = field }
   }
 }
 

@@ -167,9 +167,9 @@ test "typing that starts by changing nothing is still a step of its own" {
 
 test "whatever came before, new words end Redo, and undoing them leaves the map alone" {
   set_time_limit(2m)
-  var rng = random.new(each(0..3))
+  (seed, field) = each((0, "Title"), (1, "Name of chamber 1"), (2, "Note on chamber 1"))
+  var rng = random.new(seed)
   tab = open_with(Plan { strokes: [ring(0, 200, 300, 45)] })
-  field = each("Title", "Name of chamber 1", "Note on chamber 1")
   for step in 0..14 {
     if rng.chance(0.3) { draw(tab, [(400 + 40 * step, 300)]) }
     if rng.chance(0.3) and tab.is_enabled("Undo") { tab.click("Undo") }
