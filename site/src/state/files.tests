@@ -101,3 +101,11 @@ test "the map downloads whole, even while it's zoomed" {
   expect svg.contains(tab.attribute(css(".level-1 .floor"), "d") else "no floor")
   expect svg.contains("Salt &amp; &lt;Pepper&gt;")
 }
+
+test "a title that was pasted with a word processor's line break doesn't spoil the picture" {
+  tab = open_with(Plan {})
+  tab.paste("Title", "Salt\u{b}Pit")
+  tab.click("Save")
+  tab.click("Picture of the map (SVG)")
+  expect tab.downloads()[0].text().contains(">Salt Pit<")
+}
