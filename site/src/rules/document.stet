@@ -14,8 +14,14 @@ pub Document is Json
 
 pub const untitled = "Untitled Mine"
 
+// A pasted title may have characters that an SVG file can't hold, and they become spaces.
 pub fn Document.heading(self) -> Text {
-  if @title.is_blank() { untitled } else { @title.trim() }
+  var plain = ""
+  for letter in @title.chars {
+    plain.push_char(if u32(letter) is 0..=0x1F | 0xFFFE | 0xFFFF { ' ' } else { letter })
+  }
+
+  if plain.is_blank() { untitled } else { plain.trim() }
 }
 
 // The note for the chamber that has these tags. If chambers have merged, it has all of their words.
