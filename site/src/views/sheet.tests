@@ -71,3 +71,15 @@ test "a number doesn't cover a wheel's tag, and a tag doesn't cover a pillar" {
     expect marks.count(mark => mark.overlaps(words)) == 0
   }
 }
+
+fn title_clears_scale(tab: BrowserTab, title: Str) -> Bool {
+  tab.press_in("Title", "ctrl+a")
+  tab.paste("Title", title)
+  words = tab.bounding_box(css(".map-title"))
+  tab.texts(css(".map-title")) == [title]
+    and words.x + words.width < tab.bounding_box(css(".scale")).x
+}
+
+test "a long title in capitals stops short of the scale" {
+  expect title_clears_scale(open_with(Plan {}), "WORM-GNAWED WORKINGS OF DOOMHAMMER DOWN")
+}
