@@ -83,3 +83,11 @@ fn title_clears_scale(tab: BrowserTab, title: Str) -> Bool {
 test "a long title in capitals stops short of the scale" {
   expect title_clears_scale(open_with(Plan {}), "WORM-GNAWED WORKINGS OF DOOMHAMMER DOWN")
 }
+
+test "a title of any length stops short of the scale, however wide its letters are" {
+  set_time_limit(2m)
+  tab = open_with(Plan {})
+  for letter in "aemwAHOMW8@ÆЖШщ—塩".chars {
+    for length in [25, 60] { expect title_clears_scale(tab, "{letter}".repeat(length)) }
+  }
+}
