@@ -7,17 +7,34 @@ import ./symbols { Spokes }
 
 const scale_feet = 40
 
+// A long title is set smaller, so that it stops short of the scale.
+fn title_size(title: Str) -> F64 {
+  var ems = 0.0
+  for letter in title.chars { ems += widest_ems(letter) }
+  min(34.0, (820.0 / max(1.0, ems)).floor())
+}
+
+// The font is whichever serif the device has, so these are on the wide side.
+fn widest_ems(letter: Char) -> F64 {
+  match letter {
+    ' ' | 'i' | 'l' => 0.4
+    'm' | 'w' | 'M' | 'W' => 1.15
+    'a'..='z' | '0'..='9' => 0.65
+    'A'..='Z' => 0.85
+    else => 1.15
+  }
+}
+
 pub view Border(title: Str, levels: List<Level>) {
   <g fill="none" stroke={ink}>
     <rect width={grid.width} height={grid.height} stroke-width="1.6"/>
     <rect x="-6" y="-6" width={grid.width + 12} height={grid.height + 12} stroke-width="3"/>
   </g>
   <g transform="translate(0 {grid.height + 64})" fill={ink} font-size="15" text-anchor="start">
-    // A long title is set smaller, so that it stops short of the scale.
     <text
       class="map-title"
       x="-4"
-      font-size={min(34, 1300 / max(1, title.char_count()))}
+      font-size={title_size(title)}
       font-weight="bold"
     >
       {title}
