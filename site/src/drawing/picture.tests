@@ -1,4 +1,6 @@
+import random
 import vectors { vec2 }
+import ../rules/key { Key }
 import ../rules/plan { Plan }
 import ../rules/sketches { line, ring, shaft }
 
@@ -51,4 +53,33 @@ test "a lower chamber's number doesn't hide a pillar of the room above" {
   picture = picture_of(Plan { strokes: [ring(0, 300, 300, 65), ring(1, 280, 280, 25)] })
   pillars = picture.storeys[1].pillars
   expect pillars.size == 4 and pillars.all(it => (it - picture.numbers[1].at).length() >= 21.5)
+}
+
+// Up to 25 jagged strokes over one corner, of which some have no spots and many are backfill.
+fn wild_plan(seed: Int) -> Plan {
+  var rng = random.new(seed), drawn = Plan {}
+  (left, top) = ([-100, 900][seed % 2], [-100, 540][seed / 2 % 2])
+  for _ in 0..rng.between(1, 25) {
+    corners = List.filled_by(rng.below(8), _ => (left + rng.below(280), top + rng.below(280)))
+    stroke = line(rng.below(2), corners, bore: plan.Bore.all[rng.below(3)])
+    drawn.strokes.push(plan.Stroke {
+      ..stroke,
+      work: if rng.chance(0.45) { :backfill } else { :dig },
+    })
+  }
+
+  // A file that was edited by hand can have shafts on the edge, or on top of each other.
+  for _ in 0..rng.below(4) {
+    drawn.shafts.push(shaft(left + rng.below(280), top + rng.below(280), 0, 1))
+  }
+
+  drawn
+}
+
+test "any plan can be surveyed, drawn and listed, and no two chambers share a tag" {
+  set_time_limit(5m)
+  mine = Mine(wild_plan(each(0..80)))
+  expect Picture(mine, [0, 1, 2, 3]).numbers.size == Key(mine).chambers.size
+  tags = mine.chambers.flat_map(it => it.tags)
+  expect Set.of(tags).size == tags.size
 }
