@@ -119,10 +119,12 @@ fn tag_point(scene: Scene, wheel: Point, marks: [Mark]) -> Point {
   last_on_sheet = vec2(F64(grid.width), F64(grid.height)) - tag_half_size
   for step in 0..12 {
     reach = vec2(58.0, 37.0) + vec2(1.0, 1.0) * (10.0 * F64(step))
-    clear = compass_rose.map(toward => wheel + toward.times(reach)).filter(
-      point => point == point.max(tag_half_size).min(last_on_sheet)
-        and not marks.any(mark => mark.is_touched_by(point))
-    )
+    clear = compass_rose
+      .map(toward => wheel + toward.times(reach))
+      .filter(
+        point => point == point.max(tag_half_size).min(last_on_sheet)
+          and not marks.any(mark => mark.is_touched_by(point))
+      )
     if clear.min_by(point => floor_under_tag(scene, point)) is some(best) { return best }
   }
 

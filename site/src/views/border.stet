@@ -31,14 +31,7 @@ pub view Border(title: Str, levels: List<Level>) {
     <rect x="-6" y="-6" width={grid.width + 12} height={grid.height + 12} stroke-width="3"/>
   </g>
   <g transform="translate(0 {grid.height + 64})" fill={ink} font-size="15" text-anchor="start">
-    <text
-      class="map-title"
-      x="-4"
-      font-size={title_size(title)}
-      font-weight="bold"
-    >
-      {title}
-    </text>
+    <text class="map-title" x="-4" font-size={title_size(title)} font-weight="bold">{title}</text>
     <g transform="translate(-4 30)"><Legend levels={levels}/></g>
     <g transform="translate({grid.width - 250} 4)"><Scale/></g>
     <g transform="translate({grid.width - 22} 12)"><NorthArrow/></g>

@@ -23,7 +23,8 @@ pub view HelpButton() {
           "They're the only way between levels. Where levels just cross, the lower one is dashed."
         </li>
         <li>
-          <b>"Read the key. "</b>"It lists each chamber's exits. Point at one, or Tab to it, to see it on the map."
+          <b>"Read the key. "</b>
+          "It lists each chamber's exits. Point at one, or Tab to it, to see it on the map."
         </li>
       </ol>
       <p>
