@@ -1,5 +1,6 @@
-// A map as it's saved: the plan, and the words that go with it.
+// A map as it's saved: the plan, and the words and doors that go with it.
 import json { Json }
+import ./doors { Door }
 import ./names
 import ./plan { Plan }
 import ./rooms { Tag }
@@ -8,7 +9,7 @@ import ./rooms { Tag }
 pub data Note { tag: Tag, name: Text = "", text: Text = "" }
 
 // The plan has no default, so that some other JSON file isn't opened as an empty map.
-pub data Document { title: Text = "", plan: Plan, notes: List<Note> = [] }
+pub data Document { title: Text = "", plan: Plan, notes: List<Note> = [], doors: List<Door> = [] }
 
 pub Document is Json
 

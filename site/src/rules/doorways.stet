@@ -1,12 +1,15 @@
 // Finds where one region's floor meets another's.
 import graph
-import ./grid { Cell, Side, beside, cell_count, gap }
+import ./grid { Cell, Point, Side, beside, cell_count, gap }
 import ./regions { Regions }
 
 // One step from the floor of a region onto the floor of another.
 pub data Sill { inside: Cell, side: Side }
 
 pub fn Sill.outside(self) -> Cell { beside(@inside, @side) }
+
+// Halfway through the step.
+pub fn Sill.point(self) -> Point { grid.beyond(@inside, @side, F64(grid.cell_size) / 2.0) }
 
 // An unbroken run of sills from one region into another, each of which is named by its seed.
 // `run` tells apart two doorways between the same regions.

@@ -1,5 +1,6 @@
 // The changes that can be made to a plan, and which one a click asks for.
 import ./carving { landing_radius }
+import ./doors { Kind, Opening }
 import ./grid { Point, center, gap }
 import ./mine { Mine }
 import ./names { numeral, shaft_letter }
@@ -12,6 +13,8 @@ pub type Move =
   | cap(Shaft)
   | raise(Footing)
   | fell(Footing)
+  // The opening has the door that it's to be left with, if any.
+  | hang(Opening)
   | refuse(Text)
 
 // In cells, how far a shaft has to be from another and from the sheet's edge, for its wheel to fit.
@@ -60,7 +63,8 @@ pub fn make(edit drawn: Plan, move: Move) {
       drawn.raised.retain(other => other != footing)
       drawn.felled.push(footing)
     }
-    :refuse(_) => {}
+    // Doors are kept beside the plan, so hanging one needs no new survey.
+    :hang(_) | :refuse(_) => {}
   }
 }
 
@@ -126,5 +130,22 @@ pub fn with_pillar_tool(mine: Mine, level: Level, point: Point) -> Move {
     :shaft => "A pillar there would be in the way of a shaft."
     :wall => "There wouldn't be room to walk between that pillar and the wall."
     :pillar => "There wouldn't be room to walk between that pillar and the next."
+  })
+}
+
+// In map units, how near to a doorway a click has to be. The arrow keys can always get this close.
+const door_reach = 15.0
+
+// A click on a doorway hangs a door of this kind there, or takes it away if it's there already.
+pub fn with_door_tool(openings: [Opening], level: Level, kind: Kind, point: Point) -> Move {
+  near = openings.filter(it => it.distance_to(point) <= door_reach)
+  if near.filter(it => it.level == level).min_by(it => it.distance_to(point)) is some(opening) {
+    return :hang(Opening { ..opening, door: if opening.door == kind { none } else { kind } })
+  }
+
+  :refuse(match near.first() {
+    some(other) =>
+      "That doorway is on level {numeral(other.level)}, and you're on level {numeral(level)}."
+    none => "There's no chamber's doorway there on level {numeral(level)}."
   })
 }

@@ -1,4 +1,4 @@
-// What a person has drawn. This is all that's saved, and the rest is worked out from it.
+// What a person has drawn. The floor and the pillars are worked out from this alone.
 import json { Json }
 import vectors { vec2 }
 import ./grid { Cell, Point }

@@ -1,7 +1,10 @@
 // Strokes for tests to draw with.
 import math { tau }
 import vectors { vec2 }
+import ./doors { Door, Kind }
 import ./grid { Cell }
+import ./mine { Mine }
+import ./moves
 import ./plan { Bore, Level, Shaft, Spot, Stroke }
 
 pub fn cell(x: Int, y: Int) -> Cell { grid.nearest_cell(vec2(F64(x), F64(y))) }
@@ -30,4 +33,17 @@ pub fn ring(level: Level, x: Int, y: Int, radius: Int) -> Stroke {
 
 pub fn shaft(x: Int, y: Int, upper: Level, lower: Level) -> Shaft {
   Shaft { cell: cell(x, y), upper, lower }
+}
+
+// The doors that are left by clicking with the Door tool at each of these places in turn.
+pub fn hung(mine: Mine, clicks: [(Level, Int, Int, Kind)]) -> List<Door> {
+  var saved = List<Door>()
+  for (level, x, y, kind) in clicks {
+    all = doors.openings(mine, saved)
+    :hang(changed) = moves.with_door_tool(all, level, kind, vec2(F64(x), F64(y)))
+      else panic("there's no doorway at {x}, {y}")
+    saved = doors.rehang(all, changed)
+  }
+
+  saved
 }

@@ -1,0 +1,58 @@
+// The doors that hang in chambers' doorways. They change no floor, so the survey knows nothing of
+// them.
+import json { Json }
+import ./doorways { Doorway, Sill }
+import ./grid { Point }
+import ./mine { Mine }
+import ./plan { Level, level_count }
+
+// Each is harder to pass than the one before it.
+pub table Kind | label: Str | noun: Str {
+  plain        | "Plain"    | "door"
+  locked       | "Locked"   | "locked door"
+  secret       | "Secret"   | "secret door"
+}
+
+// A door as it's saved. It fills whichever chamber's doorway has this sill.
+pub data Door { level: Level, sill: Sill, kind: Kind }
+
+pub Door is Json
+
+// A doorway out of a chamber, with its door if it has one. The map, the key and the players' copy
+// all get their doors from these, so a saved door that's in no doorway is in none of them.
+pub data Opening { level: Level, doorway: Doorway, door: Kind? }
+
+pub fn openings(mine: Mine, doors: [Door]) -> List<Opening> {
+  var found = List<Opening>()
+  for level in 0..level_count {
+    layer = mine.layer(level)
+    for doorway in layer.doorways {
+      if layer.ground(doorway.from) != :chamber { continue }
+      inside = doors.filter(it => it.level == level and doorway.sills.has(it.sill))
+      found.push(Opening { level, doorway, door: hardest(inside.map(it => it.kind)) })
+    }
+  }
+
+  found
+}
+
+pub fn hardest(kinds: [Kind]) -> Kind? { kinds.max_by(kind => Int(kind)) }
+
+// The doors to save, so that they'll be found in these openings again.
+pub fn to_save(all: [Opening]) -> List<Door> {
+  all.filter_map(it => it.door.map(kind => Door { level: it.level, sill: it.middle(), kind }))
+}
+
+// The doors to save once one opening has been given another door, or none.
+pub fn rehang(all: [Opening], changed: Opening) -> List<Door> {
+  to_save(all.map(it => {
+    if it.level == changed.level and it.doorway == changed.doorway { changed } else { it }
+  }))
+}
+
+fn Opening.middle(self) -> Sill { @doorway.sills[@doorway.sills.size / 2] }
+
+pub fn Opening.distance_to(self, point: Point) -> F64 {
+  @doorway.sills.map(sill => (sill.point() - point).length()).min()
+    else panic("a doorway has a sill")
+}
