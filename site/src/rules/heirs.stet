@@ -1,6 +1,8 @@
-// Keeps each chamber's words with it as the mine changes. A tag alone can't, since the pieces of a
-// divided loop are counted afresh at each survey.
+// Keeps each chamber's words with it as the mine changes, and each door with its doorway. A tag
+// alone can't, since the pieces of a divided loop are counted afresh at each survey.
 import ./document { Note }
+import ./doors { Opening }
+import ./doorways { Sill }
 import ./mine { Mine }
 import ./rooms { Chamber, Tag, no_chamber }
 
@@ -51,6 +53,30 @@ fn heir_tag(home: Chamber, tag: Tag, after: Mine) -> Tag? {
   })
 
   heir.tags.first_where(it => it.loop_number == tag.loop_number) else heir.tags[0]
+}
+
+// Gives each opening in `after` the hardest door of those in `before` that it has come from.
+pub fn hand_down_doors(before: [Opening], after: [Opening]) -> List<Opening> {
+  shut = before.filter(it => it.door is not none)
+  after.map(later => Opening {
+    ..later,
+    door: doors.hardest(shut.filter(it => lives_on(it, later)).filter_map(it => it.door)),
+  })
+}
+
+// How many doors have no doorway left to go to.
+pub fn lost_doors(before: [Opening], after: [Opening]) -> Int {
+  before.count(it => it.door is not none and not after.any(later => lives_on(it, later)))
+}
+
+fn lives_on(earlier: Opening, later: Opening) -> Bool {
+  earlier.level == later.level
+    and earlier.doorway.sills.any(was => later.doorway.sills.any(now => is_same_step(was, now)))
+}
+
+// A narrow doorway can move in or out by a cell, when tidying gives that cell to the other side.
+fn is_same_step(was: Sill, now: Sill) -> Bool {
+  was == now or was.outside() == now.inside or was.inside == now.outside()
 }
 
 spec fn shares_floor(earlier: Chamber, later: Chamber) -> Bool {

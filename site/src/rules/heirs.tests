@@ -1,8 +1,9 @@
 import random { Rng }
 import ./document { Document }
+import ./doors { Kind }
 import ./moves
 import ./plan { Bore, Plan, Stroke }
-import ./sketches { backfill, ring }
+import ./sketches { backfill, hung, line, ring }
 
 fn draw(edit written: Document, stroke: Stroke) {
   before = Mine(written.plan)
@@ -95,5 +96,85 @@ test "each line of a note stays in one chamber, on some of the floor that it was
     tags = mine.chambers[chosen].tags
     written.set_note(tags, Note { ..written.note(tags), text: expected[chosen].join("\n") })
     expect mine.chambers.map(it => lines_of(written, it)) == expected
+  }
+}
+
+// The doors that a chamber at (300, 300) has after one more stroke, and how many were lost. Before
+// it, doors were hung in the east wall at these heights.
+fn doors_after(tunnels: [Stroke], clicks: [(Int, Kind)], stroke: Stroke) -> (List<Kind?>, Int) {
+  strokes: List<Stroke> = [ring(0, 300, 300, 100)] + tunnels
+  mine = Mine(Plan { strokes })
+  before =
+    doors.openings(mine, hung(mine, clicks.map(((y, kind)) => (plan.Level(0), 410, y, kind))))
+  next = Mine(Plan { strokes: strokes + [stroke] })
+  after = hand_down_doors(before, doors.openings(next, []))
+  (doors.openings(next, doors.to_save(after)).map(it => it.door), lost_doors(before, after))
+}
+
+fn eastward(y: Int, bore: Bore) -> Stroke { line(0, [(300, y), (600, y)], bore: bore) }
+
+test "a door stays in a doorway that's widened, or narrowed from either side" {
+  stroke = each(
+    eastward(325, :gallery),
+    backfill(0, [(380, 290), (450, 290)], bore: :tunnel),
+    backfill(0, [(380, 310), (450, 310)], bore: :tunnel),
+  )
+  expect doors_after([eastward(300, :gallery)], [(300, :locked)], stroke) == ([:locked], 0)
+}
+
+test "when doorways merge, the harder door wins, whichever side it was on" {
+  (north, south, winner) = each(
+    (Kind.plain, Kind.locked, Kind.locked),
+    (Kind.locked, Kind.plain, Kind.locked),
+    (Kind.secret, Kind.locked, Kind.secret),
+    (Kind.plain, Kind.secret, Kind.secret),
+  )
+  tunnels = [eastward(278, :crawl), eastward(322, :crawl)]
+  expect doors_after(tunnels, [(278, north), (322, south)], eastward(300, :gallery))
+    == ([winner], 0)
+  expect doors_after(tunnels, [(322, south)], eastward(300, :gallery)) == ([south], 0)
+}
+
+test "each part of a divided doorway keeps the door" {
+  tunnels = [eastward(285, :gallery), eastward(315, :gallery)]
+  cut = backfill(0, [(each(150, 380), 300), (480, 300)], bore: :crawl)
+  expect doors_after(tunnels, [(300, :secret)], cut) == ([:secret, :secret], 0)
+}
+
+test "a door goes when its doorway is filled in or swallowed, and doesn't move to the next" {
+  tunnels = [eastward(300, :crawl), eastward(350, :crawl)]
+  filled = backfill(0, [(400, 300), (430, 300)], bore: :gallery)
+  expect doors_after(tunnels, [(300, :secret)], filled) == ([none], 1)
+  expect doors_after(tunnels, [(300, :secret)], ring(0, 420, 280, 28)) == ([none, none], 1)
+}
+
+test "a doorway on another level doesn't get the door" {
+  below = [eastward(300, :crawl), ring(1, 300, 300, 100)]
+  stroke = Stroke { ..eastward(300, :crawl), level: 1 }
+  expect doors_after(below, [(300, :plain)], stroke) == ([:plain, none], 0)
+}
+
+// Whether the two have a step within a foot or so of each other.
+fn is_close(a: Opening, b: Opening) -> Bool {
+  a.doorway.sills.any(sill => b.distance_to(sill.point()) <= 5.0)
+}
+
+test "however its doorway is nibbled, a door is never lost while a doorway is left in its place" {
+  set_time_limit(5m)
+  var rng = random.new(each(0..40)), drawn = Plan { strokes: [ring(0, 300, 300, 60)] }
+  drawn.strokes.push(line(0, [(300, 300), (500, 480 - rng.below(60))], bore: :gallery))
+  var before = doors.openings(Mine(drawn), []).map(it => Opening { ..it, door: :secret })
+  for _ in 0..8 {
+    (x, y) = (rng.between(325, 385), rng.between(315, 375))
+    ends = [(x, y), (x + rng.between(-20, 20), y + rng.between(-20, 20))]
+    drawn.strokes.push(
+      if rng.chance(0.6) { backfill(0, ends, bore: :crawl) } else { line(0, ends, bore: :crawl) }
+    )
+
+    shut = before.filter(it => it.door == :secret)
+    after = hand_down_doors(before, doors.openings(Mine(drawn), []))
+    expect lost_doors(before, after) == shut.count(it => not after.any(next => is_close(it, next)))
+    expect after.all(next => next.door is none or shut.any(it => is_close(it, next)))
+    before = after
   }
 }
