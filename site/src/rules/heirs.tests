@@ -3,7 +3,7 @@ import ./document { Document }
 import ./doors { Kind }
 import ./moves
 import ./plan { Bore, Plan, Stroke }
-import ./sketches { backfill, hung, line, ring }
+import ./sketches { backfill, cell, hung, line, ring }
 
 fn draw(edit written: Document, stroke: Stroke) {
   before = Mine(written.plan)
@@ -152,6 +152,17 @@ test "a doorway on another level doesn't get the door" {
   below = [eastward(300, :crawl), ring(1, 300, 300, 100)]
   stroke = Stroke { ..eastward(300, :crawl), level: 1 }
   expect doors_after(below, [(300, :plain)], stroke) == ([:plain, none], 0)
+}
+
+fn one_step_east(x: Int, door: Kind?) -> Opening {
+  sills: List<Sill> = [Sill { inside: cell(x, 300), side: :east }]
+  Opening { level: 0, doorway: doorways.Doorway { from: 0, to: 1, run: 0, sills }, door }
+}
+
+test "a doorway that moves by one cell keeps its door, and one that moves by two doesn't" {
+  after = [390, 395, 405, 410].map(x => one_step_east(x, none))
+  expect hand_down_doors([one_step_east(400, :secret)], after).map(it => it.door)
+    == [none, :secret, :secret, none]
 }
 
 // Whether the two have a step within a foot or so of each other.
