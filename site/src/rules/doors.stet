@@ -2,7 +2,7 @@
 // them.
 import json { Json }
 import ./doorways { Doorway, Sill }
-import ./grid { Point }
+import ./grid { Cell, Point }
 import ./mine { Mine }
 import ./plan { Level, level_count }
 
@@ -37,6 +37,24 @@ pub fn openings(mine: Mine, doors: [Door]) -> List<Opening> {
 }
 
 pub fn hardest(kinds: [Kind]) -> Kind? { kinds.max_by(kind => Int(kind)) }
+
+// The door that someone would choose among these ways, or none if they needn't pass one.
+pub fn easiest(ways: [Opening]) -> Kind? {
+  if ways.any(it => it.door is none) { return none }
+  ways.filter_map(it => it.door).min_by(kind => Int(kind))
+}
+
+// The door in a doorway out of a chamber. Any other doorway has none.
+pub fn door_in(all: [Opening], level: Level, doorway: Doorway) -> Kind? {
+  (try all.first_where(it => it.level == level and it.doorway == doorway)).door
+}
+
+// Whether a step between these two cells, in either direction, goes through it.
+pub fn Opening.is_across(self, level: Level, a: Cell, b: Cell) -> Bool {
+  @level == level and @doorway.sills.any(
+    sill => (sill.inside == a and sill.outside() == b) or (sill.inside == b and sill.outside() == a)
+  )
+}
 
 // The doors to save, so that they'll be found in these openings again.
 pub fn to_save(all: [Opening]) -> List<Door> {

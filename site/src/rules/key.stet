@@ -1,4 +1,5 @@
 // Puts the mine's exits into words.
+import ./doors { Kind, Opening }
 import ./doorways { Doorway }
 import ./exits { Exit, Reach }
 import ./grid { Cell, Point, center }
@@ -11,8 +12,9 @@ import ./rooms { Chamber, Tag }
 // Where a line of the key leads: the first step beyond the exit.
 pub data Lead { level: Level, cell: Cell }
 
-// One line of the key, such as "NE" and "Tunnel to 2 and 3". `onward` has the places that it names.
-pub data Line { key label: Text, words: Text, lead: Lead, onward: List<Place> }
+// One line of the key, such as "NE" and "Tunnel to 2 and 3". `onward` has the places that it names,
+// and `door` is the one that it begins with.
+pub data Line { key label: Text, words: Text, lead: Lead, onward: List<Place>, door: Kind? = none }
 
 pub data ChamberEntry {
   number: Int,
@@ -35,7 +37,7 @@ pub data Entry { key title: Text, lines: List<Line> }
 
 pub data Key { chambers: List<ChamberEntry>, shafts: List<Entry>, entrances: List<Entry> }
 
-pub fn Key.new(mine: Mine) -> Key {
+pub fn Key.new(mine: Mine, openings: [Opening] = []) -> Key {
   // Each chamber has one entry, numbered from 1, with a line for each of its exits.
   claim result.chambers.size == mine.chambers.size
   claim every i, chamber in mine.chambers {
@@ -71,14 +73,14 @@ pub fn Key.new(mine: Mine) -> Key {
       tags: chamber.tags,
       size: "{across} × {down} ft",
       is_cut_off: not joined.has(:room(chamber.level, chamber.seed)),
-      lines: exit_lines(mine, chamber.level, chamber.seed, center(chamber.heart)),
+      lines: exit_lines(mine, openings, chamber.level, chamber.seed, center(chamber.heart)),
     }
   })
 
   Key {
     chambers,
-    shafts: List.filled_by(mine.workings.shafts.size, i => shaft_entry(mine, i)),
-    entrances: List.filled_by(mine.entrances.size, i => entrance_entry(mine, i)),
+    shafts: List.filled_by(mine.workings.shafts.size, i => shaft_entry(mine, openings, i)),
+    entrances: List.filled_by(mine.entrances.size, i => entrance_entry(mine, openings, i)),
   }
 }
 
@@ -92,7 +94,13 @@ pub fn Key.tally(self) -> Text {
 }
 
 // The doorways go clockwise from north, and the shafts come after them.
-fn exit_lines(mine: Mine, level: Level, room: Cell, heart: Point) -> List<Line> {
+fn exit_lines(
+  mine: Mine,
+  openings: [Opening],
+  level: Level,
+  room: Cell,
+  heart: Point,
+) -> List<Line> {
   claim are_lines_for(mine, level, room, result)
 
   ordered = mine.workings.exits(level, room).sorted_by(exit => rank(exit, heart))
@@ -100,13 +108,14 @@ fn exit_lines(mine: Mine, level: Level, room: Cell, heart: Point) -> List<Line> 
   List.filled_by(ordered.size, i => match ordered[i].way {
     :doorway(doorway) => door_line(
       mine,
+      openings,
       room,
       doorway,
       ordered[i].beyond,
       labels[i],
       ways_back(mine, ordered, labels, i),
     )
-    :shaft(index) => shaft_line(mine, level, index, ordered[i].beyond)
+    :shaft(index) => shaft_line(mine, openings, level, index, ordered[i].beyond)
   })
 }
 
@@ -139,6 +148,7 @@ fn ways_back(mine: Mine, ordered: [Exit], labels: [Text], index: Size) -> List<T
 
 fn door_line(
   mine: Mine,
+  openings: [Opening],
   room: Cell,
   doorway: Doorway,
   beyond: Reach,
@@ -147,46 +157,58 @@ fn door_line(
 ) -> Line {
   lead = Lead { level: beyond.level, cell: doorway.sills[0].outside() }
   onward = places.in_reach(mine, beyond, :room(beyond.level, room))
+
+  // An entrance's line may go straight into a chamber, and then only by its own doorway.
+  ways_in = if is_tunnel(mine, lead) {
+    openings_onto(mine, openings, lead)
+  } else {
+    openings.filter(it => it.is_across(lead.level, doorway.sills[0].inside, lead.cell))
+  }
+
   named = onward.map(place => match place {
-    :shaft(index) => shaft_and_beyond(mine, beyond.level, index)
-    else => name_of(mine, place)
+    :shaft(index) => shaft_and_beyond(mine, openings, beyond.level, index)
+    else => name_of(mine, ways_in, place)
   })
 
-  Line { label, words: capitalized(passage(mine, lead, named + back)), lead, onward }
+  door = doors.door_in(openings, lead.level, doorway)
+  way = passage(mine, lead, named + back)
+  words = if door is some(kind) { "{kind.noun}, {way}" } else { way }
+  Line { label, words: capitalized(words), lead, onward, door }
 }
 
-fn shaft_line(mine: Mine, level: Level, index: Size, beyond: Reach) -> Line {
-  line = landing_line(mine, index, beyond)
+fn shaft_line(mine: Mine, openings: [Opening], level: Level, index: Size, beyond: Reach) -> Line {
+  line = landing_line(mine, openings, index, beyond)
   climb = "{capitalized(direction(level, beyond.level))} to level {numeral(beyond.level)}"
   Line { ..line, label: "Shaft {shaft_letter(index)}", words: "{climb}: {line.words}" }
 }
 
 // Where someone can walk to after stepping out of a shaft.
-fn landing_line(mine: Mine, index: Size, reach: Reach) -> Line {
+fn landing_line(mine: Mine, openings: [Opening], index: Size, reach: Reach) -> Line {
   lead = Lead { level: reach.level, cell: mine.workings.shafts[index].cell }
   onward = places.in_reach(mine, reach, :shaft(index))
-  words = passage(mine, lead, onward.map(place => name_of(mine, place)))
+  ways_in = openings_onto(mine, openings, lead)
+  words = passage(mine, lead, onward.map(place => name_of(mine, ways_in, place)))
   Line { label: "Level {numeral(reach.level)}", words, lead, onward }
 }
 
-fn shaft_entry(mine: Mine, index: Size) -> Entry {
+fn shaft_entry(mine: Mine, openings: [Opening], index: Size) -> Entry {
   shaft = mine.workings.shafts[index]
   lines = [shaft.upper, shaft.lower].map(level => {
-    line = landing_line(mine, index, mine.workings.reach(level, shaft.cell))
+    line = landing_line(mine, openings, index, mine.workings.reach(level, shaft.cell))
     Line { ..line, words: capitalized(line.words) }
   })
 
   Entry { title: "Shaft {shaft_letter(index)}", lines }
 }
 
-fn entrance_entry(mine: Mine, index: Size) -> Entry {
+fn entrance_entry(mine: Mine, openings: [Opening], index: Size) -> Entry {
   entrance = mine.entrances[index]
 
   // Its bearings are taken from outside, where someone would stand to go in.
   outside = grid.beyond(entrance.middle, entrance.side, 100.0)
   Entry {
     title: "{capitalized(names.entrance_name(mine.entrances, index))}, level {numeral(entrance.level)}",
-    lines: exit_lines(mine, entrance.level, entrance.seed, outside),
+    lines: exit_lines(mine, openings, entrance.level, entrance.seed, outside),
   }
 }
 
@@ -202,16 +224,30 @@ fn passage(mine: Mine, lead: Lead, onward: [Text]) -> Text {
 fn is_tunnel(mine: Mine, lead: Lead) -> Bool { mine.layer(lead.level).ground(lead.cell) == :tunnel }
 
 // Such as "shaft A (down to 5 and 6)".
-fn shaft_and_beyond(mine: Mine, level: Level, index: Size) -> Text {
+fn shaft_and_beyond(mine: Mine, openings: [Opening], level: Level, index: Size) -> Text {
   beyond = mine.workings.by_shaft(level, index).beyond
-  onward = places.in_reach(mine, beyond, :shaft(index)).map(place => name_of(mine, place))
+  landing = Lead { level: beyond.level, cell: mine.workings.shafts[index].cell }
+  ways_in = openings_onto(mine, openings, landing)
+  onward = places.in_reach(mine, beyond, :shaft(index)).map(place => name_of(mine, ways_in, place))
   ends = if onward.is_empty() { "a dead end" } else { listed(onward) }
   "shaft {shaft_letter(index)} ({direction(level, beyond.level)} to {ends})"
 }
 
-fn name_of(mine: Mine, place: Place) -> Text {
+// The chambers' doorways that open on the tunnel here. There are none if it's inside a chamber.
+fn openings_onto(mine: Mine, openings: [Opening], lead: Lead) -> List<Opening> {
+  tunnel = mine.layer(lead.level).region(lead.cell)
+  openings.filter(it => it.level == lead.level and it.doorway.to == tunnel)
+}
+
+// Such as "2" or "2 [locked door]", where `ways_in` has the doorways that the line may go in by.
+fn name_of(mine: Mine, ways_in: [Opening], place: Place) -> Text {
   match place {
-    :chamber(i) => "{i + 1}"
+    :chamber(i) => match doors.easiest(
+      ways_in.filter(it => it.doorway.from == mine.chambers[i].seed)
+    ) {
+      some(kind) => "{i + 1} [{kind.noun}]"
+      none => "{i + 1}"
+    }
     :entrance(i) => "the {names.entrance_name(mine.entrances, i)}"
     :shaft(i) => "shaft {shaft_letter(i)}"
   }
