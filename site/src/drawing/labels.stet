@@ -33,20 +33,30 @@ fn pillar_points(mine: Mine, levels: [Level]) -> List<Point> {
   levels.flat_map(level => mine.pillars[level].map(center))
 }
 
+// Labels keep off every step of a doorway that has a door.
+fn door_points(scene: Scene) -> List<Point> {
+  scene.openings
+    .filter(it => it.door is not none and scene.levels.has(it.level))
+    .flat_map(it => it.doorway.sills.map(sill => sill.point()))
+}
+
 // A number goes as near to its chamber's heart as it can, in sight and clear of other things.
 pub fn place_numbers(scene: Scene) -> List<Number> {
   claim are_numbers_of(scene.mine, scene.levels, result)
 
   var numbers = List<Number>(), taken = shaft_points(scene)
+  all_doors = door_points(scene)
   for i, chamber in scene.mine.chambers {
     if not scene.levels.has(chamber.level) { continue }
 
     pillars = pillar_points(scene.mine, scene.levels.filter(level => level <= chamber.level))
+    doors = all_doors.filter(it => grid.gap(grid.nearest_cell(it), chamber.heart) <= 25)
     candidates = chamber.cells.filter(cell => grid.gap(cell, chamber.heart) <= 20)
     best = candidates.min_by(cell => {
       point = center(cell)
       (point - center(chamber.heart)).length()
         + 10.0 * (crowding(point, taken, 38.0) + crowding(point, pillars, 26.0))
+        + 10.0 * crowding(point, doors, 22.0)
         + 30.0 * F64(blocked_corners(scene, chamber.level, cell))
     }) else chamber.heart
 
@@ -106,6 +116,7 @@ fn round_marks(scene: Scene, numbers: [Point]) -> List<Mark> {
   pillars = pillar_points(scene.mine, scene.levels)
   (shaft_points(scene) + numbers).map(at => Mark { at, radius: 15.5 })
     + pillars.map(at => Mark { at, radius: 7.0 })
+    + door_points(scene).map(at => Mark { at, radius: 10.0 })
 }
 
 fn Mark.is_touched_by(self, tag: Point) -> Bool {

@@ -1,9 +1,11 @@
 // Everything that's drawn on the sheet, worked out from a mine.
+import ../rules/doors { Opening }
 import ../rules/grid { Point, center }
 import ../rules/mine { Mine }
 import ../rules/plan { Level }
 import ./hatching { Hatching }
 import ./labels { Number, Sign, Wheel }
+import ./leaves { Leaf }
 import ./paths
 import ./scene { Scene }
 import ./walls
@@ -16,6 +18,7 @@ pub data Storey {
   pillars: List<Point>,
   hidden_walls: Text,
   hidden_pillars: List<Point>,
+  doors: List<Leaf>,
 }
 
 pub data Picture {
@@ -27,7 +30,7 @@ pub data Picture {
   signs: List<Sign>,
 }
 
-pub fn Picture.new(mine: Mine, levels: [Level]) -> Picture {
+pub fn Picture.new(mine: Mine, levels: [Level], openings: [Opening] = []) -> Picture {
   claim labels.are_numbers_of(mine, levels, result.numbers)
   claim labels.are_wheels_of(mine.workings.shafts, levels, result.wheels)
   claim labels.are_signs_of(mine.entrances, levels, result.signs)
@@ -35,7 +38,7 @@ pub fn Picture.new(mine: Mine, levels: [Level]) -> Picture {
   // A level's pillars are drawn where they stand.
   claim every it in result.storeys { identical(it.pillars, mine.pillars[it.level].map(center)) }
 
-  scene = Scene { mine, levels }
+  scene = Scene { mine, openings, levels }
   numbers = labels.place_numbers(scene)
   Picture {
     hatching: hatching.around(cell => scene.has_floor(cell)),
@@ -62,5 +65,6 @@ fn storey(scene: Scene, level: Level) -> Storey {
     pillars: pillars.map(center),
     hidden_walls: paths.all_open(hidden),
     hidden_pillars: pillars.filter(cell => scene.is_covered(level, cell)).map(center),
+    doors: leaves.on_level(scene, level),
   }
 }

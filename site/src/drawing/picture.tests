@@ -1,8 +1,10 @@
 import random
 import vectors { vec2 }
+import ../rules/doors
 import ../rules/key { Key }
 import ../rules/plan { Plan }
-import ../rules/sketches { line, ring, shaft }
+import ../rules/sketches { hung, line, ring, shaft }
+import ./reader { lines_in }
 
 fn picture_of(drawn: Plan, levels: [Level] = [0, 1, 2, 3]) -> Picture {
   Picture(Mine(drawn), levels)
@@ -53,6 +55,47 @@ test "a lower chamber's number doesn't hide a pillar of the room above" {
   picture = picture_of(Plan { strokes: [ring(0, 300, 300, 65), ring(1, 280, 280, 25)] })
   pillars = picture.storeys[1].pillars
   expect pillars.size == 4 and pillars.all(it => (it - picture.numbers[1].at).length() >= 21.5)
+}
+
+// A chamber on level II with a locked door at (372, 300), and these strokes on level I.
+fn door_beneath(above: [plan.Stroke], levels: [Level] = [0, 1]) -> Leaf {
+  below = [ring(1, 300, 300, 60), line(1, [(300, 300), (500, 300)], bore: :gallery)]
+  mine = Mine(Plan { strokes: below + above })
+  openings = doors.openings(mine, hung(mine, [(1, 372, 300, :locked)]))
+  [door] = Picture(mine, levels, openings: openings).storeys.flat_map(it => it.doors)
+    else panic("there's one door")
+  door
+}
+
+fn heights(path: Str) -> List<F64> {
+  lines_in(path).flat_map(line => line.map(it => it.y)).sorted()
+}
+
+test "a door runs from wall to wall, with its badge in the middle" {
+  door = door_beneath([])
+  ys = heights(door.outline)
+  expect 273.0 < ys[0] <= 280.0 and 320.0 <= ys[ys.size - 1] < 327.0
+  expect door.kind == :locked and (door.middle - vec2(372.0, 300.0)).length() < 4.0
+  expect door.hidden_outline == "" and not door.is_hidden
+}
+
+test "as much of a door is dashed as lies beneath a higher floor that's shown" {
+  whole = door_beneath([ring(0, 380, 300, 40)])
+  expect whole.is_hidden and heights(whole.outline).all(y => heights(whole.hidden_outline).has(y))
+  expect door_beneath([ring(0, 380, 300, 40)], levels: [1]) == door_beneath([])
+
+  part = door_beneath([line(0, [(300, 320), (500, 320)])])
+  ys = heights(part.hidden_outline)
+  expect not part.is_hidden and 300.0 < ys[0] < 310.0 and ys[ys.size - 1] >= 320.0
+}
+
+test "a lower chamber's number keeps off a door of the room above" {
+  strokes = [ring(0, 300, 300, 60), line(0, [(300, 300), (500, 300)]), ring(1, 372, 300, 22)]
+  mine = Mine(Plan { strokes })
+  openings = doors.openings(mine, hung(mine, [(0, 372, 300, :plain)]))
+  picture = Picture(mine, [0, 1], openings: openings)
+  leaf = lines_in(picture.storeys[1].doors[0].outline)[0]
+  expect leaf.all(it => (it - picture.numbers[1].at).length() >= 15.0)
 }
 
 // Up to 25 jagged strokes over one corner, of which some have no spots and many are backfill.

@@ -1,11 +1,12 @@
 import ../rules/carving { landing_radius }
+import ../rules/doors { Opening }
 import ../rules/grid { Cell, Point, beside }
 import ../rules/layer { Layer }
 import ../rules/mine { Mine }
 import ../rules/plan { Level }
 
 // The levels of a mine that are being shown.
-pub data Scene { mine: read Mine, levels: [Level] }
+pub data Scene { mine: read Mine, openings: [Opening], levels: [Level] }
 
 pub fn Scene.has_floor(self, cell: Cell) -> Bool {
   @levels.any(level => @mine.layer(level).is_floor(cell))

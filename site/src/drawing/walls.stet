@@ -1,5 +1,6 @@
 // Traces the outline of a floor. Outlines pass between cells and never over one, and cells that
 // only share a corner are kept apart, so the drawing is joined up just where the survey is.
+import ../rules/doorways { Doorway, Sill }
 import ../rules/grid { Cell, Point, Side, beside, cell_count, cell_size }
 import ../rules/layer { Layer }
 
@@ -16,10 +17,26 @@ pub fn of_region(layer: Layer, seed: Cell) -> List<List<Point>> {
   outlines(layer, cell => layer.region(cell) == seed)
 }
 
-// They go clockwise round floor, and the other way round an island of rock.
+// For each doorway out of a chamber, the stretches of that chamber's outline that cross it.
+pub fn thresholds(layer: Layer, doorways: [Doorway]) -> List<List<List<Point>>> {
+  if doorways.is_empty() { return [] }
+  rims = circuits(cell => layer.ground(cell) == :chamber)
+  doorways.map(doorway => {
+    rims.filter(faces => layer.region(faces[0].cell) == doorway.from).flat_map(faces => {
+      is_open = faces.map(face => doorway.sills.has(Sill { inside: face.cell, side: face.side }))
+      stretches(round_off_doorways(layer, faces), is_open)
+    })
+  })
+}
+
 fn outlines(layer: Layer, is_inside: fn(Cell) -> Bool) -> List<List<Point>> {
+  circuits(cell => is_inside(cell)).map(faces => round_off_doorways(layer, faces))
+}
+
+// They go clockwise round floor, and the other way round an island of rock.
+fn circuits(is_inside: fn(Cell) -> Bool) -> List<List<Face>> {
   inside = List.filled_by(cell_count, cell => is_inside(cell))
-  var is_traced = List.filled(cell_count, false), found = List<List<Point>>()
+  var is_traced = List.filled(cell_count, false), found = List<List<Face>>()
   for cell in 0..cell_count {
     // Every outline has a face to the north somewhere, so only those need to be tried.
     if not inside[cell] or is_traced[cell] or step(inside, cell, :north) is not none { continue }
@@ -29,7 +46,7 @@ fn outlines(layer: Layer, is_inside: fn(Cell) -> Bool) -> List<List<Point>> {
       if face.side == :north { is_traced[face.cell] = true }
     }
 
-    found.push(round_off_doorways(layer, faces))
+    found.push(faces)
   }
 
   found
@@ -93,19 +110,22 @@ fn reach(layer: Layer, face: Face) -> F64 {
   share.clamp(if is_narrow { 0.6 } else { leeway }, 1.0 - leeway)
 }
 
-// The stretches of an outline that are hidden. Each runs one point past the cover at both ends, so
-// that no gap shows between the solid wall and the dashed one.
 pub fn hidden_stretches(outline: [Point], is_covered: fn(Point) -> Bool) -> List<List<Point>> {
-  covered = outline.map(point => is_covered(point))
-  start = covered.find(false) else 0
-  var stretches = List<List<Point>>(), is_going = false
+  stretches(outline, outline.map(point => is_covered(point)))
+}
+
+// The runs of an outline's chosen points. Each goes one point further at both ends, so that no gap
+// shows between the solid wall and a dashed one, or a door.
+fn stretches(outline: [Point], is_chosen: [Bool]) -> List<List<Point>> {
+  start = is_chosen.find(false) else 0
+  var found = List<List<Point>>(), is_going = false
   for offset in 0..outline.size {
     (from, to) = ((start + offset) % outline.size, (start + offset + 1) % outline.size)
-    is_hidden = covered[from] or covered[to]
-    if is_hidden and not is_going { stretches.push([outline[from]]) }
-    if is_hidden { stretches[stretches.size - 1].push(outline[to]) }
-    is_going = is_hidden
+    is_wanted = is_chosen[from] or is_chosen[to]
+    if is_wanted and not is_going { found.push([outline[from]]) }
+    if is_wanted { found[found.size - 1].push(outline[to]) }
+    is_going = is_wanted
   }
 
-  stretches
+  found
 }

@@ -51,9 +51,11 @@ pub fn door_in(all: [Opening], level: Level, doorway: Doorway) -> Kind? {
 
 // Whether a step between these two cells, in either direction, goes through it.
 pub fn Opening.is_across(self, level: Level, a: Cell, b: Cell) -> Bool {
-  @level == level and @doorway.sills.any(
-    sill => (sill.inside == a and sill.outside() == b) or (sill.inside == b and sill.outside() == a)
-  )
+  @level == level
+    and @doorway.sills.any(
+      sill => (sill.inside == a and sill.outside() == b)
+        or (sill.inside == b and sill.outside() == a)
+    )
 }
 
 // The doors to save, so that they'll be found in these openings again.

@@ -2,6 +2,7 @@
 import storage
 import extra/undo
 import ../rules/document { Document, Note }
+import ../rules/doors
 import ../rules/example
 import ../rules/heirs
 import ../rules/key { Key }
@@ -18,10 +19,12 @@ pub live current = @saved.value
 pub live can_undo = @history.can_undo()
 pub live can_redo = @history.can_redo()
 
-// This is a value of its own so that typing a word doesn't survey the mine again.
+// The plan and the doors are values of their own, so that typing a word doesn't redraw the mine.
 pub live drawn = @current.plan
 pub live surveyed = Mine(@drawn)
-pub live listing = Key(@surveyed)
+live hung = @current.doors
+pub live openings = doors.openings(@surveyed, @hung)
+pub live listing = Key(@surveyed, openings: @openings)
 pub live set_aside = heirs.set_aside(@current.notes, @surveyed.chambers)
 
 // Something that can be typed in.

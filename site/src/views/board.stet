@@ -16,7 +16,7 @@ import ./preview { Preview }
 import ./sheet { Sheet }
 
 live shown_levels: List<Level> = if brush.is_alone { [brush.level] } else { [0, 1, 2, 3] }
-live picture = Picture(store.surveyed, @shown_levels)
+live picture = Picture(store.surveyed, @shown_levels, openings: store.openings)
 
 fn frame() -> Point {
   box = page.rect("#pane") else panic("the board is always drawn")

@@ -4,7 +4,7 @@ import ../drawing/picture { Picture, Storey }
 import ../rules/grid { Point }
 import ./border { Border }
 import ./ink { bed, ink, parchment, pillar_radius }
-import ./symbols { ChamberNumber, EntranceSign, WindingWheel }
+import ./symbols { ChamberNumber, DoorBadge, DoorLeaf, EntranceSign, WindingWheel }
 
 pub view Sheet(picture: Picture, title: Str) {
   <svg
@@ -39,6 +39,7 @@ pub view Sheet(picture: Picture, title: Str) {
     </g>
     for i, sign in picture.signs key i { <EntranceSign sign={sign}/> }
     for wheel in picture.wheels { <WindingWheel wheel={wheel}/> }
+    for storey in picture.storeys { <Badges storey={storey}/> }
     for number in picture.numbers { <ChamberNumber number={number}/> }
   </svg>
 }
@@ -58,6 +59,9 @@ view Floor(storey: Storey) {
     />
     <path d={storey.floor} fill="url(#squares)" stroke={ink} stroke-width="1.3"/>
     for i, at in storey.pillars key i { <Pillar at={at}/> }
+    for i, door in storey.doors key i {
+      <g class="door {door.kind.name}-door"><DoorLeaf kind={door.kind} outline={door.outline}/></g>
+    }
   </g>
 }
 
@@ -72,5 +76,23 @@ view Dashes(storey: Storey) {
     for i, at in storey.hidden_pillars key i {
       <circle cx={at.x} cy={at.y} r={pillar_radius} stroke-width="1.4" stroke-dasharray="3 2.1"/>
     }
+    for i, door in storey.doors key i {
+      if door.hidden_outline.is_empty() { continue }
+      <path
+        class="hidden-door"
+        d={door.hidden_outline}
+        stroke-width="1.6"
+        stroke-dasharray="3 2.1"
+      />
+    }
   </g>
+}
+
+view Badges(storey: Storey) {
+  for i, door in storey.doors key i {
+    if door.kind == :plain { continue }
+    <g class="door-badge" transform="translate({door.middle.x} {door.middle.y})">
+      <DoorBadge kind={door.kind} is_hidden={door.is_hidden}/>
+    </g>
+  }
 }

@@ -1,5 +1,6 @@
-// The marks that stand on the map: numbers, winding wheels and signs.
+// The marks that stand on the map: numbers, doors, winding wheels and signs.
 import ../drawing/labels { Number, Sign, Wheel }
+import ../rules/doors { Kind }
 import ../rules/grid
 import ./ink { bed, ink, parchment }
 
@@ -23,6 +24,39 @@ pub view ChamberNumber(number: Number) {
       "{number.number}"
     </text>
   </g>
+}
+
+// The kinds differ in shape and shade, and not in color, so that they survive any printer.
+pub view DoorLeaf(kind: Kind, outline: Str) {
+  <path
+    d={outline}
+    fill={if kind == :secret { ink } else { "#fff" }}
+    stroke={ink}
+    stroke-width="1.6"
+  />
+}
+
+// A locked door has a keyhole, and a secret one has an S.
+pub view DoorBadge(kind: Kind, is_hidden: Bool = false) {
+  if kind == :plain { return }
+
+  is_dark = kind == :locked and not is_hidden
+
+  <circle
+    r="7.5"
+    fill={if is_dark { ink } else { "#fff" }}
+    stroke={ink}
+    stroke-width="1.4"
+    stroke-dasharray={if is_hidden { "3 2.2" } else { "none" }}
+  />
+  if kind == :locked {
+    <path
+      d="M-1.1,0.4A2.7,2.7 0 1 1 1.1,0.4L2.3,4.8H-2.3Z"
+      fill={if is_dark { "#fff" } else { ink }}
+    />
+  } else {
+    <text y="4.5" font-size="13" font-weight="bold" text-anchor="middle" fill={ink}>"S"</text>
+  }
 }
 
 pub view WindingWheel(wheel: Wheel) {
