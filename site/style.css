@@ -75,6 +75,9 @@ body { background: var(--coal) }
 #pane * { pointer-events: none }
 .cursor { fill: #fff4; stroke-width: 2 }
 .glow { fill: #ffc93c88; stroke: #d98a00; stroke-width: 3; stroke-linejoin: round }
+.doorway { fill: none; stroke: #f0a000; stroke-width: 17; stroke-linecap: round; stroke-linejoin: round; opacity: 0.45 }
+.door-to-be { font-family: var(--serif) }
+.door-to-be > :first-child { fill: none; stroke: var(--ink); stroke-width: 2 }
 .no-entry { fill: none; stroke: #c62f22; stroke-width: 3.5; stroke-linecap: round }
 .to-be { opacity: 0.8; fill: var(--ink) }
 .to-be text { font: bold 20px var(--serif); text-anchor: middle; stroke: var(--paper); stroke-width: 5; paint-order: stroke }

@@ -67,3 +67,16 @@ pub fn click_at(tab: BrowserTab, x: Int, y: Int) {
   wait(1s)
   draw(tab, [(x, y)])
 }
+
+pub fn hang(tab: BrowserTab, kind: Str, x: Int, y: Int) {
+  tab.click("Door")
+  tab.click(kind)
+  click_at(tab, x, y)
+}
+
+// The kinds of the doors that are drawn, easiest first.
+pub fn doors_on(tab: BrowserTab) -> List<Text> {
+  ["plain", "locked", "secret"].flat_map(
+    kind => List.filled(tab.count(css(".door.{kind}-door")), Text(kind))
+  )
+}

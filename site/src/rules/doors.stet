@@ -70,7 +70,7 @@ pub fn rehang(all: [Opening], changed: Opening) -> List<Door> {
   }))
 }
 
-fn Opening.middle(self) -> Sill { @doorway.sills[@doorway.sills.size / 2] }
+pub fn Opening.middle(self) -> Sill { @doorway.sills[@doorway.sills.size / 2] }
 
 pub fn Opening.distance_to(self, point: Point) -> F64 {
   @doorway.sills.map(sill => (sill.point() - point).length()).min()

@@ -1,26 +1,29 @@
 // The tool in hand, and what it does when it's pressed, moved and lifted. A mouse, a finger and the
 // keyboard all work through these.
 import widgets/toasts
+import ../rules/doors { Kind }
 import ../rules/draft { Draft }
 import ../rules/grid { Point }
 import ../rules/moves { Move }
 import ../rules/plan { Bore, Level }
 import ./store
 
-pub table Tool | label: Str | hint: Str {
-  dig          | "Dig"      | "Drag to dig a tunnel, and close a loop to open a chamber. Hold Shift for a straight line."
-  shaft        | "Shaft"    | "Click to join this level to the one that crosses it, or to the next. Click a wheel to remove it."
-  pillar       | "Pillar"   | "Click in a chamber to add a pillar. Click a pillar to remove it."
-  backfill     | "Backfill" | "Drag to fill this level back in with rock."
-  move         | "Move"     | "Zoom in, and drag to move the paper. Two fingers or the middle button do that with any tool."
+pub table Tool | label: Str | keys: Str | hint: Str {
+  dig          | "Dig"      | "d"       | "Drag to dig a tunnel, and close a loop to open a chamber. Hold Shift for a straight line."
+  shaft        | "Shaft"    | "s"       | "Click to join this level to the one that crosses it, or to the next. Click a wheel to remove it."
+  pillar       | "Pillar"   | "p"       | "Click in a chamber to add a pillar. Click a pillar to remove it."
+  door         | "Door"     | "r"       | "Click a marked doorway to hang this kind of door. Click it again to remove it."
+  backfill     | "Backfill" | "b"       | "Drag to fill this level back in with rock."
+  move         | "Move"     | "m"       | "Zoom in, and drag to move the paper. Two fingers or the middle button do that with any tool."
 }
 
 pub fn Tool.is_brush(self) -> Bool { self is :dig | :backfill }
-pub fn Tool.is_stamp(self) -> Bool { self is :shaft | :pillar }
+pub fn Tool.is_stamp(self) -> Bool { self is :shaft | :pillar | :door }
 
 pub var tool = Tool.dig
 pub var level: Level = 0
 pub var bore = Bore.tunnel
+pub var door_kind = Kind.plain
 
 // Whether the other levels are left off the map.
 pub var is_alone = false
@@ -34,6 +37,7 @@ var draft: Draft? = none
 pub live next_move: Move? = match (@tool, @cursor) {
   (:shaft, some(at)) => moves.with_shaft_tool(store.surveyed, @level, at)
   (:pillar, some(at)) => moves.with_pillar_tool(store.surveyed, @level, at)
+  (:door, some(at)) => moves.with_door_tool(store.openings, @level, @door_kind, at)
   else => @draft.map(line => Move.draw(line.stroke))
 }
 
@@ -51,6 +55,7 @@ pub fn start_over() {
 
 pub fn pick_level(next: Level) { @level = next }
 pub fn pick_bore(next: Bore) { @bore = next }
+pub fn pick_door_kind(next: Kind) { @door_kind = next }
 pub fn show_alone(is_wanted: Bool) { @is_alone = is_wanted }
 
 pub fn press(point: Point) {

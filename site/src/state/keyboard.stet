@@ -2,6 +2,7 @@
 import vectors { vec2 }
 import extra/gestures
 import widgets/shortcuts { Command }
+import ../rules/doors { Kind }
 import ../rules/grid { Point }
 import ../rules/names
 import ../rules/plan { Level, level_count }
@@ -9,9 +10,10 @@ import ./brush { Tool }
 import ./camera
 import ./store
 
-pub type Action = tool(Tool) | level(Level) | show_alone | cancel | undo | redo
+pub type Action = tool(Tool) | level(Level) | next_door_kind | show_alone | cancel | undo | redo
 
 pub const commands: List<Command<Action>> = tool_commands() + level_commands() + [
+  Command { id: Action.next_door_kind, label: "Next kind of door", keys: "k" },
   Command { id: Action.show_alone, label: "Only this level", keys: "o" },
   Command { id: Action.cancel, label: "Drop the stroke in hand", keys: "escape" },
   Command { id: Action.undo, label: "Undo", keys: "mod+z" },
@@ -19,7 +21,7 @@ pub const commands: List<Command<Action>> = tool_commands() + level_commands() +
 ]
 
 fn tool_commands() -> List<Command<Action>> {
-  Tool.all.map(tool => Command { id: Action.tool(tool), label: tool.label, keys: tool.name[..1] })
+  Tool.all.map(tool => Command { id: Action.tool(tool), label: tool.label, keys: tool.keys })
 }
 
 fn level_commands() -> List<Command<Action>> {
@@ -37,6 +39,9 @@ pub fn run_shortcut(event: KeyEvent) {
   match wanted {
     :tool(tool) => brush.pick_tool(tool)
     :level(level) => brush.pick_level(level)
+    :next_door_kind => if brush.tool == :door {
+      brush.pick_door_kind(Kind.all[(Int(brush.door_kind) + 1) % Kind.all.size])
+    }
     :show_alone => brush.show_alone(not brush.is_alone)
     :cancel => brush.cancel()
     // In the middle of a stroke, that's the latest thing to undo.

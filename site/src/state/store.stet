@@ -1,6 +1,7 @@
 // The map that's open. It's saved in the browser at each change, and can be undone.
 import storage
 import extra/undo
+import widgets/toasts
 import ../rules/document { Document, Note }
 import ../rules/doors
 import ../rules/example
@@ -8,6 +9,7 @@ import ../rules/heirs
 import ../rules/key { Key }
 import ../rules/mine { Mine }
 import ../rules/moves { Move }
+import ../rules/plan { Plan }
 import ../rules/rooms { Tag }
 
 var history = undo.History<Document>.new(max_steps: 200)
@@ -19,8 +21,11 @@ pub live current = @saved.value
 pub live can_undo = @history.can_undo()
 pub live can_redo = @history.can_redo()
 
+// The plan that a move is about to save.
+var proposed: Plan? = none
+
 // The plan and the doors are values of their own, so that typing a word doesn't redraw the mine.
-pub live drawn = @current.plan
+pub live drawn = @proposed else @current.plan
 pub live surveyed = Mine(@drawn)
 live hung = @current.doors
 pub live openings = doors.openings(@surveyed, @hung)
@@ -40,12 +45,42 @@ pub fn change(make_change: pure fn(edit Document)) {
   @typing_in = none
 }
 
-// The notes follow in the same step. They wait for the page's own survey, to save making a second.
 pub fn make(move: Move) {
-  before = copy @surveyed.chambers
-  change(it => moves.make(edit it.plan, move))
-  notes = heirs.hand_down(@current.notes, before, @surveyed)
-  if notes != @current.notes { @saved.change(it => it.notes = copy notes) }
+  @saved.read_again()
+  if move is :hang(opening) {
+    rehung = doors.rehang(@openings, opening)
+    change(it => it.doors = copy rehung)
+  } else {
+    change_plan(move)
+  }
+}
+
+// The notes and doors follow in the same save, so another tab never sees a secret doorway without
+// its door. They wait for the page's own survey, to save making a second.
+fn change_plan(move: Move) {
+  (chambers, before) = (copy @surveyed.chambers, copy @openings)
+  var next = copy @current
+  moves.make(edit next.plan, move)
+  if next.plan == @drawn { return }
+
+  @proposed = next.plan
+  next.notes = heirs.hand_down(next.notes, chambers, @surveyed)
+  after = heirs.hand_down_doors(before, @openings)
+  next.doors = doors.to_save(after)
+  change(it => it = copy next)
+  @proposed = none
+
+  lost = heirs.lost_doors(before, after)
+  if lost > 0 {
+    toasts.show(
+      if lost == 1 {
+        "A door has gone with its doorway."
+      } else {
+        "{lost} doors have gone with their doorways."
+      },
+      kind: :warning,
+    )
+  }
 }
 
 pub fn type_in(field: Field, text: Str) {

@@ -22,13 +22,14 @@ pub view HelpButton() {
           <b>"Sink shafts. "</b>
           "They're the only way between levels. Where levels just cross, the lower one is dashed."
         </li>
+        <li><b>"Hang doors "</b>"in chambers' doorways. They can be plain, locked or secret."</li>
         <li>
           <b>"Read the key. "</b>
           "It lists each chamber's exits. Point at one, or Tab to it, to see it on the map."
         </li>
       </ol>
       <p>
-        "To draw with the keyboard, Tab to the map and steer with the arrows. Space starts a stroke and ends it."
+        "To draw with the keyboard, Tab to the map and steer with the arrows. Space starts a stroke and ends it, or clicks."
       </p>
       <shortcuts.Sheet commands={keyboard.commands}/>
       <footer><button on.click={@is_open = false}>"Close"</button></footer>

@@ -1,5 +1,6 @@
 // Shows what the tool in hand is about to do, and what's being pointed at in the key.
 import ../drawing/paths
+import ../rules/doors { Opening }
 import ../rules/grid { Point, center }
 import ../rules/names { numeral }
 import ../rules/plan { Shaft, Stroke }
@@ -10,10 +11,11 @@ import ../state/brush
 import ../state/spotlight
 import ../state/store
 import ./ink { bed, ink, pillar_radius }
-import ./symbols { Spokes }
+import ./symbols { DoorBadge, Spokes }
 
 pub view Preview() {
   if spotlight.lit is some(lead) { <Glow lead={lead}/> }
+  if brush.tool == :door { <Doorways/> }
   match brush.next_move {
     some(:draw(stroke)) => <Scribble stroke={stroke}/>
     some(:sink(shaft)) => <ShaftToBe shaft={shaft}/>
@@ -25,6 +27,7 @@ pub view Preview() {
     />
     some(:cap(shaft)) => <Cross at={center(shaft.cell)}/>
     some(:fell(footing)) => <Cross at={center(footing.cell)}/>
+    some(:hang(opening)) => <DoorToBe opening={opening}/>
     else => {}
   }
   if brush.cursor is some(at) { <Cursor at={at}/> }
@@ -47,6 +50,28 @@ view ShaftToBe(shaft: Shaft) {
     <Spokes/>
     <text y="-24">"{numeral(shaft.upper)}–{numeral(shaft.lower)}"</text>
   </g>
+}
+
+// They're on the pane, so they show even beneath another level.
+view Doorways() {
+  doorways = store.openings.filter(it => it.level == brush.level).map(it => it.doorway)
+
+  for i, threshold in walls.thresholds(store.surveyed.layer(brush.level), doorways) key i {
+    <path class="doorway" d={paths.all_open(threshold)}/>
+  }
+}
+
+view DoorToBe(opening: Opening) {
+  at = opening.middle().point()
+
+  if opening.door is some(kind) {
+    <g class="door-to-be" transform="translate({at.x} {at.y})">
+      <circle r="13"/>
+      <DoorBadge kind={kind}/>
+    </g>
+  } else {
+    <Cross at={at}/>
+  }
 }
 
 view Cross(at: Point) {

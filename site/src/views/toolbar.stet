@@ -1,5 +1,6 @@
-// The controls for drawing: the tools, the bore, and the depth.
+// The controls for drawing: the tools, the bore or the kind of door, and the depth.
 import icons { Icon }
+import ../rules/doors { Kind }
 import ../rules/names
 import ../rules/plan { Bore, level_count }
 import ../state/brush { Tool }
@@ -13,7 +14,7 @@ pub view Toolbar() {
       for tool in Tool.all {
         <button
           data-tip={tool.label}
-          data-tip-keys={tool.name[..1].upper_ascii()}
+          data-tip-keys={tool.keys.upper_ascii()}
           aria-pressed={brush.tool == tool}
           on.click={brush.pick_tool(tool)}
         >
@@ -22,21 +23,7 @@ pub view Toolbar() {
         </button>
       }
     </div>
-    <div class="segmented" role="group" aria-label="Width">
-      for bore in Bore.all {
-        <button
-          aria-label={bore.label}
-          data-tip="{bore.label}, {(bore.radius / 2.0).to_fixed(0)} ft wide"
-          aria-pressed={brush.bore == bore}
-          disabled={not brush.tool.is_brush()}
-          on.click={brush.pick_bore(bore)}
-        >
-          <svg class="bore" viewBox="-22 -22 44 44" aria-hidden="true">
-            <circle r={bore.radius}/>
-          </svg>
-        </button>
-      }
-    </div>
+    if brush.tool == :door { <DoorKinds/> } else { <Widths/> }
     <ZoomButtons/>
     <div class="history">
       <button
@@ -61,11 +48,49 @@ pub view Toolbar() {
   </div>
 }
 
+view Widths() {
+  <div class="segmented" role="group" aria-label="Width">
+    for bore in Bore.all {
+      <button
+        aria-label={bore.label}
+        data-tip="{bore.label}, {(bore.radius / 2.0).to_fixed(0)} ft wide"
+        aria-pressed={brush.bore == bore}
+        disabled={not brush.tool.is_brush()}
+        on.click={brush.pick_bore(bore)}
+      >
+        <svg class="bore" viewBox="-22 -22 44 44" aria-hidden="true">
+          <circle r={bore.radius}/>
+        </svg>
+      </button>
+    }
+  </div>
+}
+
+view DoorKinds() {
+  <div class="segmented" role="group" aria-label="Kind of door">
+    for kind in Kind.all {
+      <button
+        data-tip={names.capitalized(kind.noun)}
+        aria-pressed={brush.door_kind == kind}
+        on.click={brush.pick_door_kind(kind)}
+      >
+        match kind {
+          :plain => <Icon name={icons.door_open}/>
+          :locked => <Icon name={icons.lock_keyhole}/>
+          :secret => <Icon name={icons.eye_off}/>
+        }
+        <span class="word">{kind.label}</span>
+      </button>
+    }
+  </div>
+}
+
 view ToolIcon(tool: Tool) {
   match tool {
     :dig => <Icon name={icons.pickaxe}/>
     :shaft => <Icon name={icons.ship_wheel}/>
     :pillar => <Icon name={icons.cylinder}/>
+    :door => <Icon name={icons.door_closed}/>
     :move => <Icon name={icons.hand}/>
     :backfill => <Icon name={icons.eraser}/>
   }
