@@ -80,3 +80,5 @@ pub fn doors_on(tab: BrowserTab) -> List<Text> {
     kind => List.filled(tab.count(css(".door.{kind}-door")), Text(kind))
   )
 }
+
+pub fn legend(tab: BrowserTab) -> List<Text> { tab.texts(css(".legend .meaning")) }

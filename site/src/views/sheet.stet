@@ -1,4 +1,5 @@
 // The finished map, as it's shown, printed and downloaded.
+import ../drawing/legend
 import ../drawing/paper
 import ../drawing/picture { Picture, Storey }
 import ../rules/grid { Point }
@@ -30,7 +31,7 @@ pub view Sheet(picture: Picture, title: Str) {
       height={paper.height}
       fill={parchment}
     />
-    <Border title={title} levels={picture.storeys.map(storey => storey.level).reversed()}/>
+    <Border title={title} symbols={legend.symbols_in(picture)}/>
     <g clip-path="url(#inside-border)" fill="none" stroke-linecap="round">
       <path class="hatching" d={picture.hatching.lines} stroke={ink} stroke-width="0.95"/>
       <path d={picture.hatching.grit} stroke={ink} stroke-width="1.5" opacity="0.6"/>

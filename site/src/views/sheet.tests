@@ -1,6 +1,6 @@
 import random
-import test_tabs { BoundingBox, BrowserTab, css }
-import ../hands { open_with }
+import test_tabs { BoundingBox, BrowserTab, css, open_tab }
+import ../hands { draw, hang, legend, open_with }
 import ../rules/plan { Plan }
 import ../rules/sketches { line, ring, shaft }
 
@@ -90,4 +90,33 @@ test "a title of any length stops short of the scale, however wide its letters a
   for letter in "aemwAHOMW8@ÆЖШщ—塩".chars {
     for length in [25, 60] { expect title_clears_scale(tab, "{letter}".repeat(length)) }
   }
+}
+
+test "the legend of an empty map is empty, and one small chamber adds only its level" {
+  expect legend(open_with(Plan {})).is_empty()
+  expect legend(open_with(Plan { strokes: [ring(0, 300, 300, 30)] })) == ["Level I"]
+}
+
+test "the legend lists only what's on the levels that are shown" {
+  tab = open_tab("/")
+  hang(tab, "Locked", 225, 130)
+  expect legend(tab)
+    == ["Level I", "Level II", "Level III", "Passes beneath", "Shaft", "Pillar", "Locked door"]
+  tab.click("Only this level")
+  expect legend(tab) == ["Level I", "Shaft", "Pillar", "Locked door"]
+  tab.click("Level III")
+  expect legend(tab) == ["Level III", "Shaft", "Pillar"]
+}
+
+test "the longest legend stops short of the scale, and its entries are clear of each other" {
+  tab = open_tab("/")
+  tab.click("Level IV")
+  draw(tab, [(700, 40), (1000, 40)])
+  tab.click("Level I")
+  for (kind, x, y) in [("Secret", 225, 130), ("Plain", 165, 200), ("Locked", 165, 342)] {
+    hang(tab, kind, x, y)
+  }
+
+  expect legend(tab)[6..] == ["Pillar", "Door", "Locked door", "Secret door"]
+  expect are_apart(tab.bounding_boxes(css(".legend > g, .scale")))
 }
