@@ -8,8 +8,9 @@ import ./rooms { Tag }
 // It's tied to a tag and not to a number, since numbers change when chambers merge or split.
 pub data Note { tag: Tag, name: Text = "", text: Text = "" }
 
-// The plan has no default, so that some other JSON file isn't opened as an empty map.
-pub data Document { title: Text = "", plan: Plan, notes: List<Note> = [], doors: List<Door> = [] }
+// The plan has no default, so that some other JSON file isn't opened as an empty map. `start` is
+// the chamber that's been chosen for the players to start in.
+pub data Document { title: Text = "", plan: Plan, notes: List<Note> = [], doors: List<Door> = [], start: Tag? = none }
 
 pub Document is Json
 

@@ -9,6 +9,7 @@ pub fn text(written: Document, listing: Key) -> Text {
     var lines: List<Text> = ["{chamber.number}. {note.heading()} ({chamber.measurements()})"]
     lines.append(bullets(chamber.lines))
     if chamber.caution() is some(caution) { lines.push(caution) }
+    if chamber.is_hidden { lines.push(key.hidden_words) }
     if not note.text.is_blank() { lines.push(note.text.trim()) }
     parts.push(lines.join("\n"))
   }

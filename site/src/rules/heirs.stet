@@ -12,15 +12,12 @@ pub fn hand_down(notes: [Note], before: [Chamber], after: Mine) -> List<Note> {
   claim result.size == notes.size
   claim every i, note in notes { is_handed_down(before, after, note, result[i]) }
 
-  notes.map(note => {
-    tag = if home_of(before, note.tag) is some(home) {
-      heir_tag(home, note.tag, after)
-    } else {
-      none
-    }
+  notes.map(note => Note { ..note, tag: follow(note.tag, before, after) else no_chamber })
+}
 
-    Note { ..note, tag: tag else no_chamber }
-  })
+// The tag that takes this one's place, or none if its chamber has gone.
+pub fn follow(tag: Tag, before: [Chamber], after: Mine) -> Tag? {
+  heir_tag(try home_of(before, tag), tag, after)
 }
 
 // The notes that the key shows by themselves, since no chamber's entry does.

@@ -7,6 +7,7 @@ import ./mine { Mine }
 import ./names { capitalized, listed, numeral, shaft_letter }
 import ./places { Place }
 import ./plan { Level }
+import ./players { Sight }
 import ./rooms { Chamber, Tag }
 
 // Where a line of the key leads: the first step beyond the exit.
@@ -23,6 +24,8 @@ pub data ChamberEntry {
   size: Text,
   // Nobody can get here from chamber 1.
   is_cut_off: Bool,
+  // It's left off the players' copy.
+  is_hidden: Bool,
   lines: List<Line>,
 }
 
@@ -33,11 +36,13 @@ pub fn ChamberEntry.caution(self) -> Str? {
   if @is_cut_off { "Not connected to chamber 1." } else { none }
 }
 
+pub const hidden_words = "Hidden from the players."
+
 pub data Entry { key title: Text, lines: List<Line> }
 
 pub data Key { chambers: List<ChamberEntry>, shafts: List<Entry>, entrances: List<Entry> }
 
-pub fn Key.new(mine: Mine, openings: [Opening] = []) -> Key {
+pub fn Key.new(mine: Mine, openings: [Opening] = [], sight: Sight = :everything) -> Key {
   // Each chamber has one entry, numbered from 1, with a line for each of its exits.
   claim result.chambers.size == mine.chambers.size
   claim every i, chamber in mine.chambers {
@@ -73,6 +78,7 @@ pub fn Key.new(mine: Mine, openings: [Opening] = []) -> Key {
       tags: chamber.tags,
       size: "{across} × {down} ft",
       is_cut_off: not joined.has(:room(chamber.level, chamber.seed)),
+      is_hidden: not sight.has(players.area_of(chamber)),
       lines: exit_lines(mine, openings, chamber.level, chamber.seed, center(chamber.heart)),
     }
   })

@@ -80,6 +80,7 @@ test "the key is copied as text" {
 
     3. Pony Stables (Level II · 30 × 30 ft)
     No exits.
+    Hidden from the players.
 
     Shaft A
     - Level I: Tunnel to 1

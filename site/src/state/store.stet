@@ -10,6 +10,7 @@ import ../rules/key { Key }
 import ../rules/mine { Mine }
 import ../rules/moves { Move }
 import ../rules/plan { Plan }
+import ../rules/players { Sight }
 import ../rules/rooms { Tag }
 
 var history = undo.History<Document>.new(max_steps: 200)
@@ -24,12 +25,15 @@ pub live can_redo = @history.can_redo()
 // The plan that a move is about to save.
 var proposed: Plan? = none
 
-// The plan and the doors are values of their own, so that typing a word doesn't redraw the mine.
+// The plan, doors and start are values of their own, so that typing a word doesn't redraw the mine.
 pub live drawn = @proposed else @current.plan
 pub live surveyed = Mine(@drawn)
 live hung = @current.doors
 pub live openings = doors.openings(@surveyed, @hung)
-pub live listing = Key(@surveyed, openings: @openings)
+live chosen_start = @current.start
+pub live start = players.start_in(@surveyed.chambers, @chosen_start)
+pub live sight = Sight(@surveyed, @openings, @chosen_start)
+pub live listing = Key(@surveyed, openings: @openings, sight: @sight)
 pub live set_aside = heirs.set_aside(@current.notes, @surveyed.chambers)
 
 // Something that can be typed in.
@@ -55,8 +59,8 @@ pub fn make(move: Move) {
   }
 }
 
-// The notes and doors follow in the same save, so another tab never sees a secret doorway without
-// its door. They wait for the page's own survey, to save making a second.
+// The notes, doors and start follow in the same save, so another tab never sees a secret doorway
+// without its door. They wait for the page's own survey, to save making a second.
 fn change_plan(move: Move) {
   (chambers, before) = (copy @surveyed.chambers, copy @openings)
   var next = copy @current
@@ -65,6 +69,7 @@ fn change_plan(move: Move) {
 
   @proposed = next.plan
   next.notes = heirs.hand_down(next.notes, chambers, @surveyed)
+  if next.start is some(tag) { next.start = heirs.follow(tag, chambers, @surveyed) }
   after = heirs.hand_down_doors(before, @openings)
   next.doors = doors.to_save(after)
   change(it => it = copy next)
@@ -99,6 +104,11 @@ fn write(edit written: Document, field: Field, text: Str) {
     :name(tags) => written.set_note(tags, Note { ..written.note(tags), name: text })
     :note(tags) => written.set_note(tags, Note { ..written.note(tags), text })
   }
+}
+
+pub fn choose_start(index: Size) {
+  tag = @surveyed.chambers[index].tags[0]
+  change(it => it.start = tag)
 }
 
 pub fn delete_note(note: Note) {

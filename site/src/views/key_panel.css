@@ -45,6 +45,9 @@ textarea::placeholder { color: #85786b }
 
 .tally { margin: 0.1rem 0 0; padding-bottom: 0.6rem; border-bottom: 3px double var(--ink); color: var(--faded) }
 
+.start { display: flex; align-items: center; gap: 0.6rem; padding: 0.5rem 0; border-bottom: 1px solid #d8cdb6; font: inherit; white-space: nowrap }
+.start select { flex: 1; min-width: 0; background-color: #fffaf0; font: inherit; text-overflow: ellipsis }
+
 .first-steps { margin: 2.5rem 1rem; color: var(--faded); font-size: 1.05rem; text-align: center }
 .first-steps svg { width: 11rem; margin: 0 auto 0.8rem; fill: none; stroke: #9c3b32; stroke-width: 4; stroke-linecap: round }
 
@@ -71,7 +74,8 @@ textarea::placeholder { color: #85786b }
 .exits b { flex: none; min-width: 2rem }
 .other .exits b { min-width: 4rem }
 
-.caution { display: flex; align-items: center; gap: 0.4rem; margin: 0.3rem 0 0 2.4rem; color: #9c3b32; font-style: italic }
+.caution, .unseen { display: flex; align-items: center; gap: 0.4rem; margin: 0.3rem 0 0 2.4rem; color: #9c3b32; font-style: italic }
+.unseen { color: #215b76 }
 
 .part {
   margin: 1.2rem 0 0;
@@ -92,7 +96,7 @@ textarea::placeholder { color: #85786b }
 
 @media print {
   .key { overflow: visible; padding: 0; columns: 3; column-gap: 8mm }
-  input, textarea, .first-steps, .set-aside { display: none }
+  input, textarea, .first-steps, .start, .set-aside { display: none }
   .key, .exits li:is(:hover, :focus-visible) { background: none; outline: none }
   .printed { display: block; margin: 0; overflow-wrap: anywhere }
   p.printed { margin: 0.2rem 0 0 2.4rem; font-style: italic; white-space: pre-line }

@@ -36,11 +36,23 @@ pub view KeyPanel() {
         </p>
       </div>
     }
+    if store.start is some(start) { <Start start={start}/> }
     <SetAside notes={store.set_aside}/>
     for chamber in store.listing.chambers key chamber.number { <ChamberCard chamber={chamber}/> }
     <Others heading="Shafts" entries={store.listing.shafts}/>
     <Others heading="Entrances" entries={store.listing.entrances}/>
   </aside>
+}
+
+view Start(start: Size) {
+  <label class="start">
+    "Players start in"
+    <select value={start} on.change={store.choose_start(value)}>
+      for i, chamber in store.listing.chambers key i {
+        <option value={i}>"{chamber.number}. {store.current.note(chamber.tags).heading()}"</option>
+      }
+    </select>
+  </label>
 }
 
 view ChamberCard(chamber: ChamberEntry) {
@@ -69,6 +81,9 @@ view ChamberCard(chamber: ChamberEntry) {
     <Exits lines={chamber.lines}/>
     if chamber.caution() is some(caution) {
       <p class="caution"><Icon name={icons.triangle_alert}/>{caution}</p>
+    }
+    if chamber.is_hidden {
+      <p class="unseen"><Icon name={icons.eye_off}/>{key.hidden_words}</p>
     }
     <textarea
       rows="1"
