@@ -85,7 +85,7 @@ pub fn legend(tab: BrowserTab) -> List<Text> { tab.texts(css(".legend .meaning")
 
 // The chambers that the key says are hidden from the players.
 pub fn hidden(tab: BrowserTab) -> List<Int> {
-  List.filled_by(tab.count(css(".roundel")), i => i + 1).filter(
-    n => tab.has_text(css("#chamber-{n}"), "Hidden from the players.")
-  )
+  List
+    .filled_by(tab.count(css(".roundel")), i => i + 1)
+    .filter(n => tab.has_text(css("#chamber-{n}"), "Hidden from the players."))
 }

@@ -9,7 +9,7 @@ import ./scene { Scene }
 
 pub data Number { key number: Int, level: Level, at: Point, is_hidden: Bool }
 
-pub data Wheel { key letter: Text, levels: Text, at: Point, tag_at: Point, is_hidden: Bool }
+pub data Wheel { letter: Text, levels: Text, at: Point, tag_at: Point, is_hidden: Bool }
 
 // It's written in the margin, along the sheet's edge. Its arrow points to `at`, and its words have
 // moved clockwise from there by `shift`.
@@ -24,13 +24,13 @@ fn crowding(point: Point, others: [Point], room: F64) -> F64 {
 }
 
 fn shaft_points(scene: Scene) -> List<Point> {
-  scene.mine.workings.shafts
+  scene.shafts
     .filter(shaft => scene.levels.any(level => shaft.opens_on(level)))
     .map(shaft => center(shaft.cell))
 }
 
-fn pillar_points(mine: Mine, levels: [Level]) -> List<Point> {
-  levels.flat_map(level => mine.pillars[level].map(center))
+fn pillar_points(scene: Scene, levels: [Level]) -> List<Point> {
+  levels.flat_map(level => scene.pillars[level].map(center))
 }
 
 // Labels keep off every step of a doorway that has a door.
@@ -41,15 +41,15 @@ fn door_points(scene: Scene) -> List<Point> {
 }
 
 // A number goes as near to its chamber's heart as it can, in sight and clear of other things.
-pub fn place_numbers(scene: Scene) -> List<Number> {
-  claim are_numbers_of(scene.mine, scene.levels, result)
+pub fn place_numbers(scene: Scene, mine: Mine) -> List<Number> {
+  claim are_numbers_of(mine, scene.levels, result)
 
   var numbers = List<Number>(), taken = shaft_points(scene)
   all_doors = door_points(scene)
-  for i, chamber in scene.mine.chambers {
+  for i, chamber in mine.chambers {
     if not scene.levels.has(chamber.level) { continue }
 
-    pillars = pillar_points(scene.mine, scene.levels.filter(level => level <= chamber.level))
+    pillars = pillar_points(scene, scene.levels.filter(level => level <= chamber.level))
     doors = all_doors.filter(it => grid.gap(grid.nearest_cell(it), chamber.heart) <= 25)
     candidates = chamber.cells.filter(cell => grid.gap(cell, chamber.heart) <= 20)
     best = candidates.min_by(cell => {
@@ -76,7 +76,7 @@ pub fn place_numbers(scene: Scene) -> List<Number> {
 fn blocked_corners(scene: Scene, level: Level, cell: Cell) -> Int {
   compass_rose.count(toward => {
     corner = grid.nearest_cell(center(cell) + toward * 18.0)
-    scene.mine.layer(level).ground(corner) != :chamber or scene.is_covered(level, corner)
+    scene.layers[level].ground(corner) != :chamber or scene.is_covered(level, corner)
   })
 }
 
@@ -86,17 +86,17 @@ const compass_rose: List<Point> = [
 ]
 
 pub fn place_wheels(scene: Scene, numbers: [Point]) -> List<Wheel> {
-  claim are_wheels_of(scene.mine.workings.shafts, scene.levels, result)
+  claim are_wheels_of(scene.shafts, scene.levels, result)
 
   var wheels = List<Wheel>(), marks = round_marks(scene, numbers)
-  for i, shaft in scene.mine.workings.shafts {
-    invariant are_wheels_of(scene.mine.workings.shafts[..i], scene.levels, wheels)
+  for i, shaft in scene.shafts {
+    invariant are_wheels_of(scene.shafts[..i], scene.levels, wheels)
 
     top = scene.levels.filter(level => shaft.opens_on(level)).min() else continue
     tag_at = tag_point(scene, center(shaft.cell), marks)
     marks.push(Mark { at: tag_at, half_size: tag_half_size })
     wheels.push(Wheel {
-      letter: names.shaft_letter(i),
+      letter: if scene.is_lettered { names.shaft_letter(i) } else { "" },
       levels: "{names.numeral(shaft.upper)}–{names.numeral(shaft.lower)}",
       at: center(shaft.cell),
       tag_at,
@@ -113,7 +113,7 @@ data Mark { at: Point, half_size: Point = vec2(0.0, 0.0), radius: F64 = 1.0 }
 const tag_half_size = vec2(35.0, 11.0)
 
 fn round_marks(scene: Scene, numbers: [Point]) -> List<Mark> {
-  pillars = pillar_points(scene.mine, scene.levels)
+  pillars = pillar_points(scene, scene.levels)
   (shaft_points(scene) + numbers).map(at => Mark { at, radius: 15.5 })
     + pillars.map(at => Mark { at, radius: 7.0 })
     + door_points(scene).map(at => Mark { at, radius: 10.0 })
@@ -147,11 +147,11 @@ fn floor_under_tag(scene: Scene, tag: Point) -> Int {
   [-28.0, -14.0, 0.0, 14.0, 28.0].count(x => scene.has_floor(grid.nearest_cell(tag + vec2(x, 0.0))))
 }
 
-// A sign with no room for its whole name has just its letter.
+// A sign with no room for its whole name has just its letter, or with no letters, one word.
 pub fn place_signs(scene: Scene) -> List<Sign> {
-  claim are_signs_of(scene.mine.entrances, scene.levels, result)
+  claim are_signs_of(scene.entrances, scene.levels, result)
 
-  entrances = scene.mine.entrances
+  entrances = scene.entrances
   var signs = List<Sign>()
   for i, entrance in entrances {
     invariant are_signs_of(entrances[..i], scene.levels, signs)
@@ -161,9 +161,11 @@ pub fn place_signs(scene: Scene) -> List<Sign> {
     (side, at) = (entrance.side, center(entrance.middle))
     is_crowded =
       entrances.count(it => it.side == side and (center(it.middle) - at).length() < 130.0) > 1
-    words = match names.entrance_letter(entrances, i) {
-      some(letter) if is_crowded => letter
-      else => names.capitalized(names.entrance_name(entrances, i))
+    words = match (names.entrance_letter(entrances, i), scene.is_lettered) {
+      (some(letter), true) if is_crowded => letter
+      (_, true) => names.capitalized(names.entrance_name(entrances, i))
+      (_, false) if is_crowded => "Entrance"
+      (_, false) => names.capitalized("{side.name} entrance")
     }
 
     signs.push(Sign { words, level: entrance.level, at, side })

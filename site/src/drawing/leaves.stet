@@ -14,7 +14,7 @@ pub data Leaf { kind: Kind, outline: Text, hidden_outline: Text, middle: Point, 
 
 pub fn on_level(scene: Scene, level: Level) -> List<Leaf> {
   shut = scene.openings.filter(it => it.level == level and it.door is not none)
-  thresholds = walls.thresholds(scene.mine.layer(level), shut.map(it => it.doorway))
+  thresholds = walls.thresholds(scene.layers[level], shut.map(it => it.doorway))
   List.filled_by(shut.size, i => leaf(scene, shut[i], thresholds[i]))
 }
 

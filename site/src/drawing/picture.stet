@@ -1,4 +1,5 @@
 // Everything that's drawn on the sheet, worked out from a mine.
+import ../rules/chart { Chart }
 import ../rules/doors { Opening }
 import ../rules/grid { Point, center }
 import ../rules/mine { Mine }
@@ -38,11 +39,39 @@ pub fn Picture.new(mine: Mine, levels: [Level], openings: [Opening] = []) -> Pic
   // A level's pillars are drawn where they stand.
   claim every it in result.storeys { identical(it.pillars, mine.pillars[it.level].map(center)) }
 
-  scene = Scene { mine, openings, levels }
-  numbers = labels.place_numbers(scene)
+  scene = Scene {
+    layers: mine.workings.layers,
+    shafts: mine.workings.shafts,
+    entrances: mine.entrances,
+    pillars: mine.pillars,
+    openings,
+    walled: [],
+    levels,
+    is_lettered: true,
+  }
+
+  draw(scene, labels.place_numbers(scene, mine))
+}
+
+pub fn Picture.for_players(chart: Chart, levels: [Level]) -> Picture {
+  scene = Scene {
+    layers: chart.layers,
+    shafts: chart.shafts,
+    entrances: chart.entrances,
+    pillars: chart.pillars,
+    openings: chart.openings,
+    walled: chart.walled,
+    levels,
+    is_lettered: false,
+  }
+
+  draw(scene, [])
+}
+
+fn draw(scene: Scene, take numbers: List<Number>) -> Picture {
   Picture {
     hatching: hatching.around(cell => scene.has_floor(cell)),
-    storeys: levels.sorted()
+    storeys: scene.levels.sorted()
       .reversed()
       .map(level => storey(scene, level))
       .filter(it => not it.floor.is_empty()),
@@ -53,15 +82,16 @@ pub fn Picture.new(mine: Mine, levels: [Level], openings: [Opening] = []) -> Pic
 }
 
 fn storey(scene: Scene, level: Level) -> Storey {
-  outlines = walls.of_floor(scene.mine.layer(level))
+  walled = scene.walled.filter(it => it.level == level).flat_map(it => it.doorway.sills)
+  outlines = walls.of_floor(scene.layers[level], walled: walled)
   hidden = outlines.flat_map(
     outline => walls.hidden_stretches(outline, point => scene.hides_wall(level, point))
   )
-  pillars = scene.mine.pillars[level]
+  pillars = scene.pillars[level]
   Storey {
     level,
     floor: paths.all_closed(outlines),
-    chambers: paths.all_closed(walls.of_chambers(scene.mine.layer(level))),
+    chambers: paths.all_closed(walls.of_chambers(scene.layers[level], walled: walled)),
     pillars: pillars.map(center),
     hidden_walls: paths.all_open(hidden),
     hidden_pillars: pillars.filter(cell => scene.is_covered(level, cell)).map(center),

@@ -2,14 +2,26 @@ import ../rules/carving { landing_radius }
 import ../rules/doors { Opening }
 import ../rules/grid { Cell, Point, beside }
 import ../rules/layer { Layer }
-import ../rules/mine { Mine }
-import ../rules/plan { Level }
+import ../rules/plan { Level, Shaft }
+import ../rules/rooms { Entrance }
 
-// The levels of a mine that are being shown.
-pub data Scene { mine: read Mine, openings: [Opening], levels: [Level] }
+// What a picture is drawn from: the whole mine, or the players' chart of it.
+pub data Scene {
+  layers: [Layer],
+  shafts: [Shaft],
+  entrances: [Entrance],
+  pillars: [List<Cell>],
+  openings: [Opening],
+  // The doorways that are drawn as wall.
+  walled: [Opening],
+  // The levels that are being shown.
+  levels: [Level],
+  // Whether shafts and entrances have their letters.
+  is_lettered: Bool,
+}
 
 pub fn Scene.has_floor(self, cell: Cell) -> Bool {
-  @levels.any(level => @mine.layer(level).is_floor(cell))
+  @levels.any(level => @layers[level].is_floor(cell))
 }
 
 // Whether a wall here passes beneath a higher floor. The two landings of a shaft are one above the
@@ -17,9 +29,7 @@ pub fn Scene.has_floor(self, cell: Cell) -> Bool {
 pub fn Scene.hides_wall(self, level: Level, point: Point) -> Bool {
   cell = grid.nearest_cell(point)
   @levels.any(
-    above => above < level
-      and spans(@mine.layer(above), cell)
-      and not @is_landing(above, level, point)
+    above => above < level and spans(@layers[above], cell) and not @is_landing(above, level, point)
   )
 }
 
@@ -31,7 +41,7 @@ fn spans(layer: Layer, cell: Cell) -> Bool {
 }
 
 fn Scene.is_landing(self, upper: Level, lower: Level, point: Point) -> Bool {
-  @mine.workings.shafts.any(
+  @shafts.any(
     shaft => shaft.upper == upper
       and shaft.lower == lower
       and (grid.center(shaft.cell) - point).length() < landing_radius + 3.0
@@ -40,5 +50,5 @@ fn Scene.is_landing(self, upper: Level, lower: Level, point: Point) -> Bool {
 
 // Whether a higher floor lies over this cell.
 pub fn Scene.is_covered(self, level: Level, cell: Cell) -> Bool {
-  @levels.any(above => above < level and @mine.layer(above).is_floor(cell))
+  @levels.any(above => above < level and @layers[above].is_floor(cell))
 }

@@ -7,70 +7,96 @@ import ../rules/layer { Layer }
 // The side of a floor cell that faces something else.
 data Face { cell: Cell, side: Side }
 
-pub fn of_floor(layer: Layer) -> List<List<Point>> { outlines(layer, cell => layer.is_floor(cell)) }
+// A wall runs across each of the `walled` sills, with an outline on both sides of it.
+pub fn of_floor(layer: Layer, walled: [Sill] = []) -> List<List<Point>> {
+  outlines(layer, walled, cell => layer.is_floor(cell))
+}
 
-pub fn of_chambers(layer: Layer) -> List<List<Point>> {
-  outlines(layer, cell => layer.ground(cell) == :chamber)
+pub fn of_chambers(layer: Layer, walled: [Sill] = []) -> List<List<Point>> {
+  outlines(layer, walled, cell => layer.ground(cell) == :chamber)
 }
 
 pub fn of_region(layer: Layer, seed: Cell) -> List<List<Point>> {
-  outlines(layer, cell => layer.region(cell) == seed)
+  outlines(layer, [], cell => layer.region(cell) == seed)
 }
 
 // For each doorway out of a chamber, the stretches of that chamber's outline that cross it.
 pub fn thresholds(layer: Layer, doorways: [Doorway]) -> List<List<List<Point>>> {
   if doorways.is_empty() { return [] }
-  rims = circuits(cell => layer.ground(cell) == :chamber)
+  chambers = Shape([], cell => layer.ground(cell) == :chamber)
+  rims = chambers.circuits()
   doorways.map(doorway => {
     rims.filter(faces => layer.region(faces[0].cell) == doorway.from).flat_map(faces => {
       is_open = faces.map(face => doorway.sills.has(Sill { inside: face.cell, side: face.side }))
-      stretches(round_off_doorways(layer, faces), is_open)
+      stretches(round_off_doorways(layer, chambers, faces), is_open)
     })
   })
 }
 
-fn outlines(layer: Layer, is_inside: fn(Cell) -> Bool) -> List<List<Point>> {
-  circuits(cell => is_inside(cell)).map(faces => round_off_doorways(layer, faces))
+fn outlines(layer: Layer, walled: [Sill], is_inside: fn(Cell) -> Bool) -> List<List<Point>> {
+  shape = Shape(walled, cell => is_inside(cell))
+  shape.circuits().map(faces => round_off_doorways(layer, shape, faces))
+}
+
+// The cells to trace round, and both faces of each wall that has no rock in it.
+data Shape { inside: List<Bool>, partitions: Set<Face> }
+
+fn Shape.new(walled: [Sill], is_inside: fn(Cell) -> Bool) -> Shape {
+  fronts = walled.map(it => Face { cell: it.inside, side: it.side })
+  backs = walled.map(it => Face { cell: it.outside(), side: turned(it.side, 2) })
+  Shape {
+    inside: List.filled_by(cell_count, cell => is_inside(cell)),
+    partitions: Set.of(fronts + backs),
+  }
 }
 
 // They go clockwise round floor, and the other way round an island of rock.
-fn circuits(is_inside: fn(Cell) -> Bool) -> List<List<Face>> {
-  inside = List.filled_by(cell_count, cell => is_inside(cell))
-  var is_traced = List.filled(cell_count, false), found = List<List<Face>>()
+fn Shape.circuits(self) -> List<List<Face>> {
+  // Every outline has a face to the north somewhere, unless it's all partition.
+  var starts = List<Face>()
   for cell in 0..cell_count {
-    // Every outline has a face to the north somewhere, so only those need to be tried.
-    if not inside[cell] or is_traced[cell] or step(inside, cell, :north) is not none { continue }
+    if @inside[cell] and @step(cell, :north) is none { starts.push(Face { cell, side: :north }) }
+  }
 
-    faces = follow(inside, Face { cell, side: :north })
-    for face in faces {
-      if face.side == :north { is_traced[face.cell] = true }
-    }
+  starts.append(@partitions.keys().filter(face => @inside[face.cell]))
 
+  var traced = Set<Face>(), found = List<List<Face>>()
+  for start in starts {
+    if traced.has(start) { continue }
+    faces = @follow(start)
+    for face in faces { traced.add(face) }
     found.push(faces)
   }
 
   found
 }
 
-fn follow(inside: [Bool], start: Face) -> List<Face> {
+fn Shape.follow(self, start: Face) -> List<Face> {
   var faces: List<Face> = [start]
   loop {
-    next = next_face(inside, faces[faces.size - 1])
+    next = @next_face(faces[faces.size - 1])
     if next == start { return faces }
     faces.push(next)
   }
 }
 
-fn next_face(inside: [Bool], face: Face) -> Face {
-  onward = turned(face.side, 1)
-  ahead = step(inside, face.cell, onward) else return Face { cell: face.cell, side: onward }
-  corner = step(inside, ahead, face.side) else return Face { cell: ahead, side: face.side }
-  Face { cell: corner, side: turned(face.side, 3) }
+fn Shape.next_face(self, face: Face) -> Face {
+  (onward, back) = (turned(face.side, 1), turned(face.side, 3))
+  ahead = @step(face.cell, onward) else return Face { cell: face.cell, side: onward }
+  corner = @step(ahead, face.side) else return Face { cell: ahead, side: face.side }
+  behind = @step(corner, back) else return Face { cell: corner, side: back }
+
+  // A partition ends here in open floor, so the outline comes back along its other side.
+  Face { cell: behind, side: turned(face.side, 2) }
 }
 
-fn step(inside: [Bool], cell: Cell, side: Side) -> Cell? {
+fn Shape.step(self, cell: Cell, side: Side) -> Cell? {
   next = beside(cell, side)
-  if next != cell and inside[next] { next } else { none }
+  if next != cell and @inside[next] and not @partitions.has(Face { cell, side }) {
+    next
+  } else {
+    none
+  }
 }
 
 fn turned(side: Side, quarters: Int) -> Side { Side.all[(Int(side) + quarters) % 4] }
@@ -78,11 +104,14 @@ fn turned(side: Side, quarters: Int) -> Side { Side.all[(Int(side) + quarters) %
 // An outline keeps this share of a cell away from the centers on both sides of it.
 const leeway = 0.15
 
+// The two sides of a partition each keep to this much of the way, which leaves room for its ink.
+const partition_reach = 0.35
+
 fn Face.point(self, share: F64) -> Point { grid.beyond(@cell, @side, F64(cell_size) * share) }
 
 // Across a doorway there's no wall to follow, so the cells' staircase is smoothed instead. Each
 // point only slides between its two cells, so the line can't stray into a neighbor.
-fn round_off_doorways(layer: Layer, faces: [Face]) -> List<Point> {
+fn round_off_doorways(layer: Layer, shape: Shape, faces: [Face]) -> List<Point> {
   var points = faces.map(face => face.point(reach(layer, face)))
   for _ in 0..6 {
     for i, face in faces {
@@ -91,7 +120,13 @@ fn round_off_doorways(layer: Layer, faces: [Face]) -> List<Point> {
       between = points[(i + points.size - 1) % points.size].mix(points[(i + 1) % points.size], 0.5)
       outward = face.point(1.0) - face.point(0.0)
       share = (between - face.point(0.0)).dot(outward) / outward.length_squared()
-      points[i] = face.point(share.clamp(leeway, 1.0 - leeway))
+      points[i] = face.point(
+        if shape.partitions.has(face) {
+          share.clamp(leeway / 3.0, partition_reach)
+        } else {
+          share.clamp(leeway, 1.0 - leeway)
+        }
+      )
     }
   }
 

@@ -1,6 +1,6 @@
 // Cuts one level's strokes into the rock.
 import vectors { vec2 }
-import ./grid { Cell, Point, cell_at, cell_count, cell_size, center, columns, rows }
+import ./grid { Cell, Point, Side, beside, cell_at, cell_count, cell_size, center, columns, rows }
 import ./plan { Level, Plan }
 import ./regions { Cells, Ground }
 import ./route
@@ -96,6 +96,31 @@ pub fn carve(level_cuts: [Cut], landings: [Cell]) -> Carving {
   for cell in landings { carving.dig([center(cell)], landing_radius) }
   carving.roughen()
   carving
+}
+
+// A carving for a floor whose strokes aren't to be told. Real openness would give them away, since
+// a wall leans toward whatever is dug behind it. So this blurs the cells, and roughens that.
+pub fn from_ground(ground: Cells<Ground>) -> Carving {
+  var blurred = ground.map(kind => if kind == :rock { -reach } else { reach })
+  for _ in 0..3 {
+    blurred = List.filled_by(cell_count, cell => {
+      (blurred[cell] + Side.all.sum(side => blurred[beside(cell, side)])) / 5.0
+    })
+  }
+
+  Carving {
+    openness: List.filled_by(cell_count, cell => {
+      rough = if blurred[cell].abs() < reach {
+        blurred[cell] + bump(cell) / 2.0
+      } else {
+        blurred[cell]
+      }
+
+      if ground[cell] == :rock { min(rough, -0.5) } else { max(rough, 0.5) }
+    }),
+    loop_at: List.filled(cell_count, no_loop),
+    is_buried: List.filled(cell_count, false),
+  }
 }
 
 pub fn Carving.ground(self) -> Cells<Ground> {

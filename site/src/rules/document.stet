@@ -10,7 +10,13 @@ pub data Note { tag: Tag, name: Text = "", text: Text = "" }
 
 // The plan has no default, so that some other JSON file isn't opened as an empty map. `start` is
 // the chamber that's been chosen for the players to start in.
-pub data Document { title: Text = "", plan: Plan, notes: List<Note> = [], doors: List<Door> = [], start: Tag? = none }
+pub data Document {
+  title: Text = "",
+  plan: Plan,
+  notes: List<Note> = [],
+  doors: List<Door> = [],
+  start: Tag? = none,
+}
 
 pub Document is Json
 

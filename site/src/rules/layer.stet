@@ -3,7 +3,7 @@ import ./carving { Carving, Cut }
 import ./doorways { Doorway }
 import ./grid { Cell }
 import ./plan { Level, Shaft }
-import ./regions { Ground, Regions }
+import ./regions { Cells, Ground, Regions }
 import ./tidying
 
 pub type Layer {
@@ -19,6 +19,18 @@ pub fn Layer.new(level: Level, cuts: [Cut], shafts: [Shaft]) -> Layer {
   claim result.has_landings_of(level, shafts)
 
   dig_out(cuts_on(level, cuts), landings_on(level, shafts))
+}
+
+// A level that has just this floor, and no trace of how it was dug.
+pub fn Layer.traced(level: Level, take ground: Cells<Ground>, shafts: [Shaft]) -> Layer {
+  carved = carving.from_ground(ground)
+  level_regions = Regions(ground)
+  Layer {
+    doorways: doorways.find(level_regions),
+    carving: carved,
+    regions: level_regions,
+    landings: landings_on(level, shafts),
+  }
 }
 
 pub fn cuts_on(level: Level, cuts: [Cut]) -> List<Cut> {

@@ -39,7 +39,7 @@ pub view Sheet(picture: Picture, title: Str) {
       for storey in picture.storeys { <Dashes storey={storey}/> }
     </g>
     for i, sign in picture.signs key i { <EntranceSign sign={sign}/> }
-    for wheel in picture.wheels { <WindingWheel wheel={wheel}/> }
+    for i, wheel in picture.wheels key i { <WindingWheel wheel={wheel}/> }
     for storey in picture.storeys { <Badges storey={storey}/> }
     for number in picture.numbers { <ChamberNumber number={number}/> }
   </svg>

@@ -84,8 +84,11 @@ pub view WindingWheel(wheel: Wheel) {
         stroke-width="1.5"
       />
       <text y="5" font-size="14" fill={ink}>
-        <tspan font-weight="bold" font-size="16">{wheel.letter}</tspan>
-        " {wheel.levels}"
+        if not wheel.letter.is_empty() {
+          <tspan font-weight="bold" font-size="16">{wheel.letter}</tspan>
+          " "
+        }
+        {wheel.levels}
       </text>
     </g>
   </g>

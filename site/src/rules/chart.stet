@@ -1,0 +1,55 @@
+// The mine as the players may know it. Their picture is drawn from this and nothing else, so what
+// isn't here can't show in it.
+import ./doors { Opening }
+import ./grid { Cell, cell_count }
+import ./layer { Layer }
+import ./mine { Mine }
+import ./plan { Level, Shaft, level_count }
+import ./players { Area, Sight, area_at }
+import ./regions { Cells, Ground }
+import ./rooms { Entrance }
+
+pub data Chart {
+  layers: List<Layer>,
+  shafts: List<Shaft>,
+  entrances: List<Entrance>,
+  pillars: List<List<Cell>>,
+  // The doorways that they can use. Any door in them is plain.
+  openings: List<Opening>,
+  // The secret doorways that have floor on both sides, and so need a wall across them.
+  walled: List<Opening>,
+}
+
+pub fn Chart.new(mine: Mine, openings: [Opening], sight: Sight) -> Chart {
+  shafts = mine.workings.shafts.filter(it => sight.has(area_at(mine, it.upper, it.cell)))
+  in_sight = openings.filter(it => is_in_sight(it, sight))
+  Chart {
+    layers: List.filled_by(
+      level_count,
+      level => Layer.traced(level, ground_in(sight, mine, level), shafts),
+    ),
+    shafts,
+    entrances: mine.entrances.filter(it => sight.has(Area { level: it.level, seed: it.seed })),
+    pillars: List.filled_by(level_count, level => {
+      mine.pillars[level].filter(cell => sight.has(area_at(mine, level, cell)))
+    }),
+    openings: in_sight.filter(it => it.door != :secret).map(unlocked),
+    walled: in_sight.filter(it => it.door == :secret),
+  }
+}
+
+fn ground_in(sight: Sight, mine: Mine, level: Level) -> Cells<Ground> {
+  List.filled_by(cell_count, cell => {
+    ground = mine.layer(level).ground(cell)
+    if ground != :rock and sight.has(area_at(mine, level, cell)) { ground } else { Ground.rock }
+  })
+}
+
+fn is_in_sight(opening: Opening, sight: Sight) -> Bool {
+  sight.has(Area { level: opening.level, seed: opening.doorway.from })
+    and sight.has(Area { level: opening.level, seed: opening.doorway.to })
+}
+
+fn unlocked(opening: Opening) -> Opening {
+  Opening { ..opening, door: if opening.door is none { none } else { :plain } }
+}
