@@ -22,6 +22,11 @@ body { background: var(--coal) }
   height: 100dvh;
 }
 
+.app.for-players { grid-template: "masthead" auto "desk" minmax(0, 1fr) / minmax(0, 1fr) }
+
+/* A tool's warning may still be up, and it can name a shaft or a door that they don't know of. */
+.for-players [data-kind="warning"] { display: none }
+
 .masthead {
   grid-area: masthead;
   display: flex;
@@ -75,7 +80,7 @@ body { background: var(--coal) }
 #pane * { pointer-events: none }
 .cursor { fill: #fff4; stroke-width: 2 }
 .glow { fill: #ffc93c88; stroke: #d98a00; stroke-width: 3; stroke-linejoin: round }
-.doorway { fill: none; stroke: #f0a000; stroke-width: 17; stroke-linecap: round; stroke-linejoin: round; opacity: 0.45 }
+.doorway { fill: none; stroke: #ee7a00; stroke-width: 17; stroke-linecap: round; stroke-linejoin: round; opacity: 0.4 }
 .door-to-be { font-family: var(--serif) }
 .door-to-be > :first-child { fill: none; stroke: var(--ink); stroke-width: 2 }
 .no-entry { fill: none; stroke: #c62f22; stroke-width: 3.5; stroke-linecap: round }
@@ -136,7 +141,7 @@ body { background: var(--coal) }
   box-shadow: 0 0 12px #e9b94999;
 }
 
-.depths .alone {
+.depths .showing {
   display: flex;
   flex-direction: column;
   align-items: center;
@@ -174,7 +179,7 @@ body { background: var(--coal) }
   .strata { flex: 1; grid-auto-flow: column; grid-auto-columns: 1fr; gap: 2px; border: 0 }
   .strata button { padding: 0.3rem 0; background-image: none; border-radius: 4px }
   .strata strong { font-size: 1.15rem }
-  .depths .alone { margin: 0; justify-content: center }
+  .depths .showing { margin: 0; justify-content: center }
 }
 
 @media screen and (max-width: 720px) {
@@ -193,7 +198,7 @@ body { background: var(--coal) }
 @media print {
   :root, body, .app, .desk { display: block; height: auto; padding: 0; background: none }
   .masthead, .toolbar, .depths, .hint, .board > :not(.paper) { display: none }
-  .board { break-after: page }
+  .app:not(.for-players) .board { break-after: page }
   .board > .paper { position: static; display: block; height: 185mm }
   .zoomed { transform: none }
   .parchment { fill: white }

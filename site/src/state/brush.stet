@@ -6,6 +6,7 @@ import ../rules/draft { Draft }
 import ../rules/grid { Point }
 import ../rules/moves { Move }
 import ../rules/plan { Bore, Level }
+import ./spotlight
 import ./store
 
 pub table Tool | label: Str | keys: Str | hint: Str {
@@ -20,7 +21,11 @@ pub table Tool | label: Str | keys: Str | hint: Str {
 pub fn Tool.is_brush(self) -> Bool { self is :dig | :backfill }
 pub fn Tool.is_stamp(self) -> Bool { self is :shaft | :pillar | :door }
 
-pub var tool = Tool.dig
+var picked = Tool.dig
+
+// The players' copy can only be moved about.
+pub live tool = if store.is_for_players { Tool.move } else { @picked }
+
 pub var level: Level = 0
 pub var bore = Bore.tunnel
 pub var door_kind = Kind.plain
@@ -43,7 +48,14 @@ pub live next_move: Move? = match (@tool, @cursor) {
 
 pub fn pick_tool(next: Tool) {
   cancel()
-  @tool = next
+  if not store.is_for_players { @picked = next }
+}
+
+// Whatever was in hand or lit up is dropped, since it could give something away.
+pub fn show_players_copy(is_wanted: Bool) {
+  cancel()
+  spotlight.switch_off()
+  store.show_to_players(is_wanted)
 }
 
 // A fresh map starts at the top, with the pick in hand.

@@ -49,17 +49,18 @@ fn replace_with(take next: Document) {
 }
 
 fn download(ending: Str, content_type: Str, bytes: [u8]) {
-  Files.download(Files.from_bytes("{store.current.heading()}.{ending}", content_type, bytes))
+  Files.download(Files.from_bytes("{store.current.heading()}{ending}", content_type, bytes))
 }
 
 pub fn save() {
-  download("json", "application/json", json.encode(store.current))
+  download(".json", "application/json", json.encode(store.current))
 }
 
 // The sheet is taken from the page, so the file shows just what the board does.
 pub fn download_svg() {
   sheet = browser.document.get_element_by_id("sheet") else panic("the sheet is always drawn")
-  download("svg", "image/svg+xml", XMLSerializer().serialize_to_string(sheet))
+  ending = if store.is_for_players { " (players' copy).svg" } else { ".svg" }
+  download(ending, "image/svg+xml", XMLSerializer().serialize_to_string(sheet))
 }
 
 pub fn copy_key() {

@@ -18,9 +18,12 @@ var history = undo.History<Document>.new(max_steps: 200)
 // Another tab's changes end this one's history, or Undo would erase them.
 live saved = storage.slot("salt-mine-map", example.document(), on.outside_change: @history.clear())
 
+// Whether the players' copy is on show. While it is, nothing here changes the map.
+pub var is_for_players = false
+
 pub live current = @saved.value
-pub live can_undo = @history.can_undo()
-pub live can_redo = @history.can_redo()
+pub live can_undo = @history.can_undo() and not @is_for_players
+pub live can_redo = @history.can_redo() and not @is_for_players
 
 // The plan that a move is about to save.
 var proposed: Plan? = none
@@ -42,7 +45,10 @@ pub type Field = title | name(List<Tag>) | note(List<Tag>)
 // The field that made the latest change. More typing there is part of the same step.
 var typing_in: Field? = none
 
+pub fn show_to_players(is_wanted: Bool) { @is_for_players = is_wanted }
+
 pub fn change(make_change: pure fn(edit Document)) {
+  if @is_for_players { return }
   before = copy @saved.value
   @saved.change(it => make_change(edit it))
   if @saved.value != before { @history.record(before) }
@@ -89,7 +95,7 @@ fn change_plan(move: Move) {
 }
 
 pub fn type_in(field: Field, text: Str) {
-  if @typing_in == field and @history.can_undo() {
+  if @typing_in == field and @can_undo {
     @saved.change(it => write(edit it, field, text))
   } else {
     before = copy @current
@@ -116,12 +122,14 @@ pub fn delete_note(note: Note) {
 }
 
 pub fn undo() {
+  if @is_for_players { return }
   var earlier = copy @saved.value
   if @history.undo(edit earlier) { @saved.set(earlier) }
   @typing_in = none
 }
 
 pub fn redo() {
+  if @is_for_players { return }
   var later = copy @saved.value
   if @history.redo(edit later) { @saved.set(later) }
 }

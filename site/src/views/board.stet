@@ -5,6 +5,7 @@ import vectors { vec2 }
 import extra/zoomable/buttons
 import ../drawing/paper
 import ../drawing/picture { Picture }
+import ../rules/chart { Chart }
 import ../rules/grid { Point }
 import ../rules/plan { Level }
 import ../state/brush
@@ -16,7 +17,11 @@ import ./preview { Preview }
 import ./sheet { Sheet }
 
 live shown_levels: List<Level> = if brush.is_alone { [brush.level] } else { [0, 1, 2, 3] }
-live picture = Picture(store.surveyed, @shown_levels, openings: store.openings)
+live charted: Chart? = if store.is_for_players { Chart(store.surveyed, store.openings, store.sight) } else { none }
+live picture = match @charted {
+  some(known) => Picture.for_players(known, @shown_levels)
+  none => Picture(store.surveyed, @shown_levels, openings: store.openings)
+}
 
 fn frame() -> Point {
   box = page.rect("#pane") else panic("the board is always drawn")

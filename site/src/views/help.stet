@@ -27,6 +27,10 @@ pub view HelpButton() {
           <b>"Read the key. "</b>
           "It lists each chamber's exits. Point at one, or Tab to it, to see it on the map."
         </li>
+        <li>
+          <b>"Switch to the players' copy "</b>
+          "to show, print or save just what they can reach without a secret door."
+        </li>
       </ol>
       <p>
         "To draw with the keyboard, Tab to the map and steer with the arrows. Space starts a stroke and ends it, or clicks."

@@ -3,16 +3,17 @@ import icons { Icon }
 import uploads
 import widgets/menus { Menu, MenuItem }
 import ../state/files
+import ../state/store
 import ./help { HelpButton }
 
 pub view Masthead() {
   <header class="masthead">
     <h1>"Salt Mine " <em>"Map Brush"</em></h1>
-    <button class="ghost" on.click={await files.start_blank()}>
+    <button class="ghost" disabled={store.is_for_players} on.click={await files.start_blank()}>
       <Icon name={icons.file_plus}/>
       <span class="word">"New map"</span>
     </button>
-    <button class="ghost" on.click={await files.show_example()}>
+    <button class="ghost" disabled={store.is_for_players} on.click={await files.show_example()}>
       <Icon name={icons.map}/>
       <span class="word">"Example"</span>
     </button>
@@ -20,6 +21,7 @@ pub view Masthead() {
       class="ghost"
       accept=".json"
       multiple={false}
+      disabled={store.is_for_players}
       on.files={if value.first() is some(file) { await files.open(file) }}
     >
       <Icon name={icons.folder_open}/>
@@ -30,7 +32,9 @@ pub view Masthead() {
         <Icon name={icons.download}/>
         <span class="word">"Save"</span>
       }
-      <MenuItem on.click={files.download_svg()}>"Picture of the map (SVG)"</MenuItem>
+      <MenuItem on.click={files.download_svg()}>
+        if store.is_for_players { "Picture of the players' copy (SVG)" } else { "Picture of the map (SVG)" }
+      </MenuItem>
       <MenuItem on.click={await files.copy_key()}>"Copy the key as text"</MenuItem>
       <MenuItem on.click={files.save()}>"File to open here later"</MenuItem>
     </Menu>

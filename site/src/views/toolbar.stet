@@ -16,6 +16,7 @@ pub view Toolbar() {
           data-tip={tool.label}
           data-tip-keys={tool.keys.upper_ascii()}
           aria-pressed={brush.tool == tool}
+          disabled={store.is_for_players and tool != :move}
           on.click={brush.pick_tool(tool)}
         >
           <ToolIcon tool={tool}/>
@@ -122,7 +123,7 @@ pub view Depths() {
       }
       <div class="cage" style.height="{brush.level * 25 + 12}%"></div>
     </div>
-    <label class="alone">
+    <label class="showing">
       <input
         type="checkbox"
         role="switch"
@@ -130,6 +131,15 @@ pub view Depths() {
         on.change={brush.show_alone(checked)}
       />
       "Only this level"
+    </label>
+    <label class="showing">
+      <input
+        type="checkbox"
+        role="switch"
+        checked={store.is_for_players}
+        on.change={brush.show_players_copy(checked)}
+      />
+      "Players' copy"
     </label>
   </div>
 }
