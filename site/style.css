@@ -165,6 +165,11 @@ body { background: var(--coal) }
 
 /* On a narrow screen, the levels go in a row and the key goes below the map. */
 
+@media screen and (max-width: 1420px) {
+  .toolbar { column-gap: 0.5rem }
+  .toolbar .segmented button { padding-inline: 0.5rem }
+}
+
 @media screen and (max-width: 1240px) {
   .toolbar button:not([aria-pressed="true"]) .word { position: absolute; clip-path: inset(50%); width: 1px; overflow: hidden }
 }

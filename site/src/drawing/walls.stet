@@ -105,7 +105,7 @@ fn turned(side: Side, quarters: Int) -> Side { Side.all[(Int(side) + quarters) %
 const leeway = 0.15
 
 // The two sides of a partition each keep to this much of the way, which leaves room for its ink.
-const partition_reach = 0.35
+const partition_reach = 0.25
 
 fn Face.point(self, share: F64) -> Point { grid.beyond(@cell, @side, F64(cell_size) * share) }
 

@@ -5,6 +5,7 @@ import ./doorways { Doorway, Sill }
 import ./grid { Cell, Point }
 import ./mine { Mine }
 import ./plan { Level, level_count }
+import ./rooms
 
 // Each is harder to pass than the one before it.
 pub table Kind | label: Str | noun: Str {
@@ -70,7 +71,10 @@ pub fn rehang(all: [Opening], changed: Opening) -> List<Door> {
   }))
 }
 
-pub fn Opening.middle(self) -> Sill { @doorway.sills[@doorway.sills.size / 2] }
+pub fn Opening.middle(self) -> Sill {
+  center = rooms.average(@doorway.sills.map(sill => sill.inside))
+  @doorway.sills.min_by(sill => (sill.point() - center).length()) else panic("a doorway has a sill")
+}
 
 pub fn Opening.distance_to(self, point: Point) -> F64 {
   @doorway.sills.map(sill => (sill.point() - point).length()).min()

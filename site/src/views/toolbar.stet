@@ -70,18 +70,7 @@ view Widths() {
 view DoorKinds() {
   <div class="segmented" role="group" aria-label="Kind of door">
     for kind in Kind.all {
-      <button
-        data-tip={names.capitalized(kind.noun)}
-        aria-pressed={brush.door_kind == kind}
-        on.click={brush.pick_door_kind(kind)}
-      >
-        match kind {
-          :plain => <Icon name={icons.door_open}/>
-          :locked => <Icon name={icons.lock_keyhole}/>
-          :secret => <Icon name={icons.eye_off}/>
-        }
-        <span class="word">{kind.label}</span>
-      </button>
+      <button aria-pressed={brush.door_kind == kind} on.click={brush.pick_door_kind(kind)}>{kind.label}</button>
     }
   </div>
 }
