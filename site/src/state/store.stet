@@ -18,6 +18,16 @@ var history = undo.History<Document>.new(max_steps: 200)
 // Another tab's changes end this one's history, or Undo would erase them.
 live saved = storage.slot("salt-mine-map", example.document(), on.outside_change: @history.clear())
 
+task report_unreadable {
+  run while @saved.is_unreadable
+
+  toasts.show(
+    "The map that was saved in this browser couldn't be read, so this is the example.",
+    kind: :error,
+    duration: 0s,
+  )
+}
+
 // Whether the players' copy is on show. While it is, nothing here changes the map.
 pub var is_for_players = false
 

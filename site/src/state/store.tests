@@ -1,6 +1,6 @@
 import json
 import random
-import test_tabs { BrowserTab, css, open_blank_tab }
+import test_tabs { BrowserTab, css, open_blank_tab, open_tab, wait }
 import ../hands { draw, lines_of, numbers, open_with, square }
 import ../rules/plan { Plan }
 import ../rules/sketches { backfill, ring }
@@ -191,4 +191,18 @@ test "drawing goes on when the browser has no room to save" {
   draw(tab, square(200, 300, 50))
   draw(tab, square(500, 300, 50))
   expect numbers(tab) == ["1", "2"] and tab.has_text(css("body"), "saved")
+}
+
+test "a saved map that can't be read gives the example and says so, which a first visit doesn't" {
+  notice = "The map that was saved in this browser couldn't be read, so this is the example."
+  expect not open_tab("/", browser: "new").is_visible(notice)
+
+  tab = open_blank_tab()
+  tab.store(:local, "salt-mine-map", each(`{"plan":{"strokes":[`, `{"title":"No plan"}`))
+  tab.visit("/")
+  wait(1m)
+  expect tab.is_visible(notice) and numbers(tab).size == 7
+  tab.type("Title", "Pit")
+  tab.reload()
+  expect not tab.is_visible(notice)
 }
