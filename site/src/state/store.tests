@@ -1,7 +1,7 @@
 import json
 import random
 import test_tabs { BrowserTab, css, open_blank_tab, open_tab, wait }
-import ../hands { draw, lines_of, numbers, open_with, square }
+import ../hands { draw, exits, lines_of, numbers, open_with, square }
 import ../rules/plan { Plan }
 import ../rules/sketches { backfill, ring }
 
@@ -205,4 +205,19 @@ test "a saved map that can't be read gives the example and says so, which a firs
   tab.type("Title", "Pit")
   tab.reload()
   expect not tab.is_visible(notice)
+}
+
+// The page wrote this, and showed what's expected here, before it had doors.
+const early_save = `{"title":"Old Pit","plan":{"strokes":[{"level":0,"work":"dig","bore":"tunnel","spots":[{"x":200,"y":220},{"x":360,"y":220},{"x":360,"y":380},{"x":200,"y":380},{"x":200,"y":220}]},{"level":0,"work":"dig","bore":"gallery","spots":[{"x":-30,"y":300},{"x":600,"y":300}]},{"level":1,"work":"dig","bore":"crawl","spots":[{"x":560,"y":260},{"x":640,"y":260},{"x":640,"y":340},{"x":560,"y":340},{"x":560,"y":260}]}],"shafts":[{"cell":13140,"upper":0,"lower":1}],"raised":[{"level":0,"cell":13076}],"felled":[]},"notes":[{"tag":{"loop_number":1,"piece":0},"name":"Sump","text":""}]}`
+
+test "a map that was saved before there were doors has the same floor, pillars and exits" {
+  tab = open_blank_tab()
+  tab.store(:local, "salt-mine-map", early_save)
+  tab.visit("/")
+  floors = [0, 1].map(level => tab.attribute(css(".level-{level} .floor"), "d") else "")
+  expect floors.map(path => path.bytes.sum(byte => Int(byte))) == [179969, 36282]
+  expect tab.count(css(".pillar")) == 1 and tab.count(css(`.pillar[cx="280"][cy="300"]`)) == 1
+  expect exits(tab, 1) == ["E Tunnel to shaft A (down to 2)", "W Tunnel to the west entrance"]
+  expect exits(tab, 2) == ["Shaft A Up to level I: tunnel to 1"]
+  expect tab.value("Name of chamber 2") == "Sump" and tab.count(css(".door, .unseen")) == 0
 }
