@@ -35,7 +35,21 @@ pub fn thresholds(layer: Layer, doorways: [Doorway]) -> List<List<List<Point>>> 
 
 fn outlines(layer: Layer, walled: [Sill], is_inside: fn(Cell) -> Bool) -> List<List<Point>> {
   shape = Shape(walled, cell => is_inside(cell))
-  shape.circuits().map(faces => round_off_doorways(layer, shape, faces))
+  shape.circuits().map(faces => with_tips(faces, round_off_doorways(layer, shape, faces)))
+}
+
+// Where a partition ends in open floor, it runs on for half a cell, to its doorway's very edge.
+fn with_tips(faces: [Face], points: [Point]) -> List<Point> {
+  var found = List<Point>()
+  for i, face in faces {
+    found.push(points[i])
+    if faces[(i + 1) % faces.size].side == turned(face.side, 2) {
+      onward = Face { cell: face.cell, side: turned(face.side, 1) }
+      found.push(face.point(0.5) + onward.point(0.5) - face.point(0.0))
+    }
+  }
+
+  found
 }
 
 // The cells to trace round, and both faces of each wall that has no rock in it.
