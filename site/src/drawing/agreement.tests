@@ -1,14 +1,17 @@
 // Checks the brief's rules on the finished pictures of random mines, and on their keys' words.
 import vectors { vec2 }
+import ../rules/chart { Chart }
 import ../rules/document { Document }
+import ../rules/doors { Opening }
 import ../rules/grid { Point }
 import ../rules/handout
 import ../rules/key { Key, Line }
 import ../rules/mine { Mine }
 import ../rules/plan { Level }
+import ../rules/players { Sight }
 import ./picture { Picture, Storey }
 import ./reader { Reading, Walk, lines_in }
-import ./scribbles { inland_count, mine_count, random_mine }
+import ./scribbles { inland_count, mine_count, random_doors, random_mine }
 import ./visitor { Told, Visit }
 
 // The chambers and shafts that the lines name on their own level, such as "3" and "A".
@@ -81,9 +84,12 @@ fn told_by(lines: [Line], visit: Visit) -> List<Told> {
   })
 }
 
-fn expect_key_to_match_picture(mine: Mine) {
-  (picture, listing) = (Picture(mine, [0, 1, 2, 3]), Key(mine))
+fn expect_key_to_match_picture(mine: Mine, openings: [Opening]) {
+  (picture, listing) =
+    (Picture(mine, [0, 1, 2, 3], openings: openings), Key(mine, openings: openings))
   visit = Visit(picture, mine.chambers.map(it => grid.center(it.heart)))
+  expect visit.doors_found() == picture.storeys.sum(it => it.doors.size)
+  expect visit.doors_found() == openings.count(it => it.door is not none)
   expect visit.labels_per_room().all(count => count == 1) and visit.labels_in_tunnels() == 0
   expect listing.chambers.map(it => it.number) == picture.numbers.map(it => it.number)
   expect listing.entrances.size == picture.signs.size and listing.shafts.size == picture.wheels.size
@@ -106,7 +112,57 @@ fn expect_key_to_match_picture(mine: Mine) {
 
 test "the key is word for word what a visitor would write from the picture" {
   set_time_limit(5m)
-  expect_key_to_match_picture(random_mine(each(0..mine_count)))
+  expect_key_to_match_picture(random_mine(each(0..mine_count)), [])
+}
+
+test "so it is with doors, each of which the visitor finds across the whole of one doorway" {
+  set_time_limit(5m)
+  index = each(0..mine_count)
+  mine = random_mine(index)
+  expect_key_to_match_picture(mine, random_doors(mine, index))
+}
+
+test "the players' copy has just what a visitor can reach on the whole map, and the key agrees" {
+  set_time_limit(5m)
+  index = each(0..mine_count)
+  mine = random_mine(index)
+  (openings, start) = (random_doors(mine, index), index % mine.chambers.size)
+  sight = Sight(mine, openings, mine.chambers[start].tags[0])
+  whole = Picture(mine, [0, 1, 2, 3], openings: openings)
+  theirs = Picture.for_players(Chart(mine, openings, sight), [0, 1, 2, 3])
+  visit = Visit(whole, mine.chambers.map(it => grid.center(it.heart)))
+  reached = visit.explore(start)
+  for i, entry in Key(mine, openings: openings, sight: sight).chambers {
+    expect entry.is_hidden == not visit.is_among(i, reached)
+  }
+
+  expect theirs.storeys.map(it => it.level)
+    == whole.storeys.map(it => it.level).filter(level => reached.any(it => it.level == level))
+  for storey in theirs.storeys {
+    floor = Reading(storey)
+    for cell in 0..grid.cell_count {
+      point = grid.center(cell)
+      expect floor.is_floor(point)
+        == (visit.area_at(storey.level, point) is some(area) and reached.has(area))
+    }
+
+    for (level, point, door) in visit.thresholds(reached) {
+      if level == storey.level { expect floor.is_floor(point) == (door != "secret door") }
+    }
+
+    expect storey.doors.all(it => it.kind == :plain)
+  }
+
+  expect theirs.storeys.sum(it => it.doors.size) == visit.doors_passed(reached)
+  signs = List
+    .filled_by(whole.signs.size, i => i)
+    .filter(i => visit.is_among(mine.chambers.size + i, reached))
+  expect theirs.signs.map(it => it.at) == signs.map(i => whole.signs[i].at)
+  wheels = List
+    .filled_by(whole.wheels.size, i => i)
+    .filter(i => visit.shaft_ends(i).all(it => it.beyond is some(area) and reached.has(area)))
+  expect theirs.wheels.map(it => (it.at, it.levels))
+    == wheels.map(i => (whole.wheels[i].at, whole.wheels[i].levels))
 }
 
 // A wall within this distance of the edge of a higher floor may be drawn either way.
@@ -177,7 +233,12 @@ test "the mines at the edges have entrances on every side, and chambers on every
 
 test "the random mines' keys say every kind of thing" {
   set_time_limit(5m)
-  keys = List.filled_by(mine_count - inland_count, i => Key(random_mine(inland_count + i)))
+  mines = List.filled_by(mine_count - inland_count, i => random_mine(inland_count + i))
+  keys = mines.map(mine => Key(mine)) + List.filled_by(mines.size, i => {
+    openings = random_doors(mines[i], inland_count + i)
+    Key(mines[i], openings: openings, sight: Sight(mines[i], openings, none))
+  })
+
   text = keys.map(it => handout.text(Document { plan: plan.Plan {} }, it)).join("")
   phrases: List<Text> = [
     "Dead end",
@@ -193,6 +254,13 @@ test "the random mines' keys say every kind of thing" {
     " 2: ",
     "No exits.",
     "Not connected to chamber 1.",
+    "Door, dead end",
+    "Locked door, straight into",
+    "Secret door, tunnel",
+    "[door]",
+    "[locked door])",
+    "[secret door]",
+    "Hidden from the players.",
   ]
   expect phrases.filter(phrase => not text.contains(phrase)) == []
 }

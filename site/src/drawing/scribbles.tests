@@ -2,6 +2,7 @@
 import math { tau }
 import random { Rng }
 import vectors { vec2 }
+import ../rules/doors { Door, Kind, Opening }
 import ../rules/grid { Point }
 import ../rules/mine { Mine }
 import ../rules/moves
@@ -29,6 +30,17 @@ pub fn random_mine(index: Int) -> Mine {
   } else {
     edge_mine(edge_seeds[index - inland_count])
   }
+}
+
+// Doors of every kind, in most of a mine's doorways.
+pub fn random_doors(mine: Mine, seed: Int) -> List<Opening> {
+  var rng = random.new(seed), hung = List<Door>()
+  for it in doors.openings(mine, []) {
+    sill = it.doorway.sills[rng.below(it.doorway.sills.size)]
+    if rng.chance(0.7) { hung.push(Door { level: it.level, sill, kind: Kind.all[min(2, rng.below(4))] }) }
+  }
+
+  doors.openings(mine, hung)
 }
 
 // It has three levels, and keeps off the sheet's edges.

@@ -5,7 +5,7 @@ import ../rules/grid { Point, Side }
 import ../rules/plan { Level }
 import ./labels { Sign }
 import ./picture { Picture }
-import ./reader { Paint, Patches }
+import ./reader { Paint, Patches, lines_in }
 
 const numerals: List<Text> = ["I", "II", "III", "IV"]
 
@@ -23,6 +23,12 @@ data Room { area: Area, name: Text, viewpoint: Point }
 
 data Winch { letter: Text, upper: Area, lower: Area }
 
+// A door, by its name and the points down the middle of its leaf.
+data Door { level: Level, name: Text, spine: List<Point> }
+
+// From the easiest way in to the hardest.
+const door_names: List<Text> = ["", "door", "locked door", "secret door"]
+
 // A line of the key, and the area that's just beyond its exit.
 pub data Told { words: Text, beyond: Area? }
 
@@ -33,6 +39,9 @@ pub type Visit {
   // The chambers come first, by their numbers.
   rooms: List<Room> = [],
   winches: List<Winch> = [],
+  doors: List<Door> = [],
+  // The name of the door that each step goes through, if it goes through one.
+  shut: Map<(Level, Int, Int), Text> = Map(),
 }
 
 pub fn Visit.new(picture: Picture, hearts: [Point]) -> Visit {
@@ -40,12 +49,18 @@ pub fn Visit.new(picture: Picture, hearts: [Point]) -> Visit {
   for storey in picture.storeys {
     visit.floors[storey.level] = Patches(storey)
     visit.pace_out(storey.level)
+    for leaf in storey.doors {
+      name = if leaf.kind == :plain { "door" } else { "{leaf.kind.name} door" }
+      visit.doors.push(Door { level: storey.level, name, spine: lines_in(leaf.outline).flat_map(it => spine(it)) })
+    }
   }
 
   for it in picture.numbers {
     area = visit.area_at(it.level, it.at) else panic("a number is on rock")
     visit.rooms.push(Room { area, name: "{it.number}", viewpoint: hearts[it.number - 1] })
   }
+
+  for room in copy visit.rooms { visit.try_doors(room.area) }
 
   for i in 0..picture.signs.size { visit.rooms.push(visit.entrance_at(picture.signs, i)) }
 
@@ -59,6 +74,61 @@ pub fn Visit.new(picture: Picture, hearts: [Point]) -> Visit {
   }
 
   visit
+}
+
+// A leaf's two ends are in the wall, unless it goes all the way round an island of tunnel.
+fn spine(outline: [Point]) -> List<Point> {
+  line = List.filled_by(outline.size / 2, i => outline[i].mix(outline[outline.size - 1 - i], 0.5))
+  if (line[0] - line[line.size - 1]).length() < 0.2 { line } else { line[1..line.size - 1].list() }
+}
+
+// A door has to cross every step of its doorway, and a doorway can't have two.
+fn Visit.try_doors(edit self, chamber: Area) {
+  for doorway in @doorways(chamber) {
+    across = @doors.filter(it => it.level == chamber.level and doorway.any(step => it.crosses(step)))
+    door = across.first() else continue
+    expect across.size == 1 and doorway.all(step => door.crosses(step))
+    for step in doorway { @shut[step.place()] = door.name }
+  }
+}
+
+fn Door.crosses(self, step: Step) -> Bool {
+  @spine.any(point => (point - step.start).length() + (point - step.end).length() < F64(pace) + 0.02)
+}
+
+// It's the same from either direction.
+fn Step.place(self) -> (Level, Int, Int) {
+  (@from.level, (@start.x + @end.x).to_int_clamped(), (@start.y + @end.y).to_int_clamped())
+}
+
+fn Visit.door_at(self, step: Step) -> Text { @shut.get(step.place()) else "" }
+
+// The doors that stand in a chamber's doorway.
+pub fn Visit.doors_found(self) -> Int {
+  @rooms
+    .filter(room => room.area.paint == :chamber)
+    .sum(room => @doorways(room.area).count(doorway => @door_at(doorway[0]) != ""))
+}
+
+// The plain and locked doors of the chambers in these areas.
+pub fn Visit.doors_passed(self, areas: Set<Area>) -> Int {
+  areas.keys()
+    .filter(area => area.paint == :chamber)
+    .sum(area => @doorways(area).count(doorway => @door_at(doorway[0]) is "door" | "locked door"))
+}
+
+// Everywhere that the players get to from the chamber at this position.
+pub fn Visit.explore(self, start: Int) -> Set<Area> {
+  @walk(@rooms[start].area, @steps.filter(it => @door_at(it) != "secret door"))
+}
+
+pub fn Visit.is_among(self, index: Int, areas: Set<Area>) -> Bool { areas.has(@rooms[index].area) }
+
+// The middle of each step out of a chamber in these areas, with the name of its door.
+pub fn Visit.thresholds(self, areas: Set<Area>) -> List<(Level, Point, Text)> {
+  @steps
+    .filter(it => it.from.paint == :chamber and areas.has(it.from) and areas.has(it.to))
+    .map(it => (it.from.level, it.start.mix(it.end, 0.5), @door_at(it)))
 }
 
 pub fn Visit.area_at(self, level: Level, point: Point) -> Area? {
@@ -120,7 +190,7 @@ pub fn Visit.exits(self, index: Int) -> List<Told> {
   var lines = List<Told>()
   for i, door in doors {
     beyond = door[0].to
-    var onward = @rooms_from(beyond, except: area)
+    var onward = @rooms_from(beyond, except: area, entry: door)
     for winch in @winches_from(beyond) {
       far_end = winch.other_end(beyond)
       there = @from_landing(winch, far_end)
@@ -136,7 +206,8 @@ pub fn Visit.exits(self, index: Int) -> List<Told> {
       }
     }
 
-    lines.push(Told { words: "{labels[i]}: {sentence(way(beyond, onward))}", beyond })
+    own = if area.paint == :chamber and @door_at(door[0]) != "" { "{@door_at(door[0])}, " } else { "" }
+    lines.push(Told { words: "{labels[i]}: {sentence(own + way(beyond, onward))}", beyond })
   }
 
   for winch in @winches.filter(it => it.upper == area or it.lower == area) {
@@ -166,14 +237,18 @@ pub fn Visit.entrance_title(self, index: Int) -> Text {
 pub fn Visit.caution(self, index: Int) -> Text? {
   if @exits(index).is_empty() { return "No exits." }
 
-  links = @steps.map(it => (it.from, it.to))
+  if @is_among(index, @walk(@rooms[0].area, @steps)) { none } else { "Not connected to chamber 1." }
+}
+
+fn Visit.walk(self, start: Area, steps: [Step]) -> Set<Area> {
+  links = steps.map(it => (it.from, it.to))
     + @winches.flat_map(it => [(it.upper, it.lower), (it.lower, it.upper)])
-  var reached = Set.of([@rooms[0].area])
+  var reached = Set.of([start])
   while links.first_where(((from, to)) => reached.has(from) and not reached.has(to)) is some(link) {
     reached.add(link.1)
   }
 
-  if reached.has(@rooms[index].area) { none } else { "Not connected to chamber 1." }
+  reached
 }
 
 // Each step crosses a short stretch of threshold, and a doorway is the stretches that meet end to
@@ -199,8 +274,8 @@ fn Step.posts(self) -> List<Point> {
   [@start + half + vec2(half.y, half.x), @start + half - vec2(half.y, half.x)]
 }
 
-// A walk stops in the first room that it comes to.
-fn Visit.rooms_from(self, start: Area, except: Area? = none) -> List<Text> {
+// A walk stops in the first room that it comes to. It got to `start` by the steps in `entry`.
+fn Visit.rooms_from(self, start: Area, except: Area? = none, entry: [Step] = []) -> List<Text> {
   @rooms
     .filter(
       room => room.area != except
@@ -210,7 +285,11 @@ fn Visit.rooms_from(self, start: Area, except: Area? = none) -> List<Text> {
           room.area == start
         }
     )
-    .map(room => room.name)
+    .map(room => {
+      ways_in = if start.paint == :tunnel { @steps.filter(it => it.from == start and it.to == room.area) } else { entry.list() }
+      easiest = door_names.first_where(name => ways_in.any(step => @door_at(step) == name)) else ""
+      if room.area.paint == :chamber and easiest != "" { "{room.name} [{easiest}]" } else { room.name }
+    })
 }
 
 fn Visit.winches_from(self, start: Area) -> List<Winch> {
