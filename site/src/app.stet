@@ -10,7 +10,11 @@ import ./views/masthead { Masthead }
 import ./views/toolbar { Depths, Toolbar }
 
 view Page() {
-  <div class="app dark" class.for-players={store.is_for_players} on.keydown={keyboard.run_shortcut(event)}>
+  <div
+    class="app dark"
+    class.for-players={store.is_for_players}
+    on.keydown={keyboard.run_shortcut(event)}
+  >
     <Masthead/>
     <main class="desk">
       <Toolbar/>

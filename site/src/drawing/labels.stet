@@ -47,6 +47,17 @@ pub fn place_numbers(scene: Scene, mine: Mine) -> List<Number> {
   var numbers = List<Number>(), taken = shaft_points(scene)
   all_doors = door_points(scene)
   for i, chamber in mine.chambers {
+    invariant numbers.all_distinct(it => it.number)
+    invariant every it in numbers {
+      it.number <= i and scene.levels.has(it.level) and is_in_its_chamber(mine, it)
+    }
+
+    invariant every done in 0..i {
+      if scene.levels.has(mine.chambers[done].level) {
+        any it in numbers { it.number == done + 1 }
+      }
+    }
+
     if not scene.levels.has(chamber.level) { continue }
 
     pillars = pillar_points(scene, scene.levels.filter(level => level <= chamber.level))
@@ -87,6 +98,7 @@ const compass_rose: List<Point> = [
 
 pub fn place_wheels(scene: Scene, numbers: [Point]) -> List<Wheel> {
   claim are_wheels_of(scene.shafts, scene.levels, result)
+  claim scene.is_lettered or every wheel in result { wheel.letter == "" }
 
   var wheels = List<Wheel>(), marks = round_marks(scene, numbers)
   for i, shaft in scene.shafts {

@@ -13,6 +13,8 @@ const half_thickness = 3.5
 pub data Leaf { kind: Kind, outline: Text, hidden_outline: Text, middle: Point, is_hidden: Bool }
 
 pub fn on_level(scene: Scene, level: Level) -> List<Leaf> {
+  claim are_leaves_of(scene.openings, level, result)
+
   shut = scene.openings.filter(it => it.level == level and it.door is not none)
   thresholds = walls.thresholds(scene.layers[level], shut.map(it => it.doorway))
   List.filled_by(shut.size, i => leaf(scene, shut[i], thresholds[i]))
@@ -47,4 +49,10 @@ fn thickened(line: [Point]) -> List<Point> {
 
   List.filled_by(line.size, i => line[i] + sideways[i])
     + List.filled_by(line.size, i => line[i] - sideways[i]).reversed()
+}
+
+// There's a leaf of the right kind for each door on the level, and no other.
+pub spec fn are_leaves_of(openings: [Opening], level: Level, leaves: [Leaf]) -> Bool {
+  shut = openings.filter(it => it.level == level and it.door is not none)
+  leaves.size == shut.size and every i, opening in shut { opening.door == leaves[i].kind }
 }

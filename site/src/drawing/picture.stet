@@ -36,8 +36,9 @@ pub fn Picture.new(mine: Mine, levels: [Level], openings: [Opening] = []) -> Pic
   claim labels.are_wheels_of(mine.workings.shafts, levels, result.wheels)
   claim labels.are_signs_of(mine.entrances, levels, result.signs)
 
-  // A level's pillars are drawn where they stand.
+  // A level's pillars are drawn where they stand, and each of its doors has a leaf.
   claim every it in result.storeys { identical(it.pillars, mine.pillars[it.level].map(center)) }
+  claim every it in result.storeys { leaves.are_leaves_of(openings, it.level, it.doors) }
 
   scene = Scene {
     layers: mine.workings.layers,
@@ -54,6 +55,12 @@ pub fn Picture.new(mine: Mine, levels: [Level], openings: [Opening] = []) -> Pic
 }
 
 pub fn Picture.for_players(chart: Chart, levels: [Level]) -> Picture {
+  claim result.numbers.is_empty() and every wheel in result.wheels { wheel.letter == "" }
+  claim labels.are_wheels_of(chart.shafts, levels, result.wheels)
+  claim labels.are_signs_of(chart.entrances, levels, result.signs)
+  claim every it in result.storeys { identical(it.pillars, chart.pillars[it.level].map(center)) }
+  claim every it in result.storeys { leaves.are_leaves_of(chart.openings, it.level, it.doors) }
+
   scene = Scene {
     layers: chart.layers,
     shafts: chart.shafts,

@@ -37,7 +37,9 @@ pub fn random_doors(mine: Mine, seed: Int) -> List<Opening> {
   var rng = random.new(seed), hung = List<Door>()
   for it in doors.openings(mine, []) {
     sill = it.doorway.sills[rng.below(it.doorway.sills.size)]
-    if rng.chance(0.7) { hung.push(Door { level: it.level, sill, kind: Kind.all[min(2, rng.below(4))] }) }
+    if rng.chance(0.7) {
+      hung.push(Door { level: it.level, sill, kind: Kind.all[min(2, rng.below(4))] })
+    }
   }
 
   doors.openings(mine, hung)

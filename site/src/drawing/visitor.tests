@@ -51,7 +51,11 @@ pub fn Visit.new(picture: Picture, hearts: [Point]) -> Visit {
     visit.pace_out(storey.level)
     for leaf in storey.doors {
       name = if leaf.kind == :plain { "door" } else { "{leaf.kind.name} door" }
-      visit.doors.push(Door { level: storey.level, name, spine: lines_in(leaf.outline).flat_map(it => spine(it)) })
+      visit.doors.push(Door {
+        level: storey.level,
+        name,
+        spine: lines_in(leaf.outline).flat_map(it => spine(it)),
+      })
     }
   }
 
@@ -85,7 +89,8 @@ fn spine(outline: [Point]) -> List<Point> {
 // A door has to cross every step of its doorway, and a doorway can't have two.
 fn Visit.try_doors(edit self, chamber: Area) {
   for doorway in @doorways(chamber) {
-    across = @doors.filter(it => it.level == chamber.level and doorway.any(step => it.crosses(step)))
+    across =
+      @doors.filter(it => it.level == chamber.level and doorway.any(step => it.crosses(step)))
     door = across.first() else continue
     expect across.size == 1 and doorway.all(step => door.crosses(step))
     for step in doorway { @shut[step.place()] = door.name }
@@ -93,7 +98,9 @@ fn Visit.try_doors(edit self, chamber: Area) {
 }
 
 fn Door.crosses(self, step: Step) -> Bool {
-  @spine.any(point => (point - step.start).length() + (point - step.end).length() < F64(pace) + 0.02)
+  @spine.any(
+    point => (point - step.start).length() + (point - step.end).length() < F64(pace) + 0.02
+  )
 }
 
 // It's the same from either direction.
@@ -206,7 +213,12 @@ pub fn Visit.exits(self, index: Int) -> List<Told> {
       }
     }
 
-    own = if area.paint == :chamber and @door_at(door[0]) != "" { "{@door_at(door[0])}, " } else { "" }
+    own = if area.paint == :chamber and @door_at(door[0]) != "" {
+      "{@door_at(door[0])}, "
+    } else {
+      ""
+    }
+
     lines.push(Told { words: "{labels[i]}: {sentence(own + way(beyond, onward))}", beyond })
   }
 
@@ -286,9 +298,18 @@ fn Visit.rooms_from(self, start: Area, except: Area? = none, entry: [Step] = [])
         }
     )
     .map(room => {
-      ways_in = if start.paint == :tunnel { @steps.filter(it => it.from == start and it.to == room.area) } else { entry.list() }
+      ways_in = if start.paint == :tunnel {
+        @steps.filter(it => it.from == start and it.to == room.area)
+      } else {
+        entry.list()
+      }
+
       easiest = door_names.first_where(name => ways_in.any(step => @door_at(step) == name)) else ""
-      if room.area.paint == :chamber and easiest != "" { "{room.name} [{easiest}]" } else { room.name }
+      if room.area.paint == :chamber and easiest != "" {
+        "{room.name} [{easiest}]"
+      } else {
+        room.name
+      }
     })
 }
 

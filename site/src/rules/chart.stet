@@ -21,6 +21,48 @@ pub data Chart {
 }
 
 pub fn Chart.new(mine: Mine, openings: [Opening], sight: Sight) -> Chart {
+  // What's in sight is as it was dug, and everything else is rock.
+  claim result.layers.size == level_count
+  claim every level: Level {
+    every cell: Cell {
+      result.layers[level].ground(cell)
+        == if sight.has(area_at(mine, level, cell)) {
+          mine.layer(level).ground(cell)
+        } else {
+          :rock
+        }
+    }
+  }
+
+  // It has just the pillars, shafts and entrances that are in sight.
+  claim result.pillars.size == level_count
+  claim every level: Level {
+    every cell: Cell {
+      result.pillars[level].has(cell)
+        == (mine.pillars[level].has(cell) and sight.has(area_at(mine, level, cell)))
+    }
+  }
+
+  claim every it: Shaft {
+    result.shafts.has(it)
+      == (mine.workings.shafts.has(it) and sight.has(area_at(mine, it.upper, it.cell)))
+  }
+
+  claim every it: Entrance {
+    result.entrances.has(it)
+      == (mine.entrances.has(it) and sight.has(area_at(mine, it.level, it.middle)))
+  }
+
+  // Every door that they're shown is plain, and is really a plain or a locked one.
+  claim every shown in result.openings {
+    shown.door is none
+      or (shown.door == :plain and any it in openings {
+        it.level == shown.level
+          and it.doorway == shown.doorway
+          and (it.door == :plain or it.door == :locked)
+      })
+  }
+
   shafts = mine.workings.shafts.filter(it => sight.has(area_at(mine, it.upper, it.cell)))
   in_sight = openings.filter(it => is_in_sight(it, sight))
   Chart {

@@ -24,20 +24,40 @@ pub Door is Json
 pub data Opening { level: Level, doorway: Doorway, door: Kind? }
 
 pub fn openings(mine: Mine, doors: [Door]) -> List<Opening> {
+  // Each is a real doorway out of a chamber, and has the hardest door that was saved in it.
+  claim every it in result { it.is_dug_in(mine) and it.has_door_of(doors) }
+
+  // No such doorway is left out.
+  claim every level: Level { has_all_on(mine, level, result) }
+
   var found = List<Opening>()
   for level in 0..level_count {
+    invariant every it in found { it.is_dug_in(mine) and it.has_door_of(doors) }
+    invariant every done in 0..level { has_all_on(mine, done, found) }
+
     layer = mine.layer(level)
-    for doorway in layer.doorways {
-      if layer.ground(doorway.from) != :chamber { continue }
-      inside = doors.filter(it => it.level == level and doorway.sills.has(it.sill))
-      found.push(Opening { level, doorway, door: hardest(inside.map(it => it.kind)) })
-    }
+    out_of_chambers = layer.doorways.filter(it => layer.ground(it.from) == :chamber)
+    found.append(out_of_chambers.map(doorway => Opening(level, doorway, doors)))
   }
 
   found
 }
 
-pub fn hardest(kinds: [Kind]) -> Kind? { kinds.max_by(kind => Int(kind)) }
+fn Opening.new(level: Level, doorway: Doorway, doors: [Door]) -> Opening {
+  claim result.level == level and result.doorway == doorway and result.has_door_of(doors)
+
+  inside = doors.filter(it => it.level == level and doorway.sills.has(it.sill))
+  Opening { level, doorway, door: hardest(inside.map(it => it.kind)) }
+}
+
+pub fn hardest(kinds: [Kind]) -> Kind? {
+  claim (result is none) == kinds.is_empty()
+  claim if result is some(winner) {
+    kinds.has(winner) and every kind in kinds { is_at_least(result, kind) }
+  }
+
+  kinds.max_by(kind => Int(kind))
+}
 
 // The door that someone would choose among these ways, or none if they needn't pass one.
 pub fn easiest(ways: [Opening]) -> Kind? {
@@ -47,6 +67,14 @@ pub fn easiest(ways: [Opening]) -> Kind? {
 
 // The door in a doorway out of a chamber. Any other doorway has none.
 pub fn door_in(all: [Opening], level: Level, doorway: Doorway) -> Kind? {
+  claim if all.any(it => it.level == level and it.doorway == doorway) {
+    any it in all {
+      it.level == level and it.doorway == doorway and it.door == result
+    }
+  } else {
+    result is none
+  }
+
   (try all.first_where(it => it.level == level and it.doorway == doorway)).door
 }
 
@@ -79,4 +107,37 @@ pub fn Opening.middle(self) -> Sill {
 pub fn Opening.distance_to(self, point: Point) -> F64 {
   @doorway.sills.map(sill => (sill.point() - point).length()).min()
     else panic("a doorway has a sill")
+}
+
+pub spec fn Opening.is_dug_in(self, mine: Mine) -> Bool {
+  layer = mine.layer(@level)
+  layer.doorways.has(@doorway) and layer.ground(@doorway.from) == :chamber
+}
+
+spec fn has_all_on(mine: Mine, level: Level, all: [Opening]) -> Bool {
+  every doorway in mine.layer(level).doorways {
+    if mine.layer(level).ground(doorway.from) == :chamber {
+      any it in all { it.level == level and it.doorway == doorway }
+    }
+  }
+}
+
+spec fn Opening.has_door_of(self, saved: [Door]) -> Bool {
+  is_hardest = every it in saved {
+    if it.level == @level and @doorway.sills.has(it.sill) { is_at_least(@door, it.kind) }
+  }
+
+  is_hardest
+    and (@door is none or any it in saved {
+      it.level == @level and @doorway.sills.has(it.sill) and @door == it.kind
+    })
+}
+
+// There's a door, and it's of this kind or a harder one.
+pub spec fn is_at_least(door: Kind?, kind: Kind) -> Bool {
+  match kind {
+    :plain => door is not none
+    :locked => door == :locked or door == :secret
+    :secret => door == :secret
+  }
 }

@@ -17,6 +17,14 @@ pub fn hand_down(notes: [Note], before: [Chamber], after: Mine) -> List<Note> {
 
 // The tag that takes this one's place, or none if its chamber has gone.
 pub fn follow(tag: Tag, before: [Chamber], after: Mine) -> Tag? {
+  claim match (home_of(before, tag), result) {
+    (some(home), some(next)) => any it in after.chambers {
+      shares_floor(home, it) and it.tags.has(next)
+    }
+    (some(home), none) => not any it in after.chambers { shares_floor(home, it) }
+    (none, _) => result is none
+  }
+
   heir_tag(try home_of(before, tag), tag, after)
 }
 
@@ -54,6 +62,27 @@ fn heir_tag(home: Chamber, tag: Tag, after: Mine) -> Tag? {
 
 // Gives each opening in `after` the hardest door of those in `before` that it has come from.
 pub fn hand_down_doors(before: [Opening], after: [Opening]) -> List<Opening> {
+  claim result.size == after.size
+  claim every i, later in after {
+    result[i].level == later.level and result[i].doorway == later.doorway
+  }
+
+  // A doorway that keeps even one step of an old one keeps its door, or gets a harder one. So no
+  // stroke bares a secret doorway by widening, narrowing, merging or dividing it.
+  claim every later in result {
+    every earlier in before {
+      if earlier.door is some(kind) and shares_step(earlier, later) {
+        doors.is_at_least(later.door, kind)
+      }
+    }
+  }
+
+  // No door comes from nowhere.
+  claim every later in result {
+    later.door is none
+      or any earlier in before { earlier.door == later.door and is_near(earlier, later) }
+  }
+
   shut = before.filter(it => it.door is not none)
   after.map(later => Opening {
     ..later,
@@ -74,6 +103,20 @@ fn lives_on(earlier: Opening, later: Opening) -> Bool {
 // A narrow doorway can move in or out by a cell, when tidying gives that cell to the other side.
 fn is_same_step(was: Sill, now: Sill) -> Bool {
   was == now or was.outside() == now.inside or was.inside == now.outside()
+}
+
+spec fn shares_step(earlier: Opening, later: Opening) -> Bool {
+  earlier.level == later.level
+    and any sill in earlier.doorway.sills { later.doorway.sills.has(sill) }
+}
+
+// They have a cell in common, on one side or the other.
+spec fn is_near(earlier: Opening, later: Opening) -> Bool {
+  earlier.level == later.level and any was in earlier.doorway.sills {
+    any now in later.doorway.sills {
+      was.inside == now.inside or was.inside == now.outside() or was.outside() == now.inside
+    }
+  }
 }
 
 spec fn shares_floor(earlier: Chamber, later: Chamber) -> Bool {

@@ -50,13 +50,14 @@ pub fn Key.new(mine: Mine, openings: [Opening] = [], sight: Sight = :everything)
     entry.number == i + 1
       and entry.inside == Lead { level: chamber.level, cell: chamber.seed }
       and entry.tags == chamber.tags
-      and are_lines_for(mine, chamber.level, chamber.seed, entry.lines)
+      and entry.is_hidden == not sight.has(players.area_of(chamber))
+      and are_lines_for(mine, openings, chamber.level, chamber.seed, entry.lines)
   }
 
   // So has each entrance.
   claim result.entrances.size == mine.entrances.size
   claim every i, entrance in mine.entrances {
-    are_lines_for(mine, entrance.level, entrance.seed, result.entrances[i].lines)
+    are_lines_for(mine, openings, entrance.level, entrance.seed, result.entrances[i].lines)
   }
 
   // Each shaft has one entry, with a line for each of its ends.
@@ -107,7 +108,7 @@ fn exit_lines(
   room: Cell,
   heart: Point,
 ) -> List<Line> {
-  claim are_lines_for(mine, level, room, result)
+  claim are_lines_for(mine, openings, level, room, result)
 
   ordered = mine.workings.exits(level, room).sorted_by(exit => rank(exit, heart))
   labels = names.compass_points(ordered.filter_map(exit => bearing_of(exit, heart)))
@@ -264,22 +265,29 @@ fn direction(from: Level, to: Level) -> Str {
 }
 
 // There are as many lines as exits. Each exit has a line, and each line is about an exit.
-pub spec fn are_lines_for(mine: Mine, level: Level, room: Cell, lines: [Line]) -> Bool {
+pub spec fn are_lines_for(
+  mine: Mine,
+  openings: [Opening],
+  level: Level,
+  room: Cell,
+  lines: [Line],
+) -> Bool {
   ways_out = mine.workings.exits(level, room)
   lines.size == ways_out.size
     and (every exit in ways_out {
-      any line in lines { is_line_for(mine, room, exit, line) }
+      any line in lines { is_line_for(mine, openings, room, exit, line) }
     })
     and every line in lines {
-      any exit in ways_out { is_line_for(mine, room, exit, line) }
+      any exit in ways_out { is_line_for(mine, openings, room, exit, line) }
     }
 }
 
-// The line points just beyond the exit, and has just the places that the exit leads to.
-spec fn is_line_for(mine: Mine, room: Cell, exit: Exit, line: Line) -> Bool {
+// The line points just beyond the exit, and has its door and just the places that it leads to.
+spec fn is_line_for(mine: Mine, openings: [Opening], room: Cell, exit: Exit, line: Line) -> Bool {
   match exit.way {
     :doorway(doorway) => doorway.sills.size > 0
       and line.lead == Lead { level: exit.beyond.level, cell: doorway.sills[0].outside() }
+      and line.door == doors.door_in(openings, exit.beyond.level, doorway)
       and places.are_in_reach(mine, exit.beyond, :room(exit.beyond.level, room), line.onward)
     :shaft(index) => is_landing_line(mine, index, exit.beyond, line)
   }
@@ -287,6 +295,7 @@ spec fn is_line_for(mine: Mine, room: Cell, exit: Exit, line: Line) -> Bool {
 
 spec fn is_landing_line(mine: Mine, index: Size, reach: Reach, line: Line) -> Bool {
   index < mine.workings.shafts.size
+    and line.door is none
     and line.lead == Lead { level: reach.level, cell: mine.workings.shafts[index].cell }
     and places.are_in_reach(mine, reach, :shaft(index), line.onward)
 }

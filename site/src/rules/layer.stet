@@ -23,6 +23,8 @@ pub fn Layer.new(level: Level, cuts: [Cut], shafts: [Shaft]) -> Layer {
 
 // A level that has just this floor, and no trace of how it was dug.
 pub fn Layer.traced(level: Level, take ground: Cells<Ground>, shafts: [Shaft]) -> Layer {
+  claim result.regions.ground == ground
+
   carved = carving.from_ground(ground)
   level_regions = Regions(ground)
   Layer {

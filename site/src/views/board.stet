@@ -17,7 +17,13 @@ import ./preview { Preview }
 import ./sheet { Sheet }
 
 live shown_levels: List<Level> = if brush.is_alone { [brush.level] } else { [0, 1, 2, 3] }
-live charted: Chart? = if store.is_for_players { Chart(store.surveyed, store.openings, store.sight) } else { none }
+
+live charted: Chart? = if store.is_for_players {
+  Chart(store.surveyed, store.openings, store.sight)
+} else {
+  none
+}
+
 live picture = match @charted {
   some(known) => Picture.for_players(known, @shown_levels)
   none => Picture(store.surveyed, @shown_levels, openings: store.openings)

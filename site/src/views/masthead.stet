@@ -33,7 +33,11 @@ pub view Masthead() {
         <span class="word">"Save"</span>
       }
       <MenuItem on.click={files.download_svg()}>
-        if store.is_for_players { "Picture of the players' copy (SVG)" } else { "Picture of the map (SVG)" }
+        if store.is_for_players {
+          "Picture of the players' copy (SVG)"
+        } else {
+          "Picture of the map (SVG)"
+        }
       </MenuItem>
       <MenuItem on.click={await files.copy_key()}>"Copy the key as text"</MenuItem>
       <MenuItem on.click={files.save()}>"File to open here later"</MenuItem>

@@ -70,7 +70,9 @@ view Widths() {
 view DoorKinds() {
   <div class="segmented" role="group" aria-label="Kind of door">
     for kind in Kind.all {
-      <button aria-pressed={brush.door_kind == kind} on.click={brush.pick_door_kind(kind)}>{kind.label}</button>
+      <button aria-pressed={brush.door_kind == kind} on.click={brush.pick_door_kind(kind)}>
+        {kind.label}
+      </button>
     }
   </div>
 }
