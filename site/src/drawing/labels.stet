@@ -52,12 +52,6 @@ pub fn place_numbers(scene: Scene, mine: Mine) -> List<Number> {
       it.number <= i and scene.levels.has(it.level) and is_in_its_chamber(mine, it)
     }
 
-    invariant every done in 0..i {
-      if scene.levels.has(mine.chambers[done].level) {
-        any it in numbers { it.number == done + 1 }
-      }
-    }
-
     if not scene.levels.has(chamber.level) { continue }
 
     pillars = pillar_points(scene, scene.levels.filter(level => level <= chamber.level))

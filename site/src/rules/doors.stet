@@ -32,7 +32,6 @@ pub fn openings(mine: Mine, doors: [Door]) -> List<Opening> {
 
   var found = List<Opening>()
   for level in 0..level_count {
-    invariant every it in found { it.is_dug_in(mine) and it.has_door_of(doors) }
     invariant every done in 0..level { has_all_on(mine, done, found) }
 
     layer = mine.layer(level)

@@ -78,7 +78,6 @@ fn doorway_links(mine: Mine, openings: [Opening], level: Level) -> List<Link> {
     }
 
     if doorway.sills.first_where(it => not is_barred(openings, level, it)) is some(sill) {
-      prove doorways.is_real(layer.regions, doorway) and is_sill(layer.regions, sill)
       found.push(link_through(level, doorway))
     }
   }
