@@ -3,8 +3,10 @@ import vectors { vec2 }
 import ../rules/doors
 import ../rules/key { Key }
 import ../rules/plan { Plan }
+import ../rules/players { Sight }
 import ../rules/sketches { hung, line, ring, shaft }
 import ./reader { lines_in }
+import ./scribbles { random_doors }
 
 fn picture_of(drawn: Plan, levels: [Level] = [0, 1, 2, 3]) -> Picture {
   Picture(Mine(drawn), levels)
@@ -125,4 +127,16 @@ test "any plan can be surveyed, drawn and listed, and no two chambers share a ta
   expect Picture(mine, [0, 1, 2, 3]).numbers.size == Key(mine).chambers.size
   tags = mine.chambers.flat_map(it => it.tags)
   expect Set.of(tags).size == tags.size
+}
+
+test "any plan can have doors, and a players' copy" {
+  set_time_limit(5m)
+  seed = each(0..80)
+  mine = Mine(wild_plan(seed))
+  openings = random_doors(mine, seed)
+  sight = Sight(mine, openings, none)
+  expect Picture(mine, [0, 1, 2, 3], openings: openings).storeys.sum(it => it.doors.size)
+    == Key(mine, openings: openings, sight: sight).chambers
+      .sum(it => it.lines.count(exit => exit.door is not none))
+  expect Picture.for_players(Chart(mine, openings, sight), [0, 1, 2, 3]).numbers.is_empty()
 }
