@@ -253,6 +253,7 @@ test "their copy is printed alone, but the file to open later is the whole mine"
   hang(tab, "Secret", 598, 137)
   flip(tab)
   tab.click("Save")
+  expect tab.is_disabled("Copy the key as text")
   tab.click("File to open here later")
   [file] = tab.downloads() else panic("there should be one download")
   whole = json.decode<Document>(file.text())
