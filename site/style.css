@@ -177,6 +177,7 @@ body { background: var(--coal) }
 @media screen and (max-width: 860px) {
   .app { grid-template: "masthead" "desk" "key" / minmax(0, 1fr); height: auto; min-height: 100dvh }
   .desk { grid-template: "depths" "toolbar" "board" "hint" / minmax(0, 1fr); padding: 0.6rem 0.5rem }
+  .for-players .desk { align-content: start }
   .board { aspect-ratio: 1160 / 876 }
 
   .depths { flex-direction: row; gap: 0.6rem }

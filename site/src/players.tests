@@ -280,3 +280,12 @@ test "a tab that shows their copy gives nothing away while another narrows a sec
   expect exits(master, 1).all(it => it.contains("Secret door"))
     and has_floor(shown, 0, 200.0, 300.0)
 }
+
+test "on a phone, their copy stays where the whole map was" {
+  tab = open_tab("/")
+  tab.resize(390, 800)
+  before = tab.bounding_box(css(".board"))
+  flip(tab)
+  expect tab.bounding_box(css(".board")).y.is_near(before.y, 1.0)
+  expect not tab.overflows_horizontally(css("html"))
+}
