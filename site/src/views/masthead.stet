@@ -39,7 +39,9 @@ pub view Masthead() {
           "Picture of the map (SVG)"
         }
       </MenuItem>
-      <MenuItem disabled={store.is_for_players} on.click={await files.copy_key()}>"Copy the key as text"</MenuItem>
+      <MenuItem disabled={store.is_for_players} on.click={await files.copy_key()}>
+        "Copy the key as text"
+      </MenuItem>
       <MenuItem on.click={files.save()}>"File to open here later"</MenuItem>
     </Menu>
     <HelpButton/>
