@@ -1,6 +1,6 @@
 // The players' start, and their copy of the map.
 import json
-import test_tabs { BrowserTab, css, open_tab }
+import test_tabs { BrowserTab, css, open_tab, role }
 import vectors { vec2 }
 import ./hands {
   click_at, doors_on, draw, exits, hang, hidden, legend, lines_of, numbers, open_with, square,
@@ -166,7 +166,6 @@ test "their saved picture is the same, byte for byte, whatever is dug out of the
   flip(tab)
   save_picture(tab)
   tab.reload()
-  flip(tab)
   save_picture(tab)
 
   [first, second, third] = tab.downloads() else panic("there should be three downloads")
@@ -288,4 +287,55 @@ test "on a phone, their copy stays where the whole map was" {
   flip(tab)
   expect tab.bounding_box(css(".board")).y.is_near(before.y, 1.0)
   expect not tab.overflows_horizontally(css("html"))
+}
+
+fn shows_key_or_numbers(tab: BrowserTab) -> Bool { tab.count(css(".key, .chamber-number")) > 0 }
+
+test "their copy stays on through a reload, in that tab alone, until it's switched off" {
+  tab = open_tab("/")
+  other = open_tab("/")
+  flip(tab)
+  always(() => not shows_key_or_numbers(tab), () => tab.reload())
+  expect tab.is_checked("Players' copy") and chambers_on(tab).size == 7 and tab.is_disabled("Dig")
+
+  expect not other.is_checked("Players' copy") and other.is_visible(css(".key"))
+  draw(other, square(1000, 60, 25))
+  other.reload()
+  expect numbers(other).size == 8 and not shows_key_or_numbers(tab)
+
+  flip(tab)
+  tab.reload()
+  expect not tab.is_checked("Players' copy") and tab.is_visible(css(".key"))
+  expect numbers(tab).size == 8
+}
+
+test "the switch isn't a step to undo, and isn't in the map that's stored or the file" {
+  tab = open_tab("/")
+  for _ in 0..2 {
+    flip(tab)
+    tab.click("Save")
+    tab.click("File to open here later")
+  }
+
+  [while_on, while_off] = tab.downloads() else panic("there should be two downloads")
+  expect while_on.body == while_off.body
+  expect tab.is_disabled("Undo") and tab.stored_keys(:local).is_empty()
+}
+
+test "a reload still switches off Only this level" {
+  tab = open_tab("/")
+  flip(tab)
+  tab.click("Only this level")
+  tab.reload()
+  expect tab.is_checked("Players' copy") and not tab.is_checked("Only this level")
+}
+
+test "the switch works when the browser has no room to save it, and the page says so" {
+  tab = open_tab("/")
+  tab.set_storage_full(true)
+  flip(tab)
+  expect tab.is_checked("Players' copy") and not shows_key_or_numbers(tab)
+  expect tab.has_text(role(:alert), "Your changes couldn't be saved on this device.")
+  flip(tab)
+  expect shows_key_or_numbers(tab)
 }

@@ -28,8 +28,11 @@ task report_unreadable {
   )
 }
 
+// It's kept for this tab alone, so the map can still be worked on in another.
+live players_switch = storage.slot("salt-mine-players-copy", false, area: :session)
+
 // Whether the players' copy is on show. While it is, nothing here changes the map.
-pub var is_for_players = false
+pub live is_for_players = @players_switch.value
 
 pub live current = @saved.value
 pub live can_undo = @history.can_undo() and not @is_for_players
@@ -55,7 +58,7 @@ pub type Field = title | name(List<Tag>) | note(List<Tag>)
 // The field that made the latest change. More typing there is part of the same step.
 var typing_in: Field? = none
 
-pub fn show_to_players(is_wanted: Bool) { @is_for_players = is_wanted }
+pub fn show_to_players(is_wanted: Bool) { @players_switch.set(is_wanted) }
 
 pub fn change(make_change: pure fn(edit Document)) {
   if @is_for_players { return }
