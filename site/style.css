@@ -44,7 +44,7 @@ body { background: var(--coal) }
 .desk {
   grid-area: desk;
   display: grid;
-  grid-template: "depths toolbar" auto "depths board" minmax(0, 1fr) "depths hint" auto / 6rem minmax(0, 1fr);
+  grid-template: "depths toolbar" auto "depths board" minmax(0, 1fr) "depths hint" auto / 7rem minmax(0, 1fr);
   gap: 0.6rem 0.9rem;
   padding: 0.75rem 1rem 0.6rem;
   background: var(--desk);
@@ -91,7 +91,7 @@ body { background: var(--coal) }
 /* The depth gauge */
 
 .depths { grid-area: depths; display: flex; flex-direction: column }
-.headframe { width: 100%; fill: none; stroke: #b9ab9c; stroke-width: 2; stroke-linecap: round }
+.headframe { width: 6rem; fill: none; stroke: #b9ab9c; stroke-width: 2; stroke-linecap: round }
 .headframe .cable { stroke: var(--lamp); stroke-width: 2 }
 .sheave { transform-origin: 33px 22px; stroke: var(--lamp); transition: rotate 0.5s ease-in-out }
 .sheave circle { fill: var(--desk); stroke-width: 3 }
@@ -104,7 +104,7 @@ body { background: var(--coal) }
   align-items: center;
   justify-content: center;
   gap: 0;
-  padding: 0 0 0 2rem;
+  padding: 0 0 0 1.6rem;
   border-radius: 0;
   border-bottom: 2px solid var(--desk);
   background: linear-gradient(90deg, transparent 0.4rem, var(--coal) 0 1.6rem, transparent 0),
@@ -113,10 +113,11 @@ body { background: var(--coal) }
   transition: background-color 0.3s, color 0.3s;
 }
 
-.strata button:hover { background-color: color-mix(in srgb, var(--bed) 36%, var(--desk)) }
+.strata button:hover { background-color: color-mix(in srgb, var(--bed) 36%, var(--desk)); color: white }
 .strata button[aria-pressed="true"] { background-color: var(--bed); color: var(--ink) }
 .strata strong { font: bold 1.5rem/1.1 var(--serif) }
 .strata small { color: inherit; font-size: 0.75rem }
+.strata .dug { padding-inline: 2px; line-height: 1.15; text-align: center; white-space: normal }
 
 .cage {
   position: absolute;
@@ -180,12 +181,12 @@ body { background: var(--coal) }
   .for-players .desk { align-content: start }
   .board { aspect-ratio: 1160 / 876 }
 
-  .depths { flex-direction: row; gap: 0.6rem }
+  .depths { flex-flow: row wrap; gap: 0.6rem 1rem }
   .headframe, .cage { display: none }
-  .strata { flex: 1; grid-auto-flow: column; grid-auto-columns: 1fr; gap: 2px; border: 0 }
+  .strata { flex: 1 1 20rem; grid-auto-flow: column; grid-auto-columns: 1fr; gap: 2px; border: 0 }
   .strata button { padding: 0.3rem 0; background-image: none; border-radius: 4px }
   .strata strong { font-size: 1.15rem }
-  .depths .showing { margin: 0; justify-content: center }
+  .depths .showing { flex-direction: row; margin: 0 }
 }
 
 @media screen and (max-width: 720px) {
@@ -195,6 +196,15 @@ body { background: var(--coal) }
   .zoom { margin-inline: 0 auto }
   .masthead button, .toolbar .segmented button { padding-inline: 0.6rem }
   .masthead .word { position: absolute; clip-path: inset(50%); width: 1px; overflow: hidden }
+}
+
+@media screen and (max-height: 450px) {
+  .strata strong { font-size: 1.15rem }
+}
+
+/* Here the words may wrap. Room is kept for that, so the map doesn't move when they change. */
+@media screen and (max-width: 350px) {
+  .strata .dug { height: 2.3em }
 }
 
 /* On paper, the map has the first page, and the key follows. */

@@ -2,6 +2,7 @@
 import storage
 import extra/undo
 import widgets/toasts
+import ../rules/depths
 import ../rules/document { Document, Note }
 import ../rules/doors
 import ../rules/example
@@ -9,7 +10,7 @@ import ../rules/heirs
 import ../rules/key { Key }
 import ../rules/mine { Mine }
 import ../rules/moves { Move }
-import ../rules/plan { Plan }
+import ../rules/plan { Plan, level_count }
 import ../rules/players { Sight }
 import ../rules/rooms { Tag }
 
@@ -51,6 +52,10 @@ pub live start = players.start_in(@surveyed.chambers, @chosen_start)
 pub live sight = Sight(@surveyed, @openings, @chosen_start)
 pub live listing = Key(@surveyed, openings: @openings, sight: @sight)
 pub live set_aside = heirs.set_aside(@current.notes, @surveyed.chambers)
+
+// What's on each level. The depth buttons stay beside the players' copy, so they keep its secrets.
+live on_show = if @is_for_players { @sight } else { Sight.everything }
+pub live dug = List.filled_by(level_count, level => depths.dug_on(@surveyed, level, @on_show))
 
 // Something that can be typed in.
 pub type Field = title | name(List<Tag>) | note(List<Tag>)

@@ -104,12 +104,14 @@ pub view Depths() {
         <button
           class="plain"
           aria-label="Level {names.numeral(level)}"
+          aria-describedby="dug-{level}"
           aria-pressed={brush.level == level}
           style.--bed={bed(level).tunnel}
           on.click={brush.pick_level(level)}
         >
           <strong>{names.numeral(level)}</strong>
           <small>"{(level + 1) * 60} ft"</small>
+          <small id="dug-{level}" class="dug">{store.dug[level].words()}</small>
         </button>
       }
       <div class="cage" style.height="{brush.level * 25 + 12}%"></div>
