@@ -1,6 +1,7 @@
 // Checks the brief's rules on the finished pictures of random mines, and on their keys' words.
 import vectors { vec2 }
 import ../rules/chart { Chart }
+import ../rules/depths
 import ../rules/document { Document }
 import ../rules/doors { Opening }
 import ../rules/grid { Point }
@@ -163,6 +164,31 @@ test "the players' copy has just what a visitor can reach on the whole map, and 
     .filter(i => visit.shaft_ends(i).all(it => it.beyond is some(area) and reached.has(area)))
   expect theirs.wheels.map(it => (it.at, it.levels))
     == wheels.map(i => (whole.wheels[i].at, whole.wheels[i].levels))
+
+  visited = List.filled_by(mine.chambers.size, i => i).filter(i => visit.is_among(i, reached))
+  for level in 0..plan.level_count {
+    chambers = visited.count(i => mine.chambers[i].level == level)
+    expect depths.dug_on(mine, level, sight).words() == summed_up(theirs, level, chambers)
+  }
+}
+
+// What a level's button should say, going by a picture that has this many chambers on it.
+fn summed_up(picture: Picture, level: Level, chambers: Int) -> Text {
+  match chambers {
+    0 => if picture.storeys.any(it => it.level == level) { "Tunnels only" } else { "Solid rock" }
+    1 => "1 chamber"
+    else => "{chambers} chambers"
+  }
+}
+
+test "each depth button says what's in the picture of its level" {
+  set_time_limit(5m)
+  mine = random_mine(each(0..mine_count))
+  for level in 0..plan.level_count {
+    alone = Picture(mine, [level])
+    expect depths.dug_on(mine, level, :everything).words()
+      == summed_up(alone, level, alone.numbers.size)
+  }
 }
 
 // A wall within this distance of the edge of a higher floor may be drawn either way.
