@@ -66,3 +66,70 @@ panicked, and I saw no claim fail. I didn't try touch, a screen reader or anothe
   warning. `stet doc PAGES.saving` describes storage that outlasts a crash.
 - **Should a loop that's drawn wholly in the margin dig anything?** One that's 25 units outside the sheet
   all round is previewed as a chamber. On lifting, nothing is dug and nothing is said.
+
+## 2027-01-09, second review, of 86464ed
+
+The code is the same as above, so I looked where that review didn't. I drove the built page in Chromium,
+and swept angles and spacings with tests that aren't committed. Positions and defaults are as above, and
+a circle is a stroke of 24 sides that starts at its east.
+
+These worked: drawing, hanging a door and pinching with emulated touch; a palm that lands after a pen;
+a drag that ends off the board, or with a second button down; shortcuts with the focus on a switch, the
+select, a dialog or nothing; IME typing; the depth buttons in the accessibility tree; six more screen
+sizes; real PDFs, with a note of 40 lines, a warning on screen or Help open; a tab that was frozen, or
+came back by Back, after another had dug; blocked storage, which warns; a chamber over the whole sheet;
+and one stroke that crosses it 70 times. A secret door stayed shut in 240 tunnels that were widened.
+In 360 random moves the key agreed with the buttons and the number of doors, and was the same after each
+reload. Nothing panicked, and I saw no claim fail. I had no real touch screen, screen reader or other browser.
+
+### Bugs, worst first
+
+**5. A tunnel through a thin wall makes two chambers one, so no door can go between them.**
+- Input: draw circles of radius 50 round (400, 300) and (514, 366), which leaves two feet of rock between
+  them. Name them Hall and Vault. Choose Crawl, and dig from the middle of one to the middle of the other.
+- Right: two chambers, each with a tunnel to the other and a doorway that takes a door. README.md merges
+  chambers that touch, and these didn't. The stroke had no loop, so it's a tunnel.
+- Seen: the key has one chamber, "Hall / Vault", with "No exits." The Door tool says "There's no
+  chamber's doorway there", so the vault can't be kept from the players. Of 18 angles, it happened at 13
+  with a wall of one foot, at 5 with a foot and a half, at 1 with two feet, and at none with a thicker one.
+
+**6. A shaft at a crossing can join a level that's solid rock there, and miss the one that crosses.**
+- Input: on I, draw a circle of radius 50 round (600, 200), and dig from there to (600, 500). On II, dig
+  from (500, 375) to (700, 375). On III, draw a circle of radius 50 round (800, 400), and dig from
+  (500, 400) to there. On I, sink a shaft at (600, 400), the very middle of the crossing of I and III.
+- Right: it joins I and III. README.md says "the nearest one that's dug at that spot", and II's wall is
+  over three feet away.
+- Seen: it joins I and II. Chamber 1 reads "Tunnel to shaft A (down to a dead end)", and chamber 2 is
+  "Not connected to chamber 1." The same click from III joins II and III.
+
+**7. Backfill right across a tunnel, over the side of a wheel, neither cuts the tunnel nor buries the shaft.**
+- Input: draw circles of radius 50 round (200, 300) and (600, 300), dig between their middles, and sink
+  a shaft at (400, 300). Choose Crawl, and backfill from (413, 250) to (413, 350), which passes over
+  about a third of the wheel's width.
+- Right: the chambers are parted. README.md says that backfill "puts rock back, and buries any shaft that
+  it passes over".
+- Seen: the shaft stays, the tunnel is still open, and nothing is said. Chamber 1 still reads "Tunnel to 2
+  and shaft A". It's the same at x = 412, 414, 415 and 417. At 411 the shaft is buried and the tunnel cut.
+
+**8. The wheel of a deeper shaft can hide a door altogether.**
+- Input: draw a square loop from (100, 100) to (200, 200), dig from (190, 150) to (400, 150), and hang
+  a plain door at (212, 150). Dig on IV from (212, 60) to (212, 260), and on III from (130, 230) to
+  (290, 70). On III, sink a shaft where those cross, at (212, 150).
+- Right: level I's door is in sight, since the shaft is two levels beneath it. README.md says that the
+  map and the key agree on every door.
+- Seen: the wheel is painted solid over the door and its whole doorway. The key says "E Door, dead end",
+  and no door can be seen on the map.
+
+### For the owner to decide
+
+- **Should pillars that were removed stay away when their room changes?** Draw a circle of radius 90
+  round (400, 300), and remove its four pillars to leave an open hall. Sink a shaft in its middle, and it
+  has six. Add a bay instead, a circle of radius 35 round (500, 300), and it has four. README.md says that
+  rows may move, but not that this brings pillars back.
+- **Should a Gallery whose ends meet on the map be a loop?** Draw 333 degrees of a circle of radius 70.
+  The ends run together into an unbroken ring, but it keeps its island, and the level reads "Tunnels only".
+- **Should a room that's shaded in be a chamber?** Zigzag in one stroke between x = 300 and 500, from
+  y = 300 to 432, going 12 lower at each turn. That opens about 55 by 40 feet of floor, with no number,
+  pillars or entry in the key.
+- **Should a pen draw when the hand touches the screen first?** With an emulated finger resting on the
+  board, a pen's stroke digs nothing. If the pen lands first, it works.
