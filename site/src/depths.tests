@@ -1,7 +1,7 @@
 // What the depth buttons say is dug on each level.
 import json
 import test_tabs { BrowserTab, css, open_tab }
-import ./hands { click_at, draw, hang, open_with, square }
+import ./hands { click_at, draw, dug, hang, open_with, square }
 import ./rules/document { Document }
 import ./rules/plan { Plan }
 import ./rules/sketches { line, ring }
@@ -11,7 +11,6 @@ with test_tabs
 const on_example: List<Text> = ["3 chambers", "2 chambers", "2 chambers", "Solid rock"]
 const untouched: List<Text> = ["Solid rock", "Solid rock", "Solid rock", "Solid rock"]
 
-fn dug(tab: BrowserTab) -> List<Text> { tab.texts(css(".strata button .dug")) }
 fn tally(tab: BrowserTab) -> Text { tab.texts(css(".tally"))[0] }
 
 test "the buttons read the same whichever level is chosen or shown" {

@@ -30,6 +30,9 @@ pub fn square(x: Int, y: Int, reach: Int) -> List<(Int, Int)> {
   [(-1, -1), (1, -1), (1, 1), (-1, 1), (-1, -1)].map(((dx, dy)) => (x + dx * reach, y + dy * reach))
 }
 
+// What the depth buttons say.
+pub fn dug(tab: BrowserTab) -> List<Text> { tab.texts(css(".strata button .dug")) }
+
 pub fn numbers(tab: BrowserTab) -> List<Text> { tab.texts(css(".chamber-number")) }
 
 pub type Corner = (F64, F64)
