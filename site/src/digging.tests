@@ -19,6 +19,8 @@ test "a crawl through a thin wall leaves two chambers, and a secret door hides t
   if each(false, true) { tab.reload() }
   expect tab.value("Name of chamber 1") == "Hall" and tab.value("Name of chamber 2") == "Vault"
   expect exits(tab, 2) == ["NW Secret door, tunnel to 1"] and hidden(tab) == [2]
+
+  // Their copy has the hall, and the crawl as far as the door.
   tab.click("Players' copy")
-  expect extent(lines_of(tab, ".level-0 .floor")) == [340, 240, 460, 360]
+  expect extent(lines_of(tab, ".level-0 .floor")) == [340, 240, 470, 360]
 }

@@ -24,6 +24,8 @@ pub data Carving {
   // Backfill has left it rock since a loop opened it, so it's tunnel if it's dug again. At a
   // stroke's rim it keeps its loop all the same, since saved notes are tagged by those.
   is_buried: Cells<Bool>,
+  // It would be floor even if only the loops had been dug.
+  is_looped: Cells<Bool>,
 }
 
 // A stroke's route, with the outline of each loop in it and the number of the first.
@@ -81,6 +83,7 @@ pub fn carve(level_cuts: [Cut], landings: [Cell]) -> Carving {
     openness: List.filled(cell_count, -reach),
     loop_at: List.filled(cell_count, no_loop),
     is_buried: List.filled(cell_count, false),
+    is_looped: List.filled(cell_count, false),
   }
 
   for cut in level_cuts {
@@ -120,6 +123,7 @@ pub fn from_ground(ground: Cells<Ground>) -> Carving {
     }),
     loop_at: List.filled(cell_count, no_loop),
     is_buried: List.filled(cell_count, false),
+    is_looped: List.filled(cell_count, false),
   }
 }
 
@@ -139,6 +143,7 @@ fn Carving.backfill(edit self, line: [Point], radius: F64) {
   each_cell_along(line, radius, (cell, inside) => {
     @openness[cell] = min(@openness[cell], -inside)
     if inside > roughness { @loop_at[cell] = no_loop }
+    if @is_looped[cell] and not is_open(cell, -inside) { @is_looped[cell] = false }
     if inside > -reach and @loop_at[cell] != no_loop and @openness[cell] + bump(cell) <= 0.0 {
       @is_buried[cell] = true
     }
@@ -157,6 +162,7 @@ fn Carving.open(edit self, cell: Cell, inside: F64, loop_number: Int) {
   @openness[cell] = max(@openness[cell], inside)
   if inside <= -roughness { return }
   @is_buried[cell] = false
+  if is_open(cell, inside) { @is_looped[cell] = true }
   if @loop_at[cell] == no_loop { @loop_at[cell] = loop_number }
 }
 
@@ -164,6 +170,11 @@ fn Carving.roughen(edit self) {
   for cell in 0..cell_count {
     if @openness[cell].abs() < reach { @openness[cell] += bump(cell) }
   }
+}
+
+// Whether a cell that's this far inside a smooth wall is floor, once the wall has been roughened.
+fn is_open(cell: Cell, inside: F64) -> Bool {
+  if inside.abs() > roughness { inside > 0.0 } else { inside + bump(cell) > 0.0 }
 }
 
 // The bumps depend only on where they are, so a wall stays put while the rest of the map changes.

@@ -49,9 +49,9 @@ fn heir_tag(home: Chamber, tag: Tag, after: Mine) -> Tag? {
   }
 
   layer = after.layer(home.level)
-  heirs = after.chambers.filter(
-    it => it.level == home.level and home.cells.any(cell => layer.region(cell) == it.seed)
-  )
+  floor = Set.of(home.cells)
+  heirs =
+    after.chambers.filter(it => it.level == home.level and it.core.any(cell => floor.has(cell)))
   heir = try heirs.max_by(it => {
     kept = home.cells.filter(cell => layer.region(cell) == it.seed)
     (kept.count(cell => layer.carving.loop_at[cell] == tag.loop_number), kept.size)
@@ -119,8 +119,10 @@ spec fn is_near(earlier: Opening, later: Opening) -> Bool {
   }
 }
 
+// Only the later one's core counts. So if backfill leaves a scrap of one chamber as an alcove of
+// the next, the two haven't merged.
 spec fn shares_floor(earlier: Chamber, later: Chamber) -> Bool {
-  earlier.level == later.level and any cell in earlier.cells { later.cells.has(cell) }
+  earlier.level == later.level and any cell in earlier.cells { later.core.has(cell) }
 }
 
 // It has the same words, on a chamber with some of the same floor. If there's no such chamber, it

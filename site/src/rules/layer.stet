@@ -2,12 +2,14 @@
 import ./carving { Carving, Cut }
 import ./doorways { Doorway }
 import ./grid { Cell }
+import ./parting { Cores }
 import ./plan { Level, Shaft }
 import ./regions { Cells, Ground, Regions }
 import ./tidying
 
 pub type Layer {
   pub readonly carving: Carving,
+  pub readonly cores: Cores,
   pub readonly regions: Regions,
   pub readonly doorways: List<Doorway>,
   pub readonly landings: List<Cell>,
@@ -29,6 +31,7 @@ pub fn Layer.traced(level: Level, take ground: Cells<Ground>, shafts: [Shaft]) -
   level_regions = Regions(ground)
   Layer {
     doorways: doorways.find(level_regions),
+    cores: parting.find_cores(carved.is_looped),
     carving: carved,
     regions: level_regions,
     landings: landings_on(level, shafts),
@@ -47,10 +50,12 @@ fn dig_out(own_cuts: [Cut], landings: [Cell]) -> Layer {
   claim result.landings == landings
 
   carved = carving.carve(own_cuts, landings)
-  level_regions = tidying.tidy(carved.ground())
+  cores = parting.find_cores(carved.is_looped)
+  level_regions = tidying.tidy(carved.ground(), cores)
   Layer {
     doorways: doorways.find(level_regions),
     carving: carved,
+    cores,
     regions: level_regions,
     landings,
   }

@@ -23,6 +23,8 @@ pub data Chamber {
   level: Level,
   seed: Cell,
   cells: List<Cell>,
+  // The floor that its own loops opened. The rest may be an alcove that was once another chamber.
+  core: List<Cell>,
   // The middle of its open floor, which is inside it even if it's shaped like a horseshoe.
   heart: Cell,
   // The earliest comes first.
@@ -44,6 +46,8 @@ const longest_span = 66
 pub spec fn Chamber.is_dug_in(self, layer: Layer) -> Bool {
   layer.ground(@seed) == :chamber
     and layer.region(@heart) == @seed
+    and not @core.is_empty()
+    and (every cell in @core { @cells.has(cell) })
     and every cell: Cell { @cells.has(cell) == (layer.region(cell) == @seed) }
 }
 
@@ -79,7 +83,15 @@ pub fn chambers(layer: Layer, level: Level) -> List<Chamber> {
 
     heart = heart_of(cells, clearance)
     pillar_rows = lay_out_pillars(layer, cells, heart, clearance)
-    found.push(Chamber { level, seed, cells, heart, tags, pillar_rows })
+    found.push(Chamber {
+      level,
+      seed,
+      cells,
+      core: core_of(layer, cells),
+      heart,
+      tags,
+      pillar_rows,
+    })
   }
 
   found
@@ -95,6 +107,21 @@ fn loops_in(layer: Layer, cells: [Cell]) -> List<Int> {
   }
 
   numbers.sorted()
+}
+
+// The largest core among these cells, or all of them if backfill has left none.
+fn core_of(layer: Layer, cells: [Cell]) -> List<Cell> {
+  claim cells.is_empty() or not result.is_empty()
+  claim every cell in result { cells.has(cell) }
+
+  var sizes = Map<Size, Int>()
+  for cell in cells {
+    if layer.cores[cell] is some(core) { sizes.get_or_insert(core, 0) += 1 }
+  }
+
+  largest = sizes.keys().max_by(core => sizes[core])
+  own = cells.filter(cell => layer.cores[cell] == largest)
+  if own.is_empty() { cells.list() } else { own }
 }
 
 // Of the cells that are well away from the walls, the one nearest to the center of the floor.

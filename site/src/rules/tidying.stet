@@ -2,6 +2,7 @@
 // this, a loop that overshot its start would have an exit that nobody meant.
 import ./doorways { Doorway }
 import ./grid { Cell, Side, beside, cell_count, center }
+import ./parting { Cores }
 import ./regions { Cells, Ground, Regions }
 
 // A region with fewer cells than this is a crumb.
@@ -11,9 +12,9 @@ const least_chamber_cells = 30
 // A dead end that goes no further than this from its doorway, in map units, is part of the chamber.
 const alcove_depth = 24.0
 
-pub fn tidy(take ground: Cells<Ground>) -> Regions {
+pub fn tidy(take ground: Cells<Ground>, cores: Cores) -> Regions {
   cleared = close_pinches(clear_crumbs(Regions(ground)))
-  Regions(settle_dead_ends(Regions(cleared)))
+  Regions(settle_dead_ends(Regions(part_chambers(cleared, cores))))
 }
 
 // A crumb of rock is dug away, and what's left of a backfilled chamber becomes tunnel.
@@ -54,6 +55,34 @@ fn is_pinched(ground: Cells<Ground>, cell: Cell, side: Side) -> Bool {
   between = (ground[below], ground[beside(cell, side)])
   ground[beside(below, side)] == :tunnel
     and between is (:chamber, :rock) | (:rock, :chamber) | (:chamber, :chamber)
+}
+
+// Whatever joins two chambers, and wasn't opened by a loop, is a tunnel between them.
+fn part_chambers(take ground: Cells<Ground>, cores: Cores) -> Cells<Ground> {
+  var given_up = parting.bridges(ground, cores, least_chamber_cells)
+  while not given_up.is_empty() {
+    for cell in given_up { ground[cell] = :tunnel }
+    ground = clear_crumbs(Regions(ground))
+    given_up = pinching_cells(ground)
+  }
+
+  ground
+}
+
+// To close a pinch between two chambers would join them again, so the tunnel takes over one of the
+// chambers' cells instead.
+fn pinching_cells(ground: Cells<Ground>) -> List<Cell> {
+  var found = List<Cell>()
+  for cell in 0..cell_count {
+    for side in [Side.west, Side.east] {
+      if ground[cell] == :tunnel and is_pinched(ground, cell, side) {
+        below = beside(cell, :south)
+        found.push(if ground[below] == :chamber { below } else { beside(cell, side) })
+      }
+    }
+  }
+
+  found
 }
 
 // An alcove joins its chamber, and a sealed crumb of floor is filled in.

@@ -4,7 +4,14 @@ import ./grid { cell_at }
 import ./plan { Stroke }
 import ./sketches { backfill, cell, line, ring }
 
-fn tidied(strokes: [Stroke]) -> Cells<Ground> { tidy(carve(cuts(strokes), []).ground()).ground }
+fn tidied(strokes: [Stroke]) -> Cells<Ground> {
+  carved = carve(cuts(strokes), [])
+  tidy(carved.ground(), parting.find_cores(carved.is_looped)).ground
+}
+
+fn tidied_ground(ground: Cells<Ground>) -> Cells<Ground> {
+  tidy(ground, parting.find_cores(ground.map(kind => kind == :chamber))).ground
+}
 
 test "a stub is part of its chamber, but a longer dead end is a tunnel" {
   room = ring(0, 300, 300, 80)
@@ -22,7 +29,7 @@ test "a crumb of rock is dug away, and a sealed crumb of floor is filled in" {
   ground[cell(300, 300)] = :rock
   ground[cell(600, 300)] = :tunnel
   ground[cell_at(0, 30)] = :entrance
-  expect tidy(ground).ground == tidied([ring(0, 300, 300, 80)])
+  expect tidied_ground(ground) == tidied([ring(0, 300, 300, 80)])
 }
 
 test "two tunnels that meet at a corner on a chamber's rim are parted by the chamber" {
@@ -36,7 +43,7 @@ test "two tunnels that meet at a corner on a chamber's rim are parted by the cha
     ground[cell_at(20 + along, 10)] = :tunnel
   }
 
-  expect tidy(ground).ground[cell_at(19, 9)] == :chamber
+  expect tidied_ground(ground)[cell_at(19, 9)] == :chamber
 }
 
 test "a long dead end inside a chamber's wall is a tunnel, though the chamber is close by" {

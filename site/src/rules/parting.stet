@@ -1,0 +1,64 @@
+// Keeps chambers apart unless their loops meet. A chamber's core is the floor that its loops opened
+// themselves. The rest is its fringe: a cell or so of each tunnel that leaves it, and what tidying
+// gives it. Where a wall is thin, two chambers' fringes would otherwise run together.
+import graph
+import ./grid { Cell, Side, beside, cell_count }
+import ./regions { Cells, Ground }
+
+// For each cell that's in a core, a number that it shares with the rest of that core.
+pub type Cores = Cells<Size?>
+
+pub fn find_cores(is_looped: Cells<Bool>) -> Cores {
+  pieces(cell => is_looped[cell] and grid.gap_to_edge(cell) > 0)
+}
+
+// Numbers the pieces that some cells make, by the first cell of each.
+fn pieces(is_in: fn(Cell) -> Bool) -> Cells<Size?> {
+  var joined = graph.UnionFind.new()
+  for cell in 0..cell_count {
+    if not is_in(cell) { continue }
+    for side in [Side.north, Side.west] {
+      if is_in(beside(cell, side)) { _ = joined.union(cell, beside(cell, side)) }
+    }
+  }
+
+  List.filled_by(cell_count, cell => if is_in(cell) { some(joined.find(cell)) } else { none })
+}
+
+// The cells of each stretch of fringe that touches two cores. A core that would have fewer than
+// `least_cells`, even with the fringe beside it, is no chamber's, and counts as fringe itself.
+pub fn bridges(ground: Cells<Ground>, cores: Cores, least_cells: Int) -> List<Cell> {
+  var sizes = List.filled(cell_count, 0)
+  for cell in 0..cell_count {
+    if ground[cell] != :chamber { continue }
+    if cores[cell] is some(core) {
+      sizes[core] += 1
+    } else {
+      for core in cores_beside(cores, cell) { sizes[core] += 1 }
+    }
+  }
+
+  stretches = pieces(cell => {
+    ground[cell] == :chamber and not (cores[cell] is some(core) and sizes[core] >= least_cells)
+  })
+
+  var touched = Map<Size, Set<Size>>()
+  for cell in 0..cell_count {
+    stretch = stretches[cell] else continue
+    for core in cores_beside(cores, cell) {
+      if sizes[core] >= least_cells { touched.get_or_insert(stretch, Set()).add(core) }
+    }
+  }
+
+  var found = List<Cell>()
+  for cell in 0..cell_count {
+    stretch = stretches[cell] else continue
+    if touched.get(stretch) is some(all) and all.size > 1 { found.push(cell) }
+  }
+
+  found
+}
+
+fn cores_beside(cores: Cores, cell: Cell) -> Set<Size> {
+  Set.of(Side.all.filter_map(side => cores[beside(cell, side)]))
+}
