@@ -1,8 +1,8 @@
 // Digging, backfilling and sinking shafts where there's little room to spare.
-import test_tabs
-import ./hands { draw, dug, exits, extent, hang, hidden, lines_of, open_with }
+import test_tabs { css }
+import ./hands { draw, dug, exits, extent, hang, hidden, lines_of, open_with, square }
 import ./rules/plan { Plan }
-import ./rules/sketches { ring }
+import ./rules/sketches { line, ring }
 
 with test_tabs
 
@@ -23,4 +23,25 @@ test "a crawl through a thin wall leaves two chambers, and a secret door hides t
   // Their copy has the hall, and the crawl as far as the door.
   tab.click("Players' copy")
   expect extent(lines_of(tab, ".level-0 .floor")) == [340, 240, 470, 360]
+}
+
+test "backfill along the gallery between two rooms parts them again" {
+  tab = open_with(Plan { strokes: [line(0, square(450, 400, 40)), line(0, square(600, 400, 40))] })
+  tab.click("Gallery")
+  draw(tab, [(480, 400), (560, 400)])
+  expect exits(tab, 1) == ["E Tunnel to 2"]
+  tab.click("Backfill")
+  draw(tab, [(480, 400), (560, 400)])
+  expect tab.texts(css(".caution")) == ["No exits.", "No exits."] and hidden(tab) == [2]
+}
+
+test "backfill from a tunnel's far end leaves solid rock" {
+  (bore, y) = each(("Gallery", 400), ("Tunnel", 408), ("Crawl", 412))
+  tab = open_with(Plan {})
+  tab.click(bore)
+  draw(tab, [(200, y), (600, y)])
+  expect dug(tab)[0] == "Tunnels only"
+  tab.click("Backfill")
+  draw(tab, [(600, y), (200, y)])
+  expect dug(tab)[0] == "Solid rock" and lines_of(tab, ".level-0 .floor").is_empty()
 }
