@@ -1,4 +1,5 @@
-import random
+import random { Rng }
+import ./plan { Bore, Spot, Stroke }
 import ./sketches { backfill, cell, line, ring }
 
 fn ground_of(strokes: [plan.Stroke]) -> Cells<Ground> { carve(cuts(strokes), []).ground() }
@@ -58,5 +59,68 @@ test "whatever floor backfill has turned to rock is tunnel when it's dug again" 
     if kind == :chamber {
       expect after[it] == if between[it] == :rock { :tunnel } else { :chamber }
     }
+  }
+}
+
+// It goes east, so it has no loop. It may be straight or bent, with its spots near or far apart.
+fn any_tunnel(edit rng: Rng) -> Stroke {
+  var corners: List<(Int, Int)> = [(rng.between(100, 200), rng.between(300, 400))]
+  stride = [6, 20, 150][rng.below(3)]
+  for _ in 0..rng.between(1, 600 / stride) {
+    (x, y) = corners[corners.size - 1]
+    south = if rng.chance(0.4) { 0 } else { rng.between(-stride, stride) }
+    corners.push((x + rng.between(0, stride), y + south))
+  }
+
+  line(0, corners, bore: Bore.all[rng.below(3)])
+}
+
+// Backfill along the whole of it, in one or two strokes that each go either way.
+fn retraced(edit rng: Rng, tunnel: Stroke) -> List<Stroke> {
+  spots = tunnel.spots
+  pause = rng.below(spots.size)
+  parts: List<List<Spot>> = if rng.chance(0.7) {
+    [spots]
+  } else {
+    [spots[..=pause].list(), spots[pause..].list()]
+  }
+
+  parts.map(part => Stroke {
+    ..tunnel,
+    work: :backfill,
+    spots: if rng.chance(0.5) { part } else { part.reversed() },
+  })
+}
+
+test "once any tunnel is backfilled along its line, there's no floor but what was there before" {
+  set_time_limit(5m)
+  var rng = random.new(each(0..300))
+  others = List.filled_by(rng.below(4), _ => {
+    if rng.chance(0.5) { return any_tunnel(edit rng) }
+    ring(0, rng.between(150, 500), rng.between(250, 450), rng.between(25, 70))
+  })
+
+  tunnel = any_tunnel(edit rng)
+  var strokes = copy others
+  strokes.insert(rng.between(0, others.size), tunnel)
+  (before, after) = (ground_of(others), ground_of(strokes + retraced(edit rng, tunnel)))
+  for it, kind in after { expect kind == :rock or before[it] != :rock }
+}
+
+test "backfill along any part of a straight tunnel leaves none of that part, and all the rest" {
+  set_time_limit(5m)
+  var rng = random.new(each(0..100))
+  (bore, y, slope) = (Bore.all[rng.below(3)], rng.between(300, 400), rng.between(-2, 2))
+  along = List.filled_by(101, i => (200 + 4 * i, y + slope * i))
+  from = rng.between(40, 60)
+  to = from + [-20, -3, -1, 1, 3, 20][rng.below(6)]
+  tunnel = line(0, [along[0], along[100]], bore: bore)
+  filled = backfill(0, [along[from], along[to]], bore: bore)
+  (before, after) = (ground_of([tunnel]), ground_of([tunnel, filled]))
+  for it, kind in after {
+    steps = (center(it) - vec2(200.0, F64(y))).dot(vec2(4.0, F64(slope))) / F64(16 + slope * slope)
+    beyond = max(F64(min(from, to)) - steps, steps - F64(max(from, to)))
+    if beyond <= 0.0 { expect kind == :rock }
+    if beyond > 6.0 { expect kind == before[it] }
   }
 }
