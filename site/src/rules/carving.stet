@@ -3,6 +3,7 @@ import vectors { vec2 }
 import ./grid { Cell, Point, Side, beside, cell_at, cell_count, cell_size, center, columns, rows }
 import ./plan { Level, Plan }
 import ./regions { Cells, Ground }
+import ./retracing
 import ./route
 
 // A shaft has a round landing on each of its levels, so it never ends in solid rock.
@@ -26,6 +27,10 @@ pub data Carving {
   is_buried: Cells<Bool>,
   // It would be floor even if only the loops had been dug.
   is_looped: Cells<Bool>,
+  // The stroke whose line has opened each cell furthest, by its place among the level's, and how
+  // far that was. It's none inside a loop or a landing.
+  dug_by: Cells<Size?>,
+  dug_to: Cells<F64>,
 }
 
 // A stroke's route, with the outline of each loop in it and the number of the first.
@@ -84,19 +89,24 @@ pub fn carve(level_cuts: [Cut], landings: [Cell]) -> Carving {
     loop_at: List.filled(cell_count, no_loop),
     is_buried: List.filled(cell_count, false),
     is_looped: List.filled(cell_count, false),
+    dug_by: List.filled(cell_count, none),
+    dug_to: List.filled(cell_count, -reach),
   }
 
-  for cut in level_cuts {
+  for index, cut in level_cuts {
     radius = cut.stroke.bore.radius
     match cut.stroke.work {
-      :dig => carving.dig(cut.route, radius)
-      :backfill => carving.backfill(cut.route, radius)
+      :dig => carving.dig(cut.route, radius, index)
+      :backfill => {
+        grazed = carving.backfill(cut.route, radius)
+        carving.fill_slivers(grazed, cut.stroke, level_cuts)
+      }
     }
 
     for i, outline in cut.loops { carving.open_chamber(outline, radius, cut.first_loop + i) }
   }
 
-  for cell in landings { carving.dig([center(cell)], landing_radius) }
+  for cell in landings { carving.dig([center(cell)], landing_radius, none) }
   carving.roughen()
   carving
 }
@@ -124,6 +134,8 @@ pub fn from_ground(ground: Cells<Ground>) -> Carving {
     loop_at: List.filled(cell_count, no_loop),
     is_buried: List.filled(cell_count, false),
     is_looped: List.filled(cell_count, false),
+    dug_by: List.filled(cell_count, none),
+    dug_to: List.filled(cell_count, -reach),
   }
 }
 
@@ -135,11 +147,20 @@ pub fn Carving.ground(self) -> Cells<Ground> {
   })
 }
 
-fn Carving.dig(edit self, line: [Point], radius: F64) {
-  each_cell_along(line, radius, (cell, inside) => @openness[cell] = max(@openness[cell], inside))
+fn Carving.dig(edit self, line: [Point], radius: F64, stroke: Size?) {
+  each_cell_along(line, radius, (cell, inside) => @widen(cell, inside, stroke))
 }
 
-fn Carving.backfill(edit self, line: [Point], radius: F64) {
+fn Carving.widen(edit self, cell: Cell, inside: F64, stroke: Size?) {
+  if inside <= @openness[cell] { return }
+  @openness[cell] = inside
+  @dug_by[cell] = stroke
+  @dug_to[cell] = inside
+}
+
+// Returns the cells where its wall ran close to one that was dug.
+fn Carving.backfill(edit self, line: [Point], radius: F64) -> Set<Cell> {
+  var grazed = Set<Cell>()
   each_cell_along(line, radius, (cell, inside) => {
     @openness[cell] = min(@openness[cell], -inside)
     if inside > roughness { @loop_at[cell] = no_loop }
@@ -147,7 +168,25 @@ fn Carving.backfill(edit self, line: [Point], radius: F64) {
     if inside > -reach and @loop_at[cell] != no_loop and @openness[cell] + bump(cell) <= 0.0 {
       @is_buried[cell] = true
     }
+
+    if @openness[cell] > -roughness and @dug_to[cell] <= inside + retracing.drift {
+      grazed.add(cell)
+    }
   })
+
+  grazed
+}
+
+// Where backfill's wall runs along a tunnel's own, the bumps in them would leave slivers of floor.
+fn Carving.fill_slivers(edit self, grazed: Set<Cell>, backfill: plan.Stroke, level_cuts: [Cut]) {
+  for cell in grazed {
+    tunnel = level_cuts[@dug_by[cell] else continue].stroke
+    if is_open(cell, @openness[cell]) and retracing.is_retraced(tunnel, backfill, center(cell)) {
+      @openness[cell] = -roughness
+      @is_looped[cell] = false
+      @is_buried[cell] = true
+    }
+  }
 }
 
 fn Carving.open_chamber(edit self, outline: [Point], radius: F64, loop_number: Int) {
@@ -159,7 +198,7 @@ fn Carving.open_chamber(edit self, outline: [Point], radius: F64, loop_number: I
 }
 
 fn Carving.open(edit self, cell: Cell, inside: F64, loop_number: Int) {
-  @openness[cell] = max(@openness[cell], inside)
+  @widen(cell, inside, none)
   if inside <= -roughness { return }
   @is_buried[cell] = false
   if is_open(cell, inside) { @is_looped[cell] = true }

@@ -2,7 +2,7 @@
 import ./grid { Point }
 
 // How far apart a route's points are.
-const pace = 6.0
+pub const pace = 6.0
 
 // A route that comes back this close to itself has closed a loop. Hands seldom close one exactly.
 const closing_gap = 30.0
@@ -79,4 +79,18 @@ pub fn distance_to_segment(point: Point, from: Point, to: Point) -> F64 {
   share = if length_squared == 0.0 { 0.0 } else { (x * along_x + y * along_y) / length_squared }
   (off_x, off_y) = (x - along_x * share.clamp(0.0, 1.0), y - along_y * share.clamp(0.0, 1.0))
   (off_x * off_x + off_y * off_y).sqrt()
+}
+
+// The point of a line that's nearest to this one.
+pub fn nearest_on(line: [Point], point: Point) -> Point {
+  require not line.is_empty()
+
+  var (from, to) = (line[0], line[0]), least = (point - from).length()
+  for i in 1..line.size {
+    distance = distance_to_segment(point, line[i - 1], line[i])
+    if distance < least { (from, to, least) = (line[i - 1], line[i], distance) }
+  }
+
+  if from == to { return from }
+  from.mix(to, ((point - from).dot(to - from) / (to - from).length_squared()).clamp(0.0, 1.0))
 }
