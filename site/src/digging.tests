@@ -1,6 +1,6 @@
 // Digging, backfilling and sinking shafts where there's little room to spare.
 import test_tabs { css }
-import ./hands { draw, dug, exits, extent, hang, hidden, lines_of, open_with, square }
+import ./hands { click_at, draw, dug, exits, extent, hang, hidden, lines_of, open_with, square }
 import ./rules/plan { Plan }
 import ./rules/sketches { line, ring }
 
@@ -44,4 +44,23 @@ test "backfill from a tunnel's far end leaves solid rock" {
   tab.click("Backfill")
   draw(tab, [(600, y), (200, y)])
   expect dug(tab)[0] == "Solid rock" and lines_of(tab, ".level-0 .floor").is_empty()
+}
+
+test "a shaft joins the level that has floor at the spot, and not a nearer one that passes by" {
+  (level, y, joined) = each(("I", 400, "I–III"), ("III", 400, "I–III"), ("I", 375, "I–II"))
+  tab = open_with(Plan {
+    strokes: [
+      ring(0, 600, 200, 50),
+      line(0, [(600, 200), (600, 500)]),
+      line(1, [(500, 375), (700, 375)]),
+      ring(2, 800, 400, 50),
+      line(2, [(500, 400), (800, 400)]),
+    ],
+  })
+
+  tab.click("Level {level}")
+  tab.click("Shaft")
+  click_at(tab, 600, y)
+  expect tab.texts(css(".shaft")) == ["A {joined}"]
+  expect tab.has_text(css("#chamber-2"), "Not connected to chamber 1.") == (joined == "I–II")
 }
