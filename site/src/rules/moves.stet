@@ -79,6 +79,16 @@ fn buries(backfill: Stroke, line: [Point], shaft: Shaft) -> Bool {
 
 // A click on a wheel caps its shaft, and a click anywhere else sinks one.
 pub fn with_shaft_tool(mine: Mine, level: Level, point: Point) -> Move {
+  // It's sunk from this level. If others have floor at the spot, it goes to the nearest of those.
+  claim if result is :sink(shaft) {
+    far = shaft.other_end(level)
+    shaft.cell == grid.nearest_cell(point) and shaft.opens_on(level) and every other: Level {
+      if other != level and mine.layer(other).is_floor(shaft.cell) {
+        mine.layer(far).is_floor(shaft.cell) and (far - level).abs() <= (other - level).abs()
+      }
+    }
+  }
+
   cell = grid.nearest_cell(point)
   shafts = mine.workings.shafts
   under = shafts.first_where(
