@@ -109,11 +109,15 @@ pub fn with_shaft_tool(mine: Mine, level: Level, point: Point) -> Move {
   :sink(Shaft { cell, upper: min(level, other), lower: max(level, other) })
 }
 
-// The nearest other level that's been dug here, or else just the nearest. A tie goes downward.
+// The nearest other level that has floor here, or else close by, or else just the nearest. A tie
+// goes downward.
 fn far_level(mine: Mine, level: Level, cell: grid.Cell) -> Level {
   others = List.filled_by(level_count, other => Level(other)).filter(other => other != level)
-  others.min_by(other => (not is_dug_near(mine, other, cell), (other - level).abs(), other < level))
-    else panic("there's more than one level")
+  others.min_by(other => {
+    (is_rock, is_far_off) =
+      (not mine.layer(other).is_floor(cell), not is_dug_near(mine, other, cell))
+    (is_rock, is_far_off, (other - level).abs(), other < level)
+  }) else panic("there's more than one level")
 }
 
 // Whether a landing here would break into something.

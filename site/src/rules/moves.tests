@@ -14,6 +14,12 @@ test "a shaft goes to the nearest level that's dug there, or else down one" {
   expect shaft_move(drawn, 3, 700.0, 300.0) == :sink(shaft(700, 300, 2, 3))
 }
 
+test "if no other level has floor at the spot, a shaft goes to one that passes close by" {
+  drawn = Plan { strokes: [line(0, [(300, 100), (300, 500)]), line(3, [(100, 275), (500, 275)])] }
+  expect shaft_move(drawn, 0, 300.0, 300.0) == :sink(shaft(300, 300, 0, 3))
+  expect shaft_move(drawn, 0, 300.0, 310.0) == :sink(shaft(300, 310, 0, 1))
+}
+
 test "a wheel is capped from its own levels, and nothing is sunk on top of it" {
   drawn = Plan { shafts: [shaft(300, 300, 0, 1)] }
   refusal = Move.refuse("That's too close to shaft A, which joins levels I and II.")
