@@ -33,6 +33,10 @@ pub fn square(x: Int, y: Int, reach: Int) -> List<(Int, Int)> {
 // What the depth buttons say.
 pub fn dug(tab: BrowserTab) -> List<Text> { tab.texts(css(".strata button .dug")) }
 
+pub fn toasts_on(tab: BrowserTab) -> List<Text> {
+  tab.texts(css(".toast")).map(text => text.replace(" ×", ""))
+}
+
 pub fn numbers(tab: BrowserTab) -> List<Text> { tab.texts(css(".chamber-number")) }
 
 pub type Corner = (F64, F64)
