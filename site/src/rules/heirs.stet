@@ -4,6 +4,7 @@ import ./document { Note }
 import ./doors { Opening }
 import ./doorways { Sill }
 import ./mine { Mine }
+import ./players { start_in }
 import ./rooms { Chamber, Tag, no_chamber }
 
 // The notes as they should be once the chambers in `before` have become those of `after`.
@@ -26,6 +27,20 @@ pub fn follow(tag: Tag, before: [Chamber], after: Mine) -> Tag? {
   }
 
   heir_tag(try home_of(before, tag), tag, after)
+}
+
+// The players' start as it should be saved, or none if they had no chamber or it has gone.
+pub fn hand_down_start(chosen: Tag?, before: [Chamber], after: Mine) -> Tag? {
+  // Chosen or not, it stays with its chamber for as long as any of that is left.
+  claim match (start_in(before, chosen), result) {
+    (some(i), some(next)) => any it in after.chambers {
+      shares_floor(before[i], it) and it.tags.has(next)
+    }
+    (some(i), none) => not any it in after.chambers { shares_floor(before[i], it) }
+    (none, _) => result is none
+  }
+
+  follow(try chosen, before, after)
 }
 
 // The notes that the key shows by themselves, since no chamber's entry does.

@@ -93,7 +93,7 @@ fn change_plan(move: Move) {
 
   @proposed = next.plan
   next.notes = heirs.hand_down(next.notes, chambers, @surveyed)
-  if next.start is some(tag) { next.start = heirs.follow(tag, chambers, @surveyed) }
+  next.start = heirs.hand_down_start(next.start, chambers, @surveyed)
   after = heirs.hand_down_doors(before, @openings)
   next.doors = doors.to_save(after)
   change(it => it = copy next)
