@@ -9,7 +9,7 @@ import ./rooms { Tag }
 pub data Note { tag: Tag, name: Text = "", text: Text = "" }
 
 // The plan has no default, so that some other JSON file isn't opened as an empty map. `start` is
-// the chamber that's been chosen for the players to start in.
+// the chamber that the players start in, or none for chamber 1.
 pub data Document {
   title: Text = "",
   plan: Plan,

@@ -40,7 +40,8 @@ pub fn hand_down_start(chosen: Tag?, before: [Chamber], after: Mine) -> Tag? {
     (none, _) => result is none
   }
 
-  follow(try chosen, before, after)
+  home = before[try start_in(before, chosen)]
+  heir_tag(home, home.tags.first_where(it => chosen == it) else home.tags[0], after)
 }
 
 // The notes that the key shows by themselves, since no chamber's entry does.

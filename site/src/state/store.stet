@@ -47,9 +47,9 @@ pub live drawn = @proposed else @current.plan
 pub live surveyed = Mine(@drawn)
 live hung = @current.doors
 pub live openings = doors.openings(@surveyed, @hung)
-live chosen_start = @current.start
-pub live start = players.start_in(@surveyed.chambers, @chosen_start)
-pub live sight = Sight(@surveyed, @openings, @chosen_start)
+live saved_start = @current.start
+pub live start = players.start_in(@surveyed.chambers, @saved_start)
+pub live sight = Sight(@surveyed, @openings, @saved_start)
 pub live listing = Key(@surveyed, openings: @openings, sight: @sight)
 pub live set_aside = heirs.set_aside(@current.notes, @surveyed.chambers)
 
@@ -99,6 +99,7 @@ fn change_plan(move: Move) {
   change(it => it = copy next)
   @proposed = none
 
+  if not chambers.is_empty() and next.start is none { report_new_start() }
   lost = heirs.lost_doors(before, after)
   if lost > 0 {
     toasts.show(
@@ -110,6 +111,16 @@ fn change_plan(move: Move) {
       kind: :warning,
     )
   }
+}
+
+fn report_new_start() {
+  toasts.show(
+    match @surveyed.chambers.first() {
+      some(first) => "The players now start in 1, {@current.note(first.tags).heading()}."
+      none => "The players have no chamber left to start in, so their copy shows the whole mine."
+    },
+    kind: :warning,
+  )
 }
 
 pub fn type_in(field: Field, text: Str) {
