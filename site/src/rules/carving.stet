@@ -1,7 +1,7 @@
 // Cuts one level's strokes into the rock.
 import vectors { vec2 }
 import ./grid { Cell, Point, Side, beside, cell_at, cell_count, cell_size, center, columns, rows }
-import ./plan { Level, Plan }
+import ./plan { Edition, Level, Plan }
 import ./regions { Cells, Ground }
 import ./retracing
 import ./route
@@ -83,7 +83,7 @@ pub proof fn earlier_cuts_stay(strokes: [plan.Stroke], before: [Cut], after: [Cu
   }
 }
 
-pub fn carve(level_cuts: [Cut], landings: [Cell]) -> Carving {
+pub fn carve(level_cuts: [Cut], landings: [Cell], edition: Edition = :second) -> Carving {
   var carving = Carving {
     openness: List.filled(cell_count, -reach),
     loop_at: List.filled(cell_count, no_loop),
@@ -99,7 +99,7 @@ pub fn carve(level_cuts: [Cut], landings: [Cell]) -> Carving {
       :dig => carving.dig(cut.route, radius, index)
       :backfill => {
         grazed = carving.backfill(cut.route, radius)
-        carving.fill_slivers(grazed, cut.stroke, level_cuts)
+        if edition != :first { carving.fill_slivers(grazed, cut.stroke, level_cuts) }
       }
     }
 

@@ -2,20 +2,22 @@
 import json { Json }
 import ./doors { Door }
 import ./names
-import ./plan { Plan }
+import ./plan { Edition, Plan }
 import ./rooms { Tag }
 
 // It's tied to a tag and not to a number, since numbers change when chambers merge or split.
 pub data Note { tag: Tag, name: Text = "", text: Text = "" }
 
 // The plan has no default, so that some other JSON file isn't opened as an empty map. `start` is
-// the chamber that the players start in, or none for chamber 1.
+// the chamber that the players start in, or none for chamber 1. `edition` is the survey that the
+// tags and doors go by. Older saves don't give it, so a new map has to.
 pub data Document {
   title: Text = "",
   plan: Plan,
   notes: List<Note> = [],
   doors: List<Door> = [],
   start: Tag? = none,
+  edition: Edition = :first,
 }
 
 pub Document is Json

@@ -10,6 +10,7 @@ pub fn document() -> Document {
   Document {
     title: "The Old Salt Works",
     plan: plan(),
+    edition: :second,
     notes: [
       note(0, "Forty lamps on forty hooks. One is still warm."),
       note(4, "Every saint is carved from salt, and every one has been licked."),

@@ -4,20 +4,23 @@ import ./carving
 import ./doorways { Doorway, Sill, is_real, is_sill }
 import ./grid { Cell }
 import ./layer { Layer }
-import ./plan { Level, Shaft, Stroke, level_count }
+import ./plan { Edition, Level, Shaft, Stroke, level_count }
 
 pub type Workings { pub readonly layers: List<Layer>, pub readonly shafts: List<Shaft> }
   where layers.size == level_count
   claim every level: Level { @layers[level].has_landings_of(level, @shafts) }
 
-pub fn Workings.new(strokes: [Stroke], shafts: [Shaft]) -> Workings {
+pub fn Workings.new(strokes: [Stroke], shafts: [Shaft], edition: Edition = :second) -> Workings {
   claim result.shafts == shafts
   claim every level: Level {
-    identical(result.layers[level], Layer(level, carving.cuts(strokes), shafts))
+    identical(result.layers[level], Layer(level, carving.cuts(strokes), shafts, edition: edition))
   }
 
   cuts = carving.cuts(strokes)
-  Workings { layers: List.filled_by(level_count, level => Layer(level, cuts, shafts)), shafts }
+  Workings {
+    layers: List.filled_by(level_count, level => Layer(level, cuts, shafts, edition: edition)),
+    shafts,
+  }
 }
 
 // One more stroke leaves every other level just as it was: its floor, its regions and its doorways.

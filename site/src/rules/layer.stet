@@ -3,7 +3,7 @@ import ./carving { Carving, Cut }
 import ./doorways { Doorway }
 import ./grid { Cell }
 import ./parting { Cores }
-import ./plan { Level, Shaft }
+import ./plan { Edition, Level, Shaft }
 import ./regions { Cells, Ground, Regions }
 import ./tidying
 
@@ -17,10 +17,10 @@ pub type Layer {
   claim doorways.are_exact(@regions, @doorways) and doorways.are_separate(@doorways)
 
 // Only this level's strokes are cut, so nothing on another level can join them.
-pub fn Layer.new(level: Level, cuts: [Cut], shafts: [Shaft]) -> Layer {
+pub fn Layer.new(level: Level, cuts: [Cut], shafts: [Shaft], edition: Edition = :second) -> Layer {
   claim result.has_landings_of(level, shafts)
 
-  dig_out(cuts_on(level, cuts), landings_on(level, shafts))
+  dig_out(cuts_on(level, cuts), landings_on(level, shafts), edition)
 }
 
 // A level that has just this floor, and no trace of how it was dug.
@@ -46,12 +46,12 @@ fn landings_on(level: Level, shafts: [Shaft]) -> List<Cell> {
   shafts.filter(shaft => shaft.opens_on(level)).map(shaft => shaft.cell)
 }
 
-fn dig_out(own_cuts: [Cut], landings: [Cell]) -> Layer {
+fn dig_out(own_cuts: [Cut], landings: [Cell], edition: Edition) -> Layer {
   claim result.landings == landings
 
-  carved = carving.carve(own_cuts, landings)
+  carved = carving.carve(own_cuts, landings, edition: edition)
   cores = parting.find_cores(carved.is_looped)
-  level_regions = tidying.tidy(carved.ground(), cores)
+  level_regions = tidying.tidy(carved.ground(), cores, edition: edition)
   Layer {
     doorways: doorways.find(level_regions),
     carving: carved,

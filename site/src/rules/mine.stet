@@ -4,7 +4,7 @@ import ./exits { Reach, Workings }
 import ./grid { Cell, gap }
 import ./layer { Layer }
 import ./pillars
-import ./plan { Level, Plan, Shaft, level_count }
+import ./plan { Edition, Level, Plan, Shaft, level_count }
 import ./rooms { Chamber, Entrance }
 
 pub type Mine {
@@ -34,16 +34,16 @@ pub proof fn pillars_spare_shafts(mine: Mine, shaft: Shaft, level: Level) {
 // A pillar that was taken away stays away, even if its row has since shifted by this many cells.
 const felling_reach = 4
 
-pub fn Mine.new(drawn: Plan) -> Mine {
+pub fn Mine.new(drawn: Plan, edition: Edition = :second) -> Mine {
   claim result.workings.shafts == drawn.shafts
-  claim identical(result.workings, Workings(drawn.strokes, drawn.shafts))
+  claim identical(result.workings, Workings(drawn.strokes, drawn.shafts, edition: edition))
 
   // A pillar that was added by hand stands, unless something is in its way.
   claim every wish in drawn.raised {
     pillars.is_heard(result.layer(wish.level), result.pillars[wish.level], wish.cell)
   }
 
-  workings = Workings(drawn.strokes, drawn.shafts)
+  workings = Workings(drawn.strokes, drawn.shafts, edition: edition)
   chambers = find_chambers(workings)
   standing = List.filled_by(level_count, level => {
     pillars.raise(workings.layers[level], pillar_wishes(drawn, level, chambers))

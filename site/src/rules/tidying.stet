@@ -3,6 +3,7 @@
 import ./doorways { Doorway }
 import ./grid { Cell, Side, beside, cell_count, center }
 import ./parting { Cores }
+import ./plan { Edition }
 import ./regions { Cells, Ground, Regions }
 
 // A region with fewer cells than this is a crumb.
@@ -12,9 +13,10 @@ const least_chamber_cells = 30
 // A dead end that goes no further than this from its doorway, in map units, is part of the chamber.
 const alcove_depth = 24.0
 
-pub fn tidy(take ground: Cells<Ground>, cores: Cores) -> Regions {
+pub fn tidy(take ground: Cells<Ground>, cores: Cores, edition: Edition = :second) -> Regions {
   cleared = close_pinches(clear_crumbs(Regions(ground)))
-  Regions(settle_dead_ends(Regions(part_chambers(cleared, cores))))
+  parted = if edition == :first { cleared } else { part_chambers(cleared, cores) }
+  Regions(settle_dead_ends(Regions(parted)))
 }
 
 // A crumb of rock is dug away, and what's left of a backfilled chamber becomes tunnel.

@@ -7,6 +7,7 @@ import ../rules/document { Document }
 import ../rules/example
 import ../rules/handout
 import ../rules/plan { Plan }
+import ../rules/reading
 import ./brush
 import ./camera
 import ./store
@@ -14,14 +15,14 @@ import ./store
 // This is about all that a browser will store.
 const most_file_bytes = 5_000_000
 
-fn blank() -> Document { Document { plan: Plan {} } }
+fn blank() -> Document { Document { plan: Plan {}, edition: :second } }
 
 pub fn start_blank() { await replace_with(blank()) }
 pub fn show_example() { await replace_with(example.document()) }
 
 pub fn open(file: File) {
   text = if Files.size(file) <= most_file_bytes { await Files.read_text(file) } else { none }
-  match json.try_decode<Document>(text else "") {
+  match reading.read(text else "") {
     some(opened) => await replace_with(opened)
     none =>
       toasts.show("{Files.name(file)} isn't a map that was saved from this page.", kind: :error)

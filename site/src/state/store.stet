@@ -12,12 +12,18 @@ import ../rules/mine { Mine }
 import ../rules/moves { Move }
 import ../rules/plan { Plan, level_count }
 import ../rules/players { Sight }
+import ../rules/reading
 import ../rules/rooms { Tag }
 
 var history = undo.History<Document>.new(max_steps: 200)
 
 // Another tab's changes end this one's history, or Undo would erase them.
-live saved = storage.slot("salt-mine-map", example.document(), on.outside_change: @history.clear())
+live saved = storage.slot(
+  "salt-mine-map",
+  example.document(),
+  from_text: reading.read,
+  on.outside_change: @history.clear(),
+)
 
 task report_unreadable {
   run while @saved.is_unreadable

@@ -1,9 +1,9 @@
 import json
 import random
 import test_tabs { BrowserTab, css, open_blank_tab, open_tab, wait }
-import ../hands { draw, exits, lines_of, numbers, open_with, square }
+import ../hands { draw, exits, hidden, lines_of, numbers, open_with, square }
 import ../rules/plan { Plan }
-import ../rules/sketches { backfill, ring }
+import ../rules/sketches { backfill, line, ring }
 
 with test_tabs
 
@@ -220,4 +220,71 @@ test "a map that was saved before there were doors has the same floor, pillars a
   expect exits(tab, 1) == ["E Tunnel to shaft A (down to 2)", "W Tunnel to the west entrance"]
   expect exits(tab, 2) == ["Shaft A Up to level I: tunnel to 1"]
   expect tab.value("Name of chamber 2") == "Sump" and tab.count(css(".door, .unseen")) == 0
+}
+
+// When this was saved, the crawl had merged the vault with the south part of the divided hall. That
+// made them the hall's first piece and chamber 1, though the north part is higher up the sheet.
+fn save_with_thin_wall() -> Text {
+  old_plan = Plan {
+    strokes: [
+      ring(0, 300, 300, 80),
+      backfill(0, [(180, 300), (420, 300)]),
+      ring(0, 589, 406, 200),
+      line(0, [(340, 330), (450, 360)], bore: :crawl),
+      line(0, [(300, 260), (100, 100), (100, 380), (280, 350)]),
+    ],
+  }
+
+  notes = [
+    `{"tag":{"loop_number":0,"piece":0},"name":"South","text":""}`,
+    `{"tag":{"loop_number":0,"piece":1},"name":"North","text":"Rats."}`,
+    `{"tag":{"loop_number":1,"piece":0},"name":"Vault","text":""}`,
+  ]
+  door = `{"level":0,"sill":{"inside":9815,"side":"north"},"kind":"secret"}`
+  "\{\"plan\":{json.encode(old_plan)},\"notes\":[{notes.join(",")}],\"doors\":[{door}]}"
+}
+
+test "a saved map whose chambers come apart keeps its words, its door and its start in place" {
+  tab = open_blank_tab()
+  is_file = each(false, true)
+  if not is_file { tab.store(:local, "salt-mine-map", save_with_thin_wall()) }
+  tab.visit("/")
+  if is_file {
+    tab.add_file("pit.json", "application/json", save_with_thin_wall().bytes)
+    tab.type(css("input[type=file]"), "pit.json")
+  }
+
+  // They aren't moved a second time, once the map has been saved again.
+  for title in ["Pit", "Deep Pit"] {
+    expect words(tab) == ["North|Rats.", "South|", "Vault|"] and hidden(tab) == [1]
+    expect exits(tab, 1) == ["NW Secret door, tunnel to 2"]
+    tab.type("Title", title)
+    tab.reload()
+  }
+}
+
+test "a new map and the example are saved as going by today's survey" {
+  tab = open_tab("/")
+  if each(false, true) { tab.click("New map") }
+  tab.type("Title", "Pit")
+  expect json.decode<Document>(tab.stored(:local, "salt-mine-map") else "").edition == :second
+}
+
+// The page showed what's expected here before it filled slivers.
+test "a saved map whose backfill only crosses or narrows its tunnels has the same walls" {
+  tab = open_with(Plan {
+    strokes: [
+      ring(0, 300, 300, 80),
+      ring(0, 700, 300, 60),
+      line(0, [(300, 300), (700, 300)], bore: :gallery),
+      line(0, [(300, 300), (520, 560), (700, 300)]),
+      backfill(0, [(180, 230), (420, 270)]),
+      backfill(0, [(450, 250), (560, 350)], bore: :gallery),
+      backfill(0, [(600, 500), (640, 360)], bore: :crawl),
+      backfill(0, [(580, 285), (660, 285)]),
+    ],
+  })
+
+  floor = tab.attribute(css(".level-0 .floor"), "d") else ""
+  expect floor.bytes.sum(byte => Int(byte)) == 332427
 }
