@@ -25,7 +25,8 @@ pub data Carving {
   // Backfill has left it rock since a loop opened it, so it's tunnel if it's dug again. At a
   // stroke's rim it keeps its loop all the same, since saved notes are tagged by those.
   is_buried: Cells<Bool>,
-  // It would be floor even if only the loops had been dug.
+  // It would be floor even if only the loops had been dug. A stroke that ends where it began is all
+  // loop, including any neck that's too narrow to open as a chamber.
   is_looped: Cells<Bool>,
   // The stroke whose line has opened each cell furthest, by its place among the level's, and how
   // far that was. It's none inside a loop or a landing.
@@ -96,7 +97,10 @@ pub fn carve(level_cuts: [Cut], landings: [Cell], edition: Edition = :second) ->
   for index, cut in level_cuts {
     radius = cut.stroke.bore.radius
     match cut.stroke.work {
-      :dig => carving.dig(cut.route, radius, index)
+      :dig => {
+        is_loop = not cut.loops.is_empty() and route.is_closed(cut.route)
+        carving.dig(cut.route, radius, index, is_loop: is_loop)
+      }
       :backfill => {
         grazed = carving.backfill(cut.route, radius)
         if edition != :first { carving.fill_slivers(grazed, cut.stroke, level_cuts) }
@@ -147,8 +151,11 @@ pub fn Carving.ground(self) -> Cells<Ground> {
   })
 }
 
-fn Carving.dig(edit self, line: [Point], radius: F64, stroke: Size?) {
-  each_cell_along(line, radius, (cell, inside) => @widen(cell, inside, stroke))
+fn Carving.dig(edit self, line: [Point], radius: F64, stroke: Size?, is_loop: Bool = false) {
+  each_cell_along(line, radius, (cell, inside) => {
+    @widen(cell, inside, stroke)
+    if is_loop and not @is_looped[cell] { @is_looped[cell] = is_open(cell, inside) }
+  })
 }
 
 fn Carving.widen(edit self, cell: Cell, inside: F64, stroke: Size?) {
@@ -201,7 +208,7 @@ fn Carving.open(edit self, cell: Cell, inside: F64, loop_number: Int) {
   @widen(cell, inside, none)
   if inside <= -roughness { return }
   @is_buried[cell] = false
-  if is_open(cell, inside) { @is_looped[cell] = true }
+  if not @is_looped[cell] { @is_looped[cell] = is_open(cell, inside) }
   if @loop_at[cell] == no_loop { @loop_at[cell] = loop_number }
 }
 

@@ -31,7 +31,7 @@ pub fn Layer.traced(level: Level, take ground: Cells<Ground>, shafts: [Shaft]) -
   level_regions = Regions(ground)
   Layer {
     doorways: doorways.find(level_regions),
-    cores: parting.find_cores(carved.is_looped),
+    cores: parting.find_cores(level_regions.ground, carved.is_looped),
     carving: carved,
     regions: level_regions,
     landings: landings_on(level, shafts),
@@ -50,8 +50,9 @@ fn dig_out(own_cuts: [Cut], landings: [Cell], edition: Edition) -> Layer {
   claim result.landings == landings
 
   carved = carving.carve(own_cuts, landings, edition: edition)
-  cores = parting.find_cores(carved.is_looped)
-  level_regions = tidying.tidy(carved.ground(), cores, edition: edition)
+  ground = carved.ground()
+  cores = parting.find_cores(ground, carved.is_looped)
+  level_regions = tidying.tidy(ground, cores, edition: edition)
   Layer {
     doorways: doorways.find(level_regions),
     carving: carved,

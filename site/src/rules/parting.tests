@@ -27,6 +27,14 @@ test "at any angle, a tunnel through a thin wall leaves two chambers, and a loop
   expect Mine(Plan { strokes }).chambers.size == 1
 }
 
+test "a loop's tail is a tunnel, even through a thin wall" {
+  far = spot_at(10 * each(0..=8), 130)
+  vault = ring(0, far.x, far.y, 50)
+  lasso = Stroke { ..vault, spots: vault.spots + [far, Spot { x: 400, y: 300 }] }
+  expect exits_of(Mine(Plan { strokes: [ring(0, 400, 300, 50), lasso] }))
+    == [["Tunnel to 2"], ["Tunnel to 1"]]
+}
+
 test "whatever the wall and whatever is dug through it, each chamber gets one doorway" {
   set_time_limit(5m)
   var rng = random.new(each(0..300))

@@ -53,6 +53,11 @@ pub fn loops(route: [Point]) -> List<List<Point>> {
   found
 }
 
+// Whether it ends where it began.
+pub fn is_closed(route: [Point]) -> Bool {
+  route.first() is some(start) and (route[route.size - 1] - start).length() < closing_gap
+}
+
 // Of the earlier points with which the trail's end would close a loop, the one that's nearest.
 fn loop_start(trail: [Point]) -> Size? {
   end = try trail.last()

@@ -6,11 +6,11 @@ import ./sketches { backfill, cell, line, ring }
 
 fn tidied(strokes: [Stroke]) -> Cells<Ground> {
   carved = carve(cuts(strokes), [])
-  tidy(carved.ground(), parting.find_cores(carved.is_looped)).ground
+  tidy(carved.ground(), parting.find_cores(carved.ground(), carved.is_looped)).ground
 }
 
 fn tidied_ground(ground: Cells<Ground>) -> Cells<Ground> {
-  tidy(ground, parting.find_cores(ground.map(kind => kind == :chamber))).ground
+  tidy(ground, parting.find_cores(ground, ground.map(kind => kind == :chamber))).ground
 }
 
 test "a stub is part of its chamber, but a longer dead end is a tunnel" {
