@@ -1,5 +1,5 @@
 import test_tabs { css, open_tab }
-import ../hands { draw, numbers, open_with, square }
+import ../hands { draw, dug, numbers, open_with, square }
 import ../rules/sketches { line, ring, shaft }
 
 with test_tabs
@@ -109,4 +109,33 @@ test "a title that was pasted with a word processor's line break doesn't spoil t
   tab.click("Save")
   tab.click("Picture of the map (SVG)")
   expect tab.downloads()[0].text().contains(">Salt Pit<")
+}
+
+// So many strokes of 94 points each. The first few are rooms, and the rest are short tunnels.
+fn large_mine(stroke_count: Int) -> Plan {
+  Plan {
+    strokes: List.filled_by(stroke_count, i => {
+      (level, x, y) = (i % 3, 150 + i * 130 % 780, 150 + i % 4 * 130)
+      if i < 8 {
+        return line(level, square(x, y, 30).flat_map(it => List.filled(19, it))[1..])
+      }
+
+      line(level, List.filled_by(94, step => (x + step / 2, y + step % 3)), bore: :crawl)
+    }),
+  }
+}
+
+test "a saved file of over 5,000,000 bytes opens as the same map" {
+  set_time_limit(3m)
+  tab = open_with(large_mine(3000))
+  tab.click("Save")
+  tab.click("File to open here later")
+  [saved] = tab.downloads() else panic("there should be one download")
+  expect saved.body.size > 5_000_000 and numbers(tab).size == 8
+
+  other = open_tab("/", browser: "laptop")
+  other.click("New map")
+  other.add_file("pit.json", "application/json", saved.body)
+  other.type(css("input[type=file]"), "pit.json")
+  expect dug(other) == dug(tab) and other.texts(css(".key")) == tab.texts(css(".key"))
 }
