@@ -139,3 +139,24 @@ test "a saved file of over 5,000,000 bytes opens as the same map" {
   other.type(css("input[type=file]"), "pit.json")
   expect dug(other) == dug(tab) and other.texts(css(".key")) == tab.texts(css(".key"))
 }
+
+test "a map of any size opens and is saved again whole, even if the browser can't keep it" {
+  set_time_limit(3m)
+  (spot_count, is_kept) = each((1000, true), (285_000, true), (320_000, false), (1_000_000, false))
+  var large = small_mine()
+  large.strokes.push(line(2, List.filled(spot_count, (100, 100))))
+  file = json.encode(Document { ..blank(), plan: large })
+
+  tab = open_tab("/")
+  tab.add_file("pit.json", "application/json", file.bytes)
+  tab.type(css("input[type=file]"), "pit.json")
+  expect dug(tab) == ["1 chamber", "2 chambers", "Tunnels only", "Solid rock"]
+  expect tab.screen().contains("Your changes couldn't be saved on this device.") == not is_kept
+
+  tab.type("Title", "P")
+  tab.click("Save")
+  tab.click("File to open here later")
+  is_whole =
+    tab.downloads()[0].text() == json.encode(Document { ..blank(), title: "P", plan: large })
+  expect is_whole
+}
