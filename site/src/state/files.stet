@@ -12,16 +12,13 @@ import ./brush
 import ./camera
 import ./store
 
-// This is about all that a browser will store.
-const most_file_bytes = 5_000_000
-
 fn blank() -> Document { Document { plan: Plan {}, edition: :second } }
 
 pub fn start_blank() { await replace_with(blank()) }
 pub fn show_example() { await replace_with(example.document()) }
 
 pub fn open(file: File) {
-  text = if Files.size(file) <= most_file_bytes { await Files.read_text(file) } else { none }
+  text = await Files.read_text(file)
   match reading.read(text else "") {
     some(opened) => await replace_with(opened)
     none =>

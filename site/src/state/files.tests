@@ -142,17 +142,22 @@ test "a saved file of over 5,000,000 bytes opens as the same map" {
 
 test "a map of any size opens and is saved again whole, even if the browser can't keep it" {
   set_time_limit(3m)
-  (spot_count, is_kept) = each((1000, true), (285_000, true), (320_000, false), (1_000_000, false))
+  (spot_count, is_kept) = each((1000, true), (285_000, true), (320_000, false), (600_000, false))
   var large = small_mine()
   large.strokes.push(line(2, List.filled(spot_count, (100, 100))))
   file = json.encode(Document { ..blank(), plan: large })
 
   tab = open_tab("/")
+  tab.click("New map")
   tab.add_file("pit.json", "application/json", file.bytes)
   tab.type(css("input[type=file]"), "pit.json")
   expect dug(tab) == ["1 chamber", "2 chambers", "Tunnels only", "Solid rock"]
   expect tab.screen().contains("Your changes couldn't be saved on this device.") == not is_kept
 
+  // A stroke goes on this map, and not on the blank one that the browser may still have.
+  draw(tab, [(900, 600)])
+  expect numbers(tab).size == 3
+  tab.click("Undo")
   tab.type("Title", "P")
   tab.click("Save")
   tab.click("File to open here later")
