@@ -31,7 +31,7 @@ pub fn Layer.traced(level: Level, take ground: Cells<Ground>, shafts: [Shaft]) -
   level_regions = Regions(ground)
   Layer {
     doorways: doorways.find(level_regions),
-    cores: parting.find_cores(level_regions.ground, carved.is_looped),
+    cores: List.filled(grid.cell_count, none),
     carving: carved,
     regions: level_regions,
     landings: landings_on(level, shafts),
