@@ -73,6 +73,8 @@ pub fn chambers(layer: Layer, level: Level) -> List<Chamber> {
       _rest.has(done) or layer.ground(done) != :chamber or any it in found { it.seed == done }
     }
 
+    invariant found.all_distinct(it => it.seed) and every it in found { not _rest.has(it.seed) }
+
     if layer.ground(seed) != :chamber { continue }
 
     var tags = List<Tag>()
