@@ -43,7 +43,7 @@ test "tunnels merge on one level, and on two the lower is dashed beneath the upp
   dashed = lines_of(tab, ".hidden-1 path")
   expect dashed.map(wall => extent([wall])[1]) == [280, 320]
   for wall in dashed {
-    xs = wall.map(corner => corner.0)
+    xs = wall.map(corner => corner.x)
     expect 473.0 <= (xs.min() else 0.0) <= 482.0 and 518.0 <= (xs.max() else 0.0) <= 527.0
   }
 

@@ -1,7 +1,7 @@
 // What the depth buttons say is dug on each level.
 import json
 import test_tabs { BrowserTab, css, open_tab }
-import ./hands { click_at, draw, dug, hang, open_with, square }
+import ./hands { click_at, draw, dug, hang, open_file, open_with, save_picture, square }
 import ./rules/document { Document }
 import ./rules/plan { Plan }
 import ./rules/sketches { line, ring }
@@ -85,8 +85,7 @@ test "the buttons follow New map, Example and Open" {
   expect dug(tab) == on_example
 
   drawn = Plan { strokes: [line(0, [(-30, 300), (300, 300)]), ring(3, 600, 300, 50)] }
-  tab.add_file("Pit.json", "application/json", json.encode(Document { plan: drawn }))
-  tab.type(css("input[type=file]"), "Pit.json")
+  open_file(tab, json.encode(Document { plan: drawn }))
   expect dug(tab) == ["Tunnels only", "Solid rock", "Solid rock", "1 chamber"]
 }
 
@@ -109,9 +108,7 @@ test "beside the players' copy they tell only of what's on it, even during a rel
 
 test "the words are in neither the saved picture nor the printout" {
   tab = open_tab("/")
-  tab.click("Save")
-  tab.click("Picture of the map (SVG)")
-  [picture] = tab.downloads() else panic("there should be one download")
+  picture = save_picture(tab)
   expect on_example.all(words => not picture.text().contains(words))
   tab.set_printing(true)
   expect dug(tab).is_empty()

@@ -1,14 +1,56 @@
 // What a person does at the board, for page tests. Positions are in map units.
 import json
-import test_tabs { BrowserTab, css, open_blank_tab, wait }
+import test_tabs { BrowserTab, TestFile, css, open_blank_tab, wait }
+import ./drawing/reader { lines_in }
 import ./rules/document { Document }
+import ./rules/grid { Point }
 import ./rules/plan { Plan }
 
-pub fn open_with(drawn: Plan) -> BrowserTab {
+pub const storage_key = "salt-mine-map"
+
+// Opens the page in a browser that has this text as its saved map.
+pub fn open_saved(text: Str) -> BrowserTab {
   tab = open_blank_tab()
-  tab.store(:local, "salt-mine-map", json.encode(Document { plan: drawn }))
+  tab.store(:local, storage_key, text)
   tab.visit("/")
   tab
+}
+
+pub fn open_with(drawn: Plan) -> BrowserTab { open_saved(json.encode(Document { plan: drawn })) }
+
+// Chooses a file called pit.json with the Open button.
+pub fn open_file(tab: BrowserTab, contents: [u8]) {
+  tab.add_file("pit.json", "application/json", contents)
+  tab.type(css("input[type=file]"), "pit.json")
+}
+
+pub fn save_file(tab: BrowserTab) -> TestFile { download(tab, "File to open here later") }
+pub fn save_picture(tab: BrowserTab) -> TestFile { download(tab, "Picture of the map (SVG)") }
+
+pub fn save_players_picture(tab: BrowserTab) -> TestFile {
+  download(tab, "Picture of the players' copy (SVG)")
+}
+
+pub fn copied_key(tab: BrowserTab) -> Text {
+  choose_from_save(tab, "Copy the key as text")
+  tab.copied() else panic("nothing was copied")
+}
+
+fn download(tab: BrowserTab, item: Str) -> TestFile {
+  earlier = tab.downloads().size
+  choose_from_save(tab, item)
+  [file] = tab.downloads()[earlier..] else panic("there should be one more download")
+  file
+}
+
+fn choose_from_save(tab: BrowserTab, item: Str) {
+  tab.click("Save")
+  tab.click(item)
+}
+
+pub fn paste_over(tab: BrowserTab, field: Str, text: Str) {
+  tab.press_in(field, "ctrl+a")
+  tab.paste(field, text)
 }
 
 pub fn point(tab: BrowserTab, x: Int, y: Int) { tab.point_at(css("#pane"), F64(x), F64(y)) }
@@ -39,29 +81,16 @@ pub fn toasts_on(tab: BrowserTab) -> List<Text> {
 
 pub fn numbers(tab: BrowserTab) -> List<Text> { tab.texts(css(".chamber-number")) }
 
-pub type Corner = (F64, F64)
-
 // The lines of a path that's on the page.
-pub fn lines_of(tab: BrowserTab, selector: Str) -> List<List<Corner>> {
+pub fn lines_of(tab: BrowserTab, selector: Str) -> List<List<Point>> {
   if tab.count(css(selector)) == 0 { return [] }
-  parse_path(tab.attribute(css(selector), "d") else "")
-}
-
-pub fn parse_path(path: Str) -> List<List<Corner>> {
-  path.replace("Z", "")
-    .split('M')
-    .list()
-    .filter(line => not line.is_empty())
-    .map(line => line.split(' ').list().map(pair => {
-      (x, y) = pair.cut(',')
-      (x.to_float() else panic("no x"), y?.to_float() else panic("no y"))
-    }))
+  lines_in(tab.attribute(css(selector), "d") else "")
 }
 
 // The left, top, right and bottom of some lines, to the nearest ten units.
-pub fn extent(lines: [List<Corner>]) -> List<Int> {
-  xs = lines.flat_map(line => line.map(corner => (corner.0 / 10.0).round().to_int_clamped() * 10))
-  ys = lines.flat_map(line => line.map(corner => (corner.1 / 10.0).round().to_int_clamped() * 10))
+pub fn extent(lines: [List<Point>]) -> List<Int> {
+  xs = lines.flat_map(line => line.map(corner => (corner.x / 10.0).round().to_int_clamped() * 10))
+  ys = lines.flat_map(line => line.map(corner => (corner.y / 10.0).round().to_int_clamped() * 10))
   [xs.min(), ys.min(), xs.max(), ys.max()].filter_map(edge => edge)
 }
 

@@ -4,7 +4,7 @@ import test_tabs { BrowserTab, css, open_tab, role }
 import vectors { vec2 }
 import ./hands {
   click_at, doors_on, draw, exits, hang, hidden, legend, lines_of, numbers, open_with, square,
-  toasts_on,
+  toasts_on, copied_key, save_file, save_players_picture, storage_key,
 }
 import ./rules/document { Document }
 import ./rules/plan { Plan }
@@ -22,9 +22,7 @@ test "a chamber behind a secret door is hidden but still connected, and the copi
   expect exits(tab, 3) == ["N Secret door, tunnel to 1 and 2"] and hidden(tab) == [3]
   expect exits(tab, 1)[1] == "S Tunnel to 2 and 3 [secret door]" and tab.count(css(".caution")) == 0
 
-  tab.click("Save")
-  tab.click("Copy the key as text")
-  copied = tab.copied() else ""
+  copied = copied_key(tab)
   expect copied.contains("- N: Secret door, tunnel to 1 and 2\nHidden from the players.\n\n4.")
   expect copied.contains("- S: Tunnel to 2 and 3 [secret door]\n") and copied.count("Hidden") == 1
 }
@@ -147,7 +145,7 @@ fn has_floor(tab: BrowserTab, level: Int, x: F64, y: F64) -> Bool {
     List
       .filled_by(outline.size, i => (outline[i], outline[(i + 1) % outline.size]))
       .count(
-        ((a, b)) => (a.1 <= y) != (b.1 <= y) and x < a.0 + (b.0 - a.0) * (y - a.1) / (b.1 - a.1)
+        ((a, b)) => (a.y <= y) != (b.y <= y) and x < a.x + (b.x - a.x) * (y - a.y) / (b.y - a.y)
       )
   })
 
@@ -164,8 +162,7 @@ fn chambers_on(tab: BrowserTab) -> List<Int> {
 }
 
 fn is_hatched(tab: BrowserTab, x: F64, y: F64) -> Bool {
-  lines_of(tab, ".hatching")
-    .any(line => line.any(end => (vec2(end.0, end.1) - vec2(x, y)).length() < 9.0))
+  lines_of(tab, ".hatching").any(line => line.any(end => (end - vec2(x, y)).length() < 9.0))
 }
 
 fn pillars_on(tab: BrowserTab, level: Int) -> List<Text> {
@@ -173,11 +170,6 @@ fn pillars_on(tab: BrowserTab, level: Int) -> List<Text> {
     pillar = css(".level-{level} > circle:nth-of-type({2 * i + 1})")
     "{tab.attribute(pillar, "cx") else ""},{tab.attribute(pillar, "cy") else ""}"
   })
-}
-
-fn save_picture(tab: BrowserTab) {
-  tab.click("Save")
-  tab.click("Picture of the players' copy (SVG)")
 }
 
 test "their copy has a plain door for a locked one, the same pillars, and no numbers or letters" {
@@ -210,7 +202,7 @@ test "their saved picture is the same, byte for byte, whatever is dug out of the
   expect chambers_on(tab) == [1, 2, 3] and tab.texts(css(".entrance")) == ["West entrance"]
   expect tab.count(css(".wheel, .level-1, .level-2, .hidden-1, .hidden-2")) == 0
   expect legend(tab) == ["Level I", "Pillar"]
-  save_picture(tab)
+  first = save_players_picture(tab)
 
   flip(tab)
   tab.click("Dig")
@@ -218,11 +210,10 @@ test "their saved picture is the same, byte for byte, whatever is dug out of the
   draw(tab, square(300, 200, 90))
   expect numbers(tab).size == 8
   flip(tab)
-  save_picture(tab)
+  second = save_players_picture(tab)
   tab.reload()
-  save_picture(tab)
+  third = save_players_picture(tab)
 
-  [first, second, third] = tab.downloads() else panic("there should be three downloads")
   expect first.name == "The Old Salt Works (players' copy).svg"
   expect first.body == second.body and first.body == third.body
   expect not first.text().lower_ascii().contains("secret")
@@ -240,7 +231,7 @@ test "from the far side of that door, nothing covers the tunnels that ran beneat
 
   // Level III is still dashed beneath chamber 5, which ends well west of that crossing.
   dashed = lines_of(tab, ".hidden-2 path").flat_map(line => line)
-  expect not dashed.is_empty() and dashed.all(corner => corner.0 < 560.0)
+  expect not dashed.is_empty() and dashed.all(corner => corner.x < 560.0)
 }
 
 test "a tunnel is walled off at one secret door, and is gone once its other end has one too" {
@@ -267,7 +258,7 @@ test "while their copy is on, the key is away and nothing changes the map" {
   click_at(tab, 820, 100)
   expect tab.is_visible("That's too close to shaft A, which joins levels I and II.")
   tab.hover(css("#chamber-5 header"))
-  saved = tab.stored(:local, "salt-mine-map")
+  saved = tab.stored(:local, storage_key)
 
   tab.press_in("Players' copy", "space")
   expect tab.count(css(".key, #pane > *")) == 0 and not tab.screen().contains("shaft A")
@@ -280,7 +271,7 @@ test "while their copy is on, the key is away and nothing changes the map" {
   }
 
   draw(tab, square(300, 500, 50))
-  expect tab.stored(:local, "salt-mine-map") == saved
+  expect tab.stored(:local, storage_key) == saved
 
   flip(tab)
   expect tab.attribute("Shaft", "aria-pressed") == "true" and tab.count(css(".glow")) == 0
@@ -307,8 +298,8 @@ test "their copy is printed alone, but the file to open later is the whole mine"
   flip(tab)
   tab.click("Save")
   expect tab.is_disabled("Copy the key as text")
-  tab.click("File to open here later")
-  [file] = tab.downloads() else panic("there should be one download")
+  tab.press("escape")
+  file = save_file(tab)
   whole = json.decode<Document>(file.text())
   expect file.name == "The Old Salt Works.json"
   expect whole.plan.strokes.size == 20 and whole.doors.size == 1 and whole.notes.size == 2
@@ -365,13 +356,10 @@ test "their copy stays on through a reload, in that tab alone, until it's switch
 
 test "the switch isn't a step to undo, and isn't in the map that's stored or the file" {
   tab = open_tab("/")
-  for _ in 0..2 {
-    flip(tab)
-    tab.click("Save")
-    tab.click("File to open here later")
-  }
-
-  [while_on, while_off] = tab.downloads() else panic("there should be two downloads")
+  flip(tab)
+  while_on = save_file(tab)
+  flip(tab)
+  while_off = save_file(tab)
   expect while_on.body == while_off.body
   expect tab.is_disabled("Undo") and tab.stored_keys(:local).is_empty()
 }

@@ -11,7 +11,7 @@ import ./reader { Patches, lines_in }
 
 fn copy_of(drawn: Plan, clicks: [(Level, Int, Int, Kind)]) -> Picture {
   mine = Mine(drawn)
-  openings = doors.openings(mine, hung(mine, clicks))
+  openings = hung(mine, clicks)
   Picture.for_players(Chart(mine, openings, Sight(mine, openings, none)), [0, 1, 2, 3])
 }
 

@@ -1,6 +1,5 @@
 import random
 import vectors { vec2 }
-import ../rules/doors
 import ../rules/key { Key }
 import ../rules/plan { Plan }
 import ../rules/players { Sight }
@@ -63,7 +62,7 @@ test "a lower chamber's number doesn't hide a pillar of the room above" {
 fn door_beneath(above: [plan.Stroke], levels: [Level] = [0, 1]) -> Leaf {
   below = [ring(1, 300, 300, 60), line(1, [(300, 300), (500, 300)], bore: :gallery)]
   mine = Mine(Plan { strokes: below + above })
-  openings = doors.openings(mine, hung(mine, [(1, 372, 300, :locked)]))
+  openings = hung(mine, [(1, 372, 300, :locked)])
   [door] = Picture(mine, levels, openings: openings).storeys.flat_map(it => it.doors)
     else panic("there's one door")
   door
@@ -94,7 +93,7 @@ test "as much of a door is dashed as lies beneath a higher floor that's shown" {
 test "a lower chamber's number keeps off a door of the room above" {
   strokes = [ring(0, 300, 300, 60), line(0, [(300, 300), (500, 300)]), ring(1, 372, 300, 22)]
   mine = Mine(Plan { strokes })
-  openings = doors.openings(mine, hung(mine, [(0, 372, 300, :plain)]))
+  openings = hung(mine, [(0, 372, 300, :plain)])
   picture = Picture(mine, [0, 1], openings: openings)
   leaf = lines_in(picture.storeys[1].doors[0].outline)[0]
   expect leaf.all(it => (it - picture.numbers[1].at).length() >= 15.0)

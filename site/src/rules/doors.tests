@@ -18,19 +18,19 @@ fn stacked() -> Mine {
   })
 }
 
-fn kinds_in(mine: Mine, saved: [Door]) -> List<Kind?> { openings(mine, saved).map(it => it.door) }
+fn kinds_in(all: [Opening]) -> List<Kind?> { all.map(it => it.door) }
 
 test "a door is hung in one doorway of the level in hand, even beneath another" {
   mine = stacked()
-  expect kinds_in(mine, hung(mine, [(0, 372, 300, :plain)])) == [:plain, none, none, none]
-  expect kinds_in(mine, hung(mine, [(1, 305, 380, :secret)])) == [none, none, none, :secret]
+  expect kinds_in(hung(mine, [(0, 372, 300, :plain)])) == [:plain, none, none, none]
+  expect kinds_in(hung(mine, [(1, 305, 380, :secret)])) == [none, none, none, :secret]
 }
 
 test "a door replaces one of another kind, and removes one of its own" {
   (mine, first, second) = (stacked(), Kind.all[each(0..3)], Kind.all[each(0..3)])
-  saved = hung(mine, [(0, 300, 372, :locked), (0, 372, 292, first), (0, 372, 308, second)])
+  all = hung(mine, [(0, 300, 372, :locked), (0, 372, 292, first), (0, 372, 308, second)])
   left: Kind? = if first == second { none } else { second }
-  expect kinds_in(mine, saved) == [left, :locked, none, none]
+  expect kinds_in(all) == [left, :locked, none, none]
 }
 
 test "a click in a chamber, a tunnel, the rock or a tunnel's entrance is refused" {
@@ -47,6 +47,6 @@ test "a click on another level's doorway says which level that is" {
 test "in a file that was edited by hand, a stray door is nowhere, and of two the harder counts" {
   mine = stacked()
   stray = Door { level: 0, sill: Sill { inside: cell(300, 300), side: :east }, kind: :secret }
-  saved = hung(mine, [(0, 372, 300, :locked)]) + hung(mine, [(0, 372, 300, :plain)]) + [stray]
-  expect kinds_in(mine, saved) == [:locked, none, none, none]
+  saved = [Kind.locked, Kind.plain].flat_map(kind => to_save(hung(mine, [(0, 372, 300, kind)])))
+  expect kinds_in(openings(mine, saved + [stray])) == [:locked, none, none, none]
 }

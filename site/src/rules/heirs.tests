@@ -5,7 +5,7 @@ import ./moves
 import ./plan { Bore, Plan, Stroke }
 import ./sketches { backfill, cell, hung, line, ring }
 
-fn draw(edit written: Document, stroke: Stroke) {
+fn add_stroke(edit written: Document, stroke: Stroke) {
   before = Mine(written.plan)
   moves.make(edit written.plan, :draw(stroke))
   written.notes = hand_down(written.notes, before.chambers, Mine(written.plan))
@@ -28,22 +28,22 @@ fn named(strokes: List<Stroke>, names: [Text]) -> Document {
 test "a divided chamber's words go to its larger part" {
   (y, north, south) = each((260, "", "Chapel"), (340, "Chapel", ""))
   var written = named([ring(0, 300, 300, 80)], ["Chapel"])
-  draw(edit written, backfill(0, [(180, y), (420, y)]))
+  add_stroke(edit written, backfill(0, [(180, y), (420, y)]))
   expect names_in(written) == [north, south]
 }
 
 test "chambers that merge and are parted again get their own words back" {
   var written = named([ring(0, 200, 300, 80), ring(0, 400, 300, 40)], ["Kitchen", "Larder"])
-  draw(edit written, ring(0, 320, 300, 40))
+  add_stroke(edit written, ring(0, 320, 300, 40))
   expect names_in(written) == ["Kitchen / Larder"]
-  draw(edit written, backfill(0, [(375, 200), (375, 400)], bore: :crawl))
+  add_stroke(edit written, backfill(0, [(375, 200), (375, 400)], bore: :crawl))
   expect names_in(written) == ["Kitchen", "Larder"]
 }
 
 test "a merged chamber keeps its words when its first loop is filled in" {
   var written = named([ring(0, 300, 300, 25), ring(0, 380, 300, 60)], ["Kitchen"])
   for x in 260..=340 by 20 {
-    draw(edit written, backfill(0, [(x, 200), (x, 400)], bore: :gallery))
+    add_stroke(edit written, backfill(0, [(x, 200), (x, 400)], bore: :gallery))
   }
 
   expect Mine(written.plan).chambers.map(it => it.tags.map(tag => tag.loop_number)) == [[1]]
@@ -64,7 +64,7 @@ fn any_stroke(edit rng: Rng) -> Stroke {
   backfill(level, [(x - east, y - south), (x + east, y + south)], bore: Bore.all[rng.below(3)])
 }
 
-fn lines_of(written: Document, chamber: Chamber) -> List<Text> {
+fn note_lines(written: Document, chamber: Chamber) -> List<Text> {
   written.note(chamber.tags).text.lines().map(line => Text(line))
 }
 
@@ -79,8 +79,8 @@ test "each line of a note stays in one chamber, on some of the floor that it was
 
     for home in before {
       is_left = home.cells.any(it => mine.layer(home.level).ground(it) == :chamber)
-      for line in lines_of(earlier, home) {
-        showing = mine.chambers.filter(it => lines_of(written, it).has(line))
+      for line in note_lines(earlier, home) {
+        showing = mine.chambers.filter(it => note_lines(written, it).has(line))
         expect showing.size == if is_left { 1 } else { 0 }
         aside = set_aside(written.notes, mine.chambers)
         expect aside.count(it => it.text.lines().has(line)) == if is_left { 0 } else { 1 }
@@ -91,11 +91,11 @@ test "each line of a note stays in one chamber, on some of the floor that it was
     // A line is added to one chamber's note, which changes no other.
     if mine.chambers.is_empty() { continue }
     chosen = rng.below(mine.chambers.size)
-    var expected = mine.chambers.map(it => lines_of(written, it))
+    var expected = mine.chambers.map(it => note_lines(written, it))
     expected[chosen].push("Line {step}")
     tags = mine.chambers[chosen].tags
     written.set_note(tags, Note { ..written.note(tags), text: expected[chosen].join("\n") })
-    expect mine.chambers.map(it => lines_of(written, it)) == expected
+    expect mine.chambers.map(it => note_lines(written, it)) == expected
   }
 }
 
@@ -104,8 +104,7 @@ test "each line of a note stays in one chamber, on some of the floor that it was
 fn doors_after(tunnels: [Stroke], clicks: [(Int, Kind)], stroke: Stroke) -> (List<Kind?>, Int) {
   strokes: List<Stroke> = [ring(0, 300, 300, 100)] + tunnels
   mine = Mine(Plan { strokes })
-  before =
-    doors.openings(mine, hung(mine, clicks.map(((y, kind)) => (plan.Level(0), 410, y, kind))))
+  before = hung(mine, clicks.map(((y, kind)) => (plan.Level(0), 410, y, kind)))
   next = Mine(Plan { strokes: strokes + [stroke] })
   after = hand_down_doors(before, doors.openings(next, []))
   (doors.openings(next, doors.to_save(after)).map(it => it.door), lost_doors(before, after))

@@ -63,7 +63,7 @@ test "an exit doesn't list a way back that goes through another room" {
 
 fn key_with(drawn: Plan, clicks: [(Level, Int, Int, Kind)]) -> Key {
   mine = Mine(drawn)
-  Key(mine, openings: doors.openings(mine, hung(mine, clicks)))
+  Key(mine, openings: hung(mine, clicks))
 }
 
 test "a door begins its own line, and follows its chamber's number in every other" {

@@ -1,7 +1,7 @@
 // Strokes for tests to draw with.
 import math { tau }
 import vectors { vec2 }
-import ./doors { Door, Kind }
+import ./doors { Kind, Opening }
 import ./grid { Cell }
 import ./mine { Mine }
 import ./moves
@@ -35,15 +35,15 @@ pub fn shaft(x: Int, y: Int, upper: Level, lower: Level) -> Shaft {
   Shaft { cell: cell(x, y), upper, lower }
 }
 
-// The doors that are left by clicking with the Door tool at each of these places in turn.
-pub fn hung(mine: Mine, clicks: [(Level, Int, Int, Kind)]) -> List<Door> {
-  var saved = List<Door>()
+// The mine's openings, with the doors that are left by clicking with the Door tool at each of these
+// places in turn.
+pub fn hung(mine: Mine, clicks: [(Level, Int, Int, Kind)]) -> List<Opening> {
+  var openings = doors.openings(mine, [])
   for (level, x, y, kind) in clicks {
-    all = doors.openings(mine, saved)
-    :hang(changed) = moves.with_door_tool(all, level, kind, vec2(F64(x), F64(y)))
+    :hang(changed) = moves.with_door_tool(openings, level, kind, vec2(F64(x), F64(y)))
       else panic("there's no doorway at {x}, {y}")
-    saved = doors.rehang(all, changed)
+    openings = doors.openings(mine, doors.rehang(openings, changed))
   }
 
-  saved
+  openings
 }

@@ -1,5 +1,7 @@
 import test_tabs { css, open_tab }
-import ../hands { draw, dug, numbers, open_with, square }
+import ../hands {
+  copied_key, draw, dug, numbers, open_file, open_with, save_file, save_picture, square,
+}
 import ../rules/sketches { line, ring, shaft }
 
 with test_tabs
@@ -37,27 +39,19 @@ test "a saved file opens as the same map in another browser" {
   tab = open_with(small_mine())
   tab.type("Title", "Grimm's Pit")
   tab.type("Note on chamber 2", "Bats.")
-  tab.click("Save")
-  tab.click("File to open here later")
-  [saved] = tab.downloads() else panic("there should be one download")
+  saved = save_file(tab)
   expect saved.name == "Grimm's Pit.json"
 
   other = open_tab("/", browser: "laptop")
-  other.add_file("pit.json", "application/json", saved.body)
-  other.type(css("input[type=file]"), "pit.json")
+  open_file(other, saved.body)
   expect other.screen() == tab.screen()
 }
 
 test "a file that isn't a map is refused, and the map is kept" {
   tab = open_with(small_mine())
   upside_down = `{"plan":{"shafts":[{"cell":5000,"upper":2,"lower":1}]}}`
-  tab.add_file(
-    "odd.json",
-    "application/json",
-    each("", "not JSON", `{"name":"x"}`, upside_down).bytes,
-  )
-  tab.type(css("input[type=file]"), "odd.json")
-  expect tab.is_visible("odd.json isn't a map that was saved from this page.")
+  open_file(tab, each("", "not JSON", `{"name":"x"}`, upside_down).bytes)
+  expect tab.is_visible("pit.json isn't a map that was saved from this page.")
   expect numbers(tab).size == 3
 }
 
@@ -65,9 +59,7 @@ test "the key is copied as text" {
   tab = open_with(small_mine())
   tab.type("Name of chamber 2", "Crypt")
   tab.type("Note on chamber 2", "Bats.")
-  tab.click("Save")
-  tab.click("Copy the key as text")
-  expect tab.copied() == """
+  expect copied_key(tab) == """
     Untitled Mine
     3 chambers · 1 shaft · 0 entrances
 
@@ -93,10 +85,7 @@ test "the map downloads whole, even while it's zoomed" {
   tab = open_with(small_mine())
   tab.type("Title", "Salt & <Pepper>")
   tab.click("Zoom in")
-  tab.click("Save")
-  tab.click("Picture of the map (SVG)")
-
-  svg = tab.downloads()[0].text()
+  svg = save_picture(tab).text()
   expect svg.contains(`xmlns="http://www.w3.org/2000/svg"`)
     and svg.contains(`viewBox="-40 -40 1160 876"`)
   expect svg.contains(tab.attribute(css(".level-1 .floor"), "d") else "no floor")
@@ -106,9 +95,7 @@ test "the map downloads whole, even while it's zoomed" {
 test "a title that was pasted with a word processor's line break doesn't spoil the picture" {
   tab = open_with(Plan {})
   tab.paste("Title", "Salt\u{b}Pit")
-  tab.click("Save")
-  tab.click("Picture of the map (SVG)")
-  expect tab.downloads()[0].text().contains(">Salt Pit<")
+  expect save_picture(tab).text().contains(">Salt Pit<")
 }
 
 // So many strokes of 94 points each. The first few are rooms, and the rest are short tunnels.
@@ -128,15 +115,12 @@ fn large_mine(stroke_count: Int) -> Plan {
 test "a saved file of over 5,000,000 bytes opens as the same map" {
   set_time_limit(3m)
   tab = open_with(large_mine(3000))
-  tab.click("Save")
-  tab.click("File to open here later")
-  [saved] = tab.downloads() else panic("there should be one download")
+  saved = save_file(tab)
   expect saved.body.size > 5_000_000 and numbers(tab).size == 8
 
   other = open_tab("/", browser: "laptop")
   other.click("New map")
-  other.add_file("pit.json", "application/json", saved.body)
-  other.type(css("input[type=file]"), "pit.json")
+  open_file(other, saved.body)
   expect dug(other) == dug(tab) and other.texts(css(".key")) == tab.texts(css(".key"))
 }
 
@@ -149,8 +133,7 @@ test "a map of any size opens and is saved again whole, even if the browser can'
 
   tab = open_tab("/")
   tab.click("New map")
-  tab.add_file("pit.json", "application/json", file.bytes)
-  tab.type(css("input[type=file]"), "pit.json")
+  open_file(tab, file.bytes)
   expect dug(tab) == ["1 chamber", "2 chambers", "Tunnels only", "Solid rock"]
   expect tab.screen().contains("Your changes couldn't be saved on this device.") == not is_kept
 
@@ -159,9 +142,6 @@ test "a map of any size opens and is saved again whole, even if the browser can'
   expect numbers(tab).size == 3
   tab.click("Undo")
   tab.type("Title", "P")
-  tab.click("Save")
-  tab.click("File to open here later")
-  is_whole =
-    tab.downloads()[0].text() == json.encode(Document { ..blank(), title: "P", plan: large })
+  is_whole = save_file(tab).text() == json.encode(Document { ..blank(), title: "P", plan: large })
   expect is_whole
 }

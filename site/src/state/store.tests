@@ -1,7 +1,10 @@
 import json
 import random
-import test_tabs { BrowserTab, css, open_blank_tab, open_tab, wait }
-import ../hands { draw, exits, hidden, lines_of, numbers, open_with, square }
+import test_tabs { BrowserTab, css, open_tab, wait }
+import ../hands {
+  draw, exits, hidden, lines_of, numbers, open_file, open_saved, open_with, paste_over, square,
+  storage_key,
+}
 import ../rules/plan { Plan }
 import ../rules/sketches { backfill, line, ring }
 
@@ -101,14 +104,8 @@ test "a chamber that's filled in leaves its words on the page, even after a relo
 }
 
 test "a saved note that belongs to no chamber is shown, and doesn't turn up in one later" {
-  tab = open_blank_tab()
   stray = Note { tag: Tag { loop_number: 0, piece: 1 }, text: "Rats." }
-  tab.store(:local, "salt-mine-map", json.encode(Document {
-    plan: three_chambers(),
-    notes: [stray],
-  }))
-
-  tab.visit("/")
+  tab = open_saved(json.encode(Document { plan: three_chambers(), notes: [stray] }))
   expect tab.screen().contains("Rats.")
   fill_in(tab, [(120, 300), (280, 300)])
   expect words(tab) == ["|", "|", "|", "|"] and tab.screen().contains("Rats.")
@@ -145,11 +142,6 @@ test "undoing a stroke doesn't lose what was typed before it" {
   expect tab.value("Note on chamber 1") == "Bats." and numbers(tab).size == 4
   tab.click("Undo")
   expect tab.value("Note on chamber 1") == "Bats." and numbers(tab).size == 3
-}
-
-fn paste_over(tab: BrowserTab, field: Str, text: Str) {
-  tab.press_in(field, "ctrl+a")
-  tab.paste(field, text)
 }
 
 test "typing that starts by changing nothing is still a step of its own" {
@@ -197,9 +189,7 @@ test "a saved map that can't be read gives the example and says so, which a firs
   notice = "The map that was saved in this browser couldn't be read, so this is the example."
   expect not open_tab("/", browser: "new").is_visible(notice)
 
-  tab = open_blank_tab()
-  tab.store(:local, "salt-mine-map", each(`{"plan":{"strokes":[`, `{"title":"No plan"}`))
-  tab.visit("/")
+  tab = open_saved(each(`{"plan":{"strokes":[`, `{"title":"No plan"}`))
   wait(1m)
   expect tab.is_visible(notice) and numbers(tab).size == 7
   tab.type("Title", "Pit")
@@ -211,9 +201,7 @@ test "a saved map that can't be read gives the example and says so, which a firs
 const early_save = `{"title":"Old Pit","plan":{"strokes":[{"level":0,"work":"dig","bore":"tunnel","spots":[{"x":200,"y":220},{"x":360,"y":220},{"x":360,"y":380},{"x":200,"y":380},{"x":200,"y":220}]},{"level":0,"work":"dig","bore":"gallery","spots":[{"x":-30,"y":300},{"x":600,"y":300}]},{"level":1,"work":"dig","bore":"crawl","spots":[{"x":560,"y":260},{"x":640,"y":260},{"x":640,"y":340},{"x":560,"y":340},{"x":560,"y":260}]}],"shafts":[{"cell":13140,"upper":0,"lower":1}],"raised":[{"level":0,"cell":13076}],"felled":[]},"notes":[{"tag":{"loop_number":1,"piece":0},"name":"Sump","text":""}]}`
 
 test "a map that was saved before there were doors has the same floor, pillars and exits" {
-  tab = open_blank_tab()
-  tab.store(:local, "salt-mine-map", early_save)
-  tab.visit("/")
+  tab = open_saved(early_save)
   floors = [0, 1].map(level => tab.attribute(css(".level-{level} .floor"), "d") else "")
   expect floors.map(path => path.bytes.sum(byte => Int(byte))) == [179969, 36282]
   expect tab.count(css(".pillar")) == 1 and tab.count(css(`.pillar[cx="280"][cy="300"]`)) == 1
@@ -245,14 +233,9 @@ fn save_with_thin_wall() -> Text {
 }
 
 test "a saved map whose chambers come apart keeps its words, its door and its start in place" {
-  tab = open_blank_tab()
   is_file = each(false, true)
-  if not is_file { tab.store(:local, "salt-mine-map", save_with_thin_wall()) }
-  tab.visit("/")
-  if is_file {
-    tab.add_file("pit.json", "application/json", save_with_thin_wall().bytes)
-    tab.type(css("input[type=file]"), "pit.json")
-  }
+  tab = if is_file { open_tab("/") } else { open_saved(save_with_thin_wall()) }
+  if is_file { open_file(tab, save_with_thin_wall().bytes) }
 
   // They aren't moved a second time, once the map has been saved again.
   for title in ["Pit", "Deep Pit"] {
@@ -267,7 +250,7 @@ test "a new map and the example are saved as going by today's survey" {
   tab = open_tab("/")
   if each(false, true) { tab.click("New map") }
   tab.type("Title", "Pit")
-  expect json.decode<Document>(tab.stored(:local, "salt-mine-map") else "").edition == :second
+  expect json.decode<Document>(tab.stored(:local, storage_key) else "").edition == :second
 }
 
 // The page showed what's expected here before it filled slivers.

@@ -1,6 +1,6 @@
 import random
 import test_tabs { BoundingBox, BrowserTab, css, open_tab }
-import ../hands { draw, hang, legend, open_with }
+import ../hands { draw, hang, legend, open_with, paste_over }
 import ../rules/plan { Plan }
 import ../rules/sketches { line, ring, shaft }
 
@@ -73,8 +73,7 @@ test "a number doesn't cover a wheel's tag, and a tag doesn't cover a pillar" {
 }
 
 fn title_clears_scale(tab: BrowserTab, title: Str) -> Bool {
-  tab.press_in("Title", "ctrl+a")
-  tab.paste("Title", title)
+  paste_over(tab, "Title", title)
   words = tab.bounding_box(css(".map-title"))
   tab.texts(css(".map-title")) == [title]
     and words.x + words.width < tab.bounding_box(css(".scale")).x
