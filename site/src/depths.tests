@@ -1,7 +1,9 @@
 // What the depth buttons say is dug on each level.
 import json
 import test_tabs { BrowserTab, css, open_tab }
-import ./hands { click_at, draw, dug, hang, open_file, open_with, save_picture, square }
+import ./hands {
+  choose_start, click_at, draw, dug, hang, open_file, open_with, save_picture, square,
+}
 import ./rules/document { Document }
 import ./rules/plan { Plan }
 import ./rules/sketches { line, ring }
@@ -101,7 +103,7 @@ test "beside the players' copy they tell only of what's on it, even during a rel
 
   tab.click("Players' copy")
   expect dug(tab) == on_example
-  tab.type(css(".start select"), "5. Chapel of Salt")
+  choose_start(tab, "5. Chapel of Salt")
   tab.click("Players' copy")
   expect dug(tab) == ["Tunnels only", "2 chambers", "2 chambers", "Solid rock"]
 }

@@ -1,6 +1,8 @@
 // Doors, as they're hung and read on the page.
 import test_tabs { BrowserTab, css, open_tab }
-import ./hands { click_at, doors_on, draw, exits, extent, hang, lines_of, open_with, square }
+import ./hands {
+  click_at, copied_key, doors_on, draw, exits, extent, hang, hidden, lines_of, open_with, square,
+}
 import ./rules/plan { Plan }
 import ./rules/sketches { line, ring, shaft }
 
@@ -133,4 +135,34 @@ test "two tabs keep each other's doors and strokes" {
   for tab in [first, second] {
     expect exits(tab, 1) == ["E Secret door, dead end", "W Door, dead end"]
   }
+}
+
+test "a chamber behind a secret door is hidden but still connected, and the copied key agrees" {
+  tab = open_tab("/")
+  expect hidden(tab).is_empty()
+  hang(tab, "Secret", 165, 342)
+  expect exits(tab, 3) == ["N Secret door, tunnel to 1 and 2"] and hidden(tab) == [3]
+  expect exits(tab, 1)[1] == "S Tunnel to 2 and 3 [secret door]" and tab.count(css(".caution")) == 0
+
+  copied = copied_key(tab)
+  expect copied.contains("- N: Secret door, tunnel to 1 and 2\nHidden from the players.\n\n4.")
+  expect copied.contains("- S: Tunnel to 2 and 3 [secret door]\n") and copied.count("Hidden") == 1
+}
+
+test "a chamber that a fork enters twice is hidden only once both doors are secret" {
+  tab = open_with(Plan {
+    strokes: [
+      ring(0, 200, 300, 60),
+      ring(0, 700, 300, 80),
+      line(0, [(200, 300), (500, 300), (700, 240)]),
+      line(0, [(500, 300), (700, 360)]),
+    ],
+  })
+
+  hang(tab, "Secret", 612, 267)
+  expect exits(tab, 1) == ["E Tunnel to 2"]
+  hang(tab, "Locked", 612, 333)
+  expect exits(tab, 1) == ["E Tunnel to 2 [locked door]"] and hidden(tab).is_empty()
+  hang(tab, "Secret", 612, 333)
+  expect exits(tab, 1) == ["E Tunnel to 2 [secret door]"] and hidden(tab) == [2]
 }

@@ -125,3 +125,12 @@ pub fn hidden(tab: BrowserTab) -> List<Int> {
     .filled_by(tab.count(css(".roundel")), i => i + 1)
     .filter(n => tab.has_text(css("#chamber-{n}"), "Hidden from the players."))
 }
+
+// Each chamber's name and note, such as "Larder|Rats."
+pub fn words(tab: BrowserTab) -> List<Text> {
+  numbers(tab).map(n => "{tab.value("Name of chamber {n}")}|{tab.value("Note on chamber {n}")}")
+}
+
+// Both go by the words in the key's list, such as "5. Chapel of Salt".
+pub fn choose_start(tab: BrowserTab, chamber: Str) { tab.type(css(".start select"), chamber) }
+pub fn start_of(tab: BrowserTab) -> Text { tab.texts(css(".start option:checked"))[0] }

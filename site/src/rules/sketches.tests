@@ -1,11 +1,11 @@
-// Strokes for tests to draw with.
+// Strokes for tests to draw with, and plans that several of them start from.
 import math { tau }
 import vectors { vec2 }
 import ./doors { Kind, Opening }
 import ./grid { Cell }
 import ./mine { Mine }
 import ./moves
-import ./plan { Bore, Level, Shaft, Spot, Stroke }
+import ./plan { Bore, Level, Plan, Shaft, Spot, Stroke }
 
 pub fn cell(x: Int, y: Int) -> Cell { grid.nearest_cell(vec2(F64(x), F64(y))) }
 
@@ -46,4 +46,21 @@ pub fn hung(mine: Mine, clicks: [(Level, Int, Int, Kind)]) -> List<Opening> {
   }
 
   openings
+}
+
+// Two chambers on levels I and III, whose tunnels cross at (500, 300).
+pub fn crossed_tunnels() -> Plan {
+  Plan {
+    strokes: [
+      ring(0, 200, 300, 45),
+      line(0, [(200, 300), (700, 300)]),
+      ring(2, 500, 100, 45),
+      line(2, [(500, 100), (500, 500)]),
+    ],
+  }
+}
+
+// Three chambers in a row on level I, with no tunnels.
+pub fn three_chambers() -> Plan {
+  Plan { strokes: [ring(0, 200, 300, 45), ring(0, 400, 300, 45), ring(0, 800, 300, 45)] }
 }

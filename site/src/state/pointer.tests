@@ -44,3 +44,12 @@ test "a pinch zooms, and digs nothing" {
   tab.finger_up()
   expect tab.is_enabled("Undo")
 }
+
+test "a touch that's interrupted digs nothing" {
+  tab = open_with(Plan {})
+  tab.finger_down(css("#pane"), 200.0, 200.0)
+  tab.finger_move(css("#pane"), 400.0, 200.0)
+  expect tab.count(css(".scribble")) == 1
+  tab.cancel_touch()
+  expect tab.count(css(".scribble")) == 0 and tab.is_disabled("Undo")
+}

@@ -1,141 +1,16 @@
-// The players' start, and their copy of the map.
+// The players' copy of the map.
 import json
 import test_tabs { BrowserTab, css, open_tab, role }
 import vectors { vec2 }
 import ./hands {
-  click_at, doors_on, draw, exits, hang, hidden, legend, lines_of, numbers, open_with, square,
-  toasts_on, copied_key, save_file, save_players_picture, storage_key,
+  choose_start, click_at, doors_on, draw, exits, hang, hidden, legend, lines_of, numbers, open_with,
+  save_file, save_players_picture, square, storage_key,
 }
 import ./rules/document { Document }
 import ./rules/plan { Plan }
 import ./rules/sketches { line, ring }
 
 with test_tabs
-
-fn start_in(tab: BrowserTab, chamber: Str) { tab.type(css(".start select"), chamber) }
-fn start_of(tab: BrowserTab) -> Text { tab.texts(css(".start option:checked"))[0] }
-
-test "a chamber behind a secret door is hidden but still connected, and the copied key agrees" {
-  tab = open_tab("/")
-  expect hidden(tab).is_empty()
-  hang(tab, "Secret", 165, 342)
-  expect exits(tab, 3) == ["N Secret door, tunnel to 1 and 2"] and hidden(tab) == [3]
-  expect exits(tab, 1)[1] == "S Tunnel to 2 and 3 [secret door]" and tab.count(css(".caution")) == 0
-
-  copied = copied_key(tab)
-  expect copied.contains("- N: Secret door, tunnel to 1 and 2\nHidden from the players.\n\n4.")
-  expect copied.contains("- S: Tunnel to 2 and 3 [secret door]\n") and copied.count("Hidden") == 1
-}
-
-test "a chamber that a fork enters twice is hidden only once both doors are secret" {
-  tab = open_with(Plan {
-    strokes: [
-      ring(0, 200, 300, 60),
-      ring(0, 700, 300, 80),
-      line(0, [(200, 300), (500, 300), (700, 240)]),
-      line(0, [(500, 300), (700, 360)]),
-    ],
-  })
-
-  hang(tab, "Secret", 612, 267)
-  expect exits(tab, 1) == ["E Tunnel to 2"]
-  hang(tab, "Locked", 612, 333)
-  expect exits(tab, 1) == ["E Tunnel to 2 [locked door]"] and hidden(tab).is_empty()
-  hang(tab, "Secret", 612, 333)
-  expect exits(tab, 1) == ["E Tunnel to 2 [secret door]"] and hidden(tab) == [2]
-}
-
-test "the choice of a start can be undone, and outlasts a reload" {
-  tab = open_tab("/")
-  hang(tab, "Secret", 598, 137)
-  expect exits(tab, 4)[0] == "N Tunnel to shaft A (up to 2 [secret door])"
-  start_in(tab, "5. Chapel of Salt")
-  expect hidden(tab) == [1, 2, 3]
-  tab.click("Undo")
-  expect hidden(tab) == [4, 5, 6, 7] and start_of(tab) == "1. Lamp Room"
-  tab.click("Redo")
-  tab.reload()
-  expect hidden(tab) == [1, 2, 3] and start_of(tab) == "5. Chapel of Salt"
-}
-
-test "the start follows its chamber as a name does, and is chamber 1 again once that's gone" {
-  tab = open_with(Plan {
-    strokes: [ring(0, 200, 300, 45), ring(0, 400, 300, 45), ring(0, 800, 300, 45)],
-  })
-
-  tab.type("Name of chamber 3", "Porch")
-  start_in(tab, "3. Porch")
-  draw(tab, square(300, 300, 60))
-  expect start_of(tab) == "2. Porch" and hidden(tab) == [1]
-
-  tab.click("Backfill")
-  draw(tab, [(700, 280), (900, 280)])
-  expect start_of(tab) == "3. Porch" and hidden(tab) == [1, 2]
-
-  tab.click("Gallery")
-  draw(tab, [(720, 305), (880, 305), (880, 340), (720, 340)])
-  expect start_of(tab).starts_with("1.") and hidden(tab) == [2]
-
-  // A chamber that's dug in the same place doesn't become the start.
-  tab.click("Dig")
-  draw(tab, square(800, 350, 30))
-  expect start_of(tab).starts_with("1.")
-  for _ in 0..2 { tab.click("Undo") }
-  expect start_of(tab) == "3. Porch"
-}
-
-fn two_chambers(west_radius: Int) -> Plan {
-  Plan {
-    strokes: [
-      ring(0, 200, 300, west_radius),
-      ring(0, 600, 300, 50),
-      line(0, [(200, 300), (600, 300)]),
-    ],
-  }
-}
-
-test "a start that nobody chose stays with the larger part of its chamber, without a word" {
-  tab = open_with(two_chambers(70))
-  tab.click("Backfill")
-  draw(tab, [(100, 255), (300, 255)])
-  expect toasts_on(tab).is_empty()
-  if each(false, true) { tab.reload() }
-  expect numbers(tab).size == 3 and start_of(tab).starts_with("2.") and hidden(tab) == [1]
-  expect exits(tab, 1).is_empty() and exits(tab, 2) == ["E Tunnel to 3"]
-}
-
-test "the page says so when the start is filled in, whether or not it was chosen" {
-  set_time_limit(2m)
-  tab = open_with(two_chambers(50))
-  tab.type("Name of chamber 2", "Vault")
-  if each(false, true) {
-    start_in(tab, "2. Vault")
-    start_in(tab, "1. Lamp Room")
-  }
-
-  hang(tab, "Secret", 538, 300)
-  tab.click("Backfill")
-  tab.click("Gallery")
-  for y in 230..=330 by 20 {
-    expect toasts_on(tab).is_empty() and hidden(tab) == [2]
-    draw(tab, [(120, y), (280, y)])
-  }
-
-  expect numbers(tab) == ["1"] and toasts_on(tab) == ["The players now start in 1, Vault."]
-  tab.click("Undo")
-  expect tab.value("Name of chamber 2") == "Vault" and hidden(tab) == [2]
-}
-
-test "a first chamber becomes the start without a word, and the page says when the last has gone" {
-  tab = open_with(Plan {})
-  draw(tab, square(300, 300, 20))
-  expect start_of(tab) == "1. Lamp Room" and toasts_on(tab).is_empty()
-  tab.click("Backfill")
-  tab.click("Gallery")
-  draw(tab, [(250, 283), (350, 283), (350, 317), (250, 317)])
-  expect toasts_on(tab)
-    == ["The players have no chamber left to start in, so their copy shows the whole mine."]
-}
 
 fn flip(tab: BrowserTab) { tab.click("Players' copy") }
 
@@ -222,7 +97,7 @@ test "their saved picture is the same, byte for byte, whatever is dug out of the
 test "from the far side of that door, nothing covers the tunnels that ran beneath level I" {
   tab = open_tab("/")
   hang(tab, "Secret", 598, 137)
-  start_in(tab, "5. Chapel of Salt")
+  choose_start(tab, "5. Chapel of Salt")
   expect lines_of(tab, ".hidden-1 path").size == 2
   flip(tab)
   expect chambers_on(tab) == [4, 5, 6, 7] and tab.count(css(".wheel")) == 2

@@ -1,0 +1,76 @@
+// Maps that were saved by earlier versions of the page.
+import json
+import test_tabs { css, open_tab }
+import ./hands { exits, hidden, open_file, open_saved, open_with, words }
+import ./rules/plan { Plan }
+import ./rules/sketches { backfill, line, ring }
+
+with test_tabs
+
+// The page wrote this, and showed what's expected here, before it had doors.
+const early_save = `{"title":"Old Pit","plan":{"strokes":[{"level":0,"work":"dig","bore":"tunnel","spots":[{"x":200,"y":220},{"x":360,"y":220},{"x":360,"y":380},{"x":200,"y":380},{"x":200,"y":220}]},{"level":0,"work":"dig","bore":"gallery","spots":[{"x":-30,"y":300},{"x":600,"y":300}]},{"level":1,"work":"dig","bore":"crawl","spots":[{"x":560,"y":260},{"x":640,"y":260},{"x":640,"y":340},{"x":560,"y":340},{"x":560,"y":260}]}],"shafts":[{"cell":13140,"upper":0,"lower":1}],"raised":[{"level":0,"cell":13076}],"felled":[]},"notes":[{"tag":{"loop_number":1,"piece":0},"name":"Sump","text":""}]}`
+
+test "a map that was saved before there were doors has the same floor, pillars and exits" {
+  tab = open_saved(early_save)
+  floors = [0, 1].map(level => tab.attribute(css(".level-{level} .floor"), "d") else "")
+  expect floors.map(path => path.bytes.sum(byte => Int(byte))) == [179969, 36282]
+  expect tab.count(css(".pillar")) == 1 and tab.count(css(`.pillar[cx="280"][cy="300"]`)) == 1
+  expect exits(tab, 1) == ["E Tunnel to shaft A (down to 2)", "W Tunnel to the west entrance"]
+  expect exits(tab, 2) == ["Shaft A Up to level I: tunnel to 1"]
+  expect tab.value("Name of chamber 2") == "Sump" and tab.count(css(".door, .unseen")) == 0
+}
+
+// When this was saved, the crawl had merged the vault with the south part of the divided hall. That
+// made them the hall's first piece and chamber 1, though the north part is higher up the sheet.
+fn save_with_thin_wall() -> Text {
+  old_plan = Plan {
+    strokes: [
+      ring(0, 300, 300, 80),
+      backfill(0, [(180, 300), (420, 300)]),
+      ring(0, 589, 406, 200),
+      line(0, [(340, 330), (450, 360)], bore: :crawl),
+      line(0, [(300, 260), (100, 100), (100, 380), (280, 350)]),
+    ],
+  }
+
+  notes = [
+    `{"tag":{"loop_number":0,"piece":0},"name":"South","text":""}`,
+    `{"tag":{"loop_number":0,"piece":1},"name":"North","text":"Rats."}`,
+    `{"tag":{"loop_number":1,"piece":0},"name":"Vault","text":""}`,
+  ]
+  door = `{"level":0,"sill":{"inside":9815,"side":"north"},"kind":"secret"}`
+  "\{\"plan\":{json.encode(old_plan)},\"notes\":[{notes.join(",")}],\"doors\":[{door}]}"
+}
+
+test "a saved map whose chambers come apart keeps its words, its door and its start in place" {
+  is_file = each(false, true)
+  tab = if is_file { open_tab("/") } else { open_saved(save_with_thin_wall()) }
+  if is_file { open_file(tab, save_with_thin_wall().bytes) }
+
+  // They aren't moved a second time, once the map has been saved again.
+  for title in ["Pit", "Deep Pit"] {
+    expect words(tab) == ["North|Rats.", "South|", "Vault|"] and hidden(tab) == [1]
+    expect exits(tab, 1) == ["NW Secret door, tunnel to 2"]
+    tab.type("Title", title)
+    tab.reload()
+  }
+}
+
+// The page showed what's expected here before it filled slivers.
+test "a saved map whose backfill only crosses or narrows its tunnels has the same walls" {
+  tab = open_with(Plan {
+    strokes: [
+      ring(0, 300, 300, 80),
+      ring(0, 700, 300, 60),
+      line(0, [(300, 300), (700, 300)], bore: :gallery),
+      line(0, [(300, 300), (520, 560), (700, 300)]),
+      backfill(0, [(180, 230), (420, 270)]),
+      backfill(0, [(450, 250), (560, 350)], bore: :gallery),
+      backfill(0, [(600, 500), (640, 360)], bore: :crawl),
+      backfill(0, [(580, 285), (660, 285)]),
+    ],
+  })
+
+  floor = tab.attribute(css(".level-0 .floor"), "d") else ""
+  expect floor.bytes.sum(byte => Int(byte)) == 332427
+}
