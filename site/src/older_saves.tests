@@ -1,19 +1,35 @@
 // Maps that were saved by earlier versions of the page.
 import json
-import test_tabs { css, open_tab }
+import test_tabs { BrowserTab, css, open_tab }
 import ./hands { exits, hidden, open_file, open_saved, open_with, words }
 import ./rules/plan { Plan }
 import ./rules/sketches { backfill, line, ring }
 
 with test_tabs
 
+// These are the walls that the page drew for two maps at the time that they were saved. If a test
+// finds others, your change has moved the walls of maps that people already have, and perhaps their
+// doors and words too. So mend the change. If the walls are meant to move, that's a new edition of
+// the survey. To see what moved, save what `walls_on` gave as an SVG, and open it beside the old
+// one.
+const early_walls: [u8] = embed "golden/before_doors.svg"
+const backfilled_walls: [u8] = embed "golden/before_slivers_were_filled.svg"
+
+fn walls_on(tab: BrowserTab, levels: [Int]) -> Text {
+  paths = levels.map(level => {
+    outline = tab.attribute(css(".level-{level} .floor"), "d") else panic("it has no floor")
+    "<path fill=\"none\" stroke=\"black\" d=\"{outline}\"/>\n"
+  })
+
+  "<svg xmlns=\"http://www.w3.org/2000/svg\" viewBox=\"0 0 1080 720\">\n{paths.join("")}</svg>\n"
+}
+
 // The page wrote this, and showed what's expected here, before it had doors.
 const early_save = `{"title":"Old Pit","plan":{"strokes":[{"level":0,"work":"dig","bore":"tunnel","spots":[{"x":200,"y":220},{"x":360,"y":220},{"x":360,"y":380},{"x":200,"y":380},{"x":200,"y":220}]},{"level":0,"work":"dig","bore":"gallery","spots":[{"x":-30,"y":300},{"x":600,"y":300}]},{"level":1,"work":"dig","bore":"crawl","spots":[{"x":560,"y":260},{"x":640,"y":260},{"x":640,"y":340},{"x":560,"y":340},{"x":560,"y":260}]}],"shafts":[{"cell":13140,"upper":0,"lower":1}],"raised":[{"level":0,"cell":13076}],"felled":[]},"notes":[{"tag":{"loop_number":1,"piece":0},"name":"Sump","text":""}]}`
 
 test "a map that was saved before there were doors has the same floor, pillars and exits" {
   tab = open_saved(early_save)
-  floors = [0, 1].map(level => tab.attribute(css(".level-{level} .floor"), "d") else "")
-  expect floors.map(path => path.bytes.sum(byte => Int(byte))) == [179969, 36282]
+  expect walls_on(tab, [0, 1]) == early_walls.utf8()
   expect tab.count(css(".pillar")) == 1 and tab.count(css(`.pillar[cx="280"][cy="300"]`)) == 1
   expect exits(tab, 1) == ["E Tunnel to shaft A (down to 2)", "W Tunnel to the west entrance"]
   expect exits(tab, 2) == ["Shaft A Up to level I: tunnel to 1"]
@@ -56,7 +72,6 @@ test "a saved map whose chambers come apart keeps its words, its door and its st
   }
 }
 
-// The page showed what's expected here before it filled slivers.
 test "a saved map whose backfill only crosses or narrows its tunnels has the same walls" {
   tab = open_with(Plan {
     strokes: [
@@ -71,6 +86,5 @@ test "a saved map whose backfill only crosses or narrows its tunnels has the sam
     ],
   })
 
-  floor = tab.attribute(css(".level-0 .floor"), "d") else ""
-  expect floor.bytes.sum(byte => Int(byte)) == 332427
+  expect walls_on(tab, [0]) == backfilled_walls.utf8()
 }
