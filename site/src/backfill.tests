@@ -36,3 +36,20 @@ test "backfill from a tunnel's far end leaves solid rock" {
   draw(tab, [(600, y), (200, y)])
   expect dug(tab)[0] == "Solid rock" and lines_of(tab, ".level-0 .floor").is_empty()
 }
+
+test "wider backfill leaves none of a tunnel, and narrower leaves a strip on each side" {
+  tab = open_with(Plan {})
+  along = [(200, 400), (600, 400)]
+  for (dug_as, filled_as, left, strips) in [
+    ("Crawl", "Gallery", "Solid rock", 0),
+    ("Gallery", "Crawl", "Tunnels only", 2),
+  ] {
+    tab.click("Dig")
+    tab.click(dug_as)
+    draw(tab, along)
+    tab.click("Backfill")
+    tab.click(filled_as)
+    draw(tab, along)
+    expect dug(tab)[0] == left and lines_of(tab, ".level-0 .floor").size == strips
+  }
+}

@@ -1,7 +1,8 @@
 // Strokes, and the tunnels and chambers that they become.
 import test_tabs { css }
 import ./hands {
-  draw, dug, exits, extent, hang, hidden, lines_of, numbers, open_with, point, square, start_stroke,
+  circle, draw, dug, exits, extent, hang, hidden, lines_of, numbers, open_with, point, square,
+  start_stroke,
 }
 import ./rules/plan { Plan }
 import ./rules/sketches { ring }
@@ -79,4 +80,15 @@ test "a crawl through a thin wall leaves two chambers, and a secret door hides t
   // Their copy has the hall, and the crawl as far as the door.
   tab.click("Players' copy")
   expect extent(lines_of(tab, ".level-0 .floor")) == [340, 240, 470, 360]
+}
+
+test "the long neck of a stroke that ends where it began is a tunnel" {
+  tab = open_with(Plan {})
+  draw(tab, circle(280, 300, 50))
+  draw(tab, [
+    (330, 294), (500, 294), (500, 250), (600, 250), (600, 350), (500, 350), (500, 306), (330, 306),
+    (330, 294),
+  ])
+  expect numbers(tab) == ["1", "2"]
+  expect exits(tab, 1) == ["E Tunnel to 2"] and exits(tab, 2) == ["W Tunnel to 1"]
 }

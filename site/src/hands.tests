@@ -5,6 +5,7 @@ import ./drawing/reader { lines_in }
 import ./rules/document { Document }
 import ./rules/grid { Point }
 import ./rules/plan { Plan }
+import ./rules/sketches
 
 pub const storage_key = "salt-mine-map"
 
@@ -17,6 +18,12 @@ pub fn open_saved(text: Str) -> BrowserTab {
 }
 
 pub fn open_with(drawn: Plan) -> BrowserTab { open_saved(json.encode(Document { plan: drawn })) }
+
+// A map as the page saved it before saves gave their edition. `more` has any other fields, as JSON.
+pub fn older_save(drawn: Plan, more: [Text] = []) -> Text {
+  fields = ["\"plan\":{json.encode(drawn)}"] + more
+  "\{{fields.join(",")}}"
+}
 
 // Chooses a file called pit.json with the Open button.
 pub fn open_file(tab: BrowserTab, contents: [u8]) {
@@ -72,9 +79,15 @@ pub fn square(x: Int, y: Int, reach: Int) -> List<(Int, Int)> {
   [(-1, -1), (1, -1), (1, 1), (-1, 1), (-1, -1)].map(((dx, dy)) => (x + dx * reach, y + dy * reach))
 }
 
+// The corners of a circle of 24 sides, starting from its east.
+pub fn circle(x: Int, y: Int, radius: Int) -> List<(Int, Int)> {
+  sketches.ring(0, x, y, radius).spots.map(spot => (spot.x, spot.y))
+}
+
 // What the depth buttons say.
 pub fn dug(tab: BrowserTab) -> List<Text> { tab.texts(css(".strata button .dug")) }
 
+// The page's messages, with the newest first.
 pub fn toasts_on(tab: BrowserTab) -> List<Text> {
   tab.texts(css(".toast")).map(text => text.replace(" ×", ""))
 }

@@ -1,7 +1,8 @@
 // Maps that were saved by earlier versions of the page.
-import json
 import test_tabs { BrowserTab, css, open_tab }
-import ./hands { exits, hidden, open_file, open_saved, open_with, words }
+import ./hands {
+  doors_on, exits, hidden, older_save, open_file, open_saved, open_with, square, toasts_on, words,
+}
 import ./rules/plan { Plan }
 import ./rules/sketches { backfill, line, ring }
 
@@ -55,7 +56,7 @@ fn save_with_thin_wall() -> Text {
     `{"tag":{"loop_number":1,"piece":0},"name":"Vault","text":""}`,
   ]
   door = `{"level":0,"sill":{"inside":9815,"side":"north"},"kind":"secret"}`
-  "\{\"plan\":{json.encode(old_plan)},\"notes\":[{notes.join(",")}],\"doors\":[{door}]}"
+  older_save(old_plan, more: ["\"notes\":[{notes.join(",")}]", "\"doors\":[{door}]"])
 }
 
 test "a saved map whose chambers come apart keeps its words, its door and its start in place" {
@@ -70,6 +71,33 @@ test "a saved map whose chambers come apart keeps its words, its door and its st
     tab.type("Title", title)
     tab.reload()
   }
+}
+
+// When this was saved, the backfill had left a sliver of the gallery, and the door hung in that.
+fn save_with_sliver() -> Text {
+  gallery = [(480, 400), (560, 400)]
+  old_plan = Plan {
+    strokes: [
+      line(0, square(450, 400, 40)),
+      line(0, square(600, 400, 40)),
+      line(0, gallery, bore: :gallery),
+      backfill(0, gallery, bore: :gallery),
+    ],
+  }
+
+  notes = [
+    `{"tag":{"loop_number":0,"piece":0},"name":"Hall","text":""}`,
+    `{"tag":{"loop_number":1,"piece":0},"name":"Vault","text":""}`,
+  ]
+  door = `{"level":0,"sill":{"inside":18328,"side":"east"},"kind":"locked"}`
+  older_save(old_plan, more: ["\"notes\":[{notes.join(",")}]", "\"doors\":[{door}]"])
+}
+
+test "a saved map loses its sliver, and the door that hung in it, without a word" {
+  tab = open_saved(save_with_sliver())
+  expect words(tab) == ["Hall|", "Vault|"] and hidden(tab) == [2]
+  expect tab.texts(css(".caution")) == ["No exits.", "No exits."]
+  expect doors_on(tab).is_empty() and toasts_on(tab).is_empty()
 }
 
 test "a saved map whose backfill only crosses or narrows its tunnels has the same walls" {

@@ -1,6 +1,6 @@
 // Adding and removing pillars.
-import test_tabs { css }
-import ./hands { click_at, draw, open_with }
+import test_tabs { BrowserTab, css }
+import ./hands { circle, click_at, draw, open_with, toasts_on }
 import ./rules/plan { Plan }
 import ./rules/sketches { crossed_tunnels, ring }
 
@@ -28,4 +28,30 @@ test "a wide room's own pillars can be taken away" {
   tab.click("Pillar")
   click_at(tab, 327, 273)
   expect tab.count(css(".pillar")) == 3 and tab.count(css(`.pillar[cx="325"][cy="275"]`)) == 0
+}
+
+fn refusal_at(tab: BrowserTab, x: Int, y: Int) -> Text? {
+  click_at(tab, x, y)
+  toasts_on(tab).first()
+}
+
+test "the page says what's in the way of a pillar" {
+  tab = open_with(Plan {})
+  draw(tab, circle(300, 300, 50))
+  tab.click("Pillar")
+  expect refusal_at(tab, 700, 300) == "There's no chamber there on level I."
+  expect refusal_at(tab, 350, 300)
+    == "There wouldn't be room to walk between that pillar and the wall."
+
+  click_at(tab, 300, 300)
+  expect refusal_at(tab, 320, 300)
+    == "There wouldn't be room to walk between that pillar and the next."
+  expect tab.count(css(".pillar")) == 1
+
+  tab.click("Undo")
+  tab.click("Shaft")
+  click_at(tab, 300, 300)
+  tab.click("Pillar")
+  expect refusal_at(tab, 325, 300) == "A pillar there would be in the way of a shaft."
+  expect tab.count(css(".pillar")) == 0
 }

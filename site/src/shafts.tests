@@ -1,6 +1,6 @@
 // Sinking and removing shafts.
 import test_tabs { css }
-import ./hands { click_at, exits, open_with, point }
+import ./hands { click_at, exits, open_with, point, toasts_on }
 import ./rules/plan { Plan }
 import ./rules/sketches { crossed_tunnels, line, ring }
 
@@ -48,4 +48,12 @@ test "a shaft joins the level that has floor at the spot, and not a nearer one t
   click_at(tab, 600, y)
   expect tab.texts(css(".shaft")) == ["A {joined}"]
   expect tab.has_text(css("#chamber-2"), "Not connected to chamber 1.") == (joined == "I–II")
+}
+
+test "a shaft by the sheet's edge is refused, and the page says why" {
+  tab = open_with(Plan { strokes: [ring(0, 300, 300, 50)] })
+  tab.click("Shaft")
+  click_at(tab, 10, 300)
+  expect toasts_on(tab) == ["That's too close to the edge for a shaft."]
+  expect tab.count(css(".wheel")) == 0
 }

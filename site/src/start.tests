@@ -1,7 +1,7 @@
 // The chamber that the players start in.
 import test_tabs { open_tab }
 import ./hands {
-  choose_start, draw, exits, hang, hidden, numbers, open_with, square, start_of, toasts_on,
+  choose_start, circle, draw, exits, hang, hidden, numbers, open_with, square, start_of, toasts_on,
 }
 import ./rules/plan { Plan }
 import ./rules/sketches { line, ring }
@@ -98,4 +98,20 @@ test "a first chamber becomes the start without a word, and the page says when t
   draw(tab, [(250, 283), (350, 283), (350, 317), (250, 317)])
   expect toasts_on(tab)
     == ["The players have no chamber left to start in, so their copy shows the whole mine."]
+}
+
+test "a stroke that takes the start and a door says both, and one Undo brings both back" {
+  tab = open_with(Plan {})
+  draw(tab, square(300, 300, 20))
+  draw(tab, circle(600, 300, 50))
+  draw(tab, [(300, 300), (600, 300)])
+  hang(tab, "Locked", 332, 300)
+  tab.click("Backfill")
+  tab.click("Gallery")
+  draw(tab, [(250, 283), (350, 283), (350, 317), (250, 317)])
+  expect toasts_on(tab)
+    == ["A door has gone with its doorway.", "The players now start in 1, Hall of Pillars."]
+  expect numbers(tab) == ["1"] and exits(tab, 1) == ["W Dead end"]
+  tab.click("Undo")
+  expect numbers(tab) == ["1", "2"] and exits(tab, 1) == ["E Locked door, tunnel to 2"]
 }

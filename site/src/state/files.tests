@@ -1,6 +1,8 @@
+import json
 import test_tabs { css, open_tab }
 import ../hands {
-  copied_key, draw, dug, numbers, open_file, open_with, save_file, save_picture, square,
+  choose_start, copied_key, draw, dug, exits, hang, hidden, numbers, open_file, open_with,
+  save_file, save_picture, square, start_of, toasts_on,
 }
 import ../rules/sketches { line, ring, shaft }
 
@@ -45,6 +47,19 @@ test "a saved file opens as the same map in another browser" {
   other = open_tab("/", browser: "laptop")
   open_file(other, saved.body)
   expect other.screen() == tab.screen()
+}
+
+test "a saved file keeps its secret door and the players' start, and opens without a word" {
+  tab = open_tab("/")
+  hang(tab, "Secret", 598, 137)
+  choose_start(tab, "5. Chapel of Salt")
+  saved = save_file(tab)
+
+  other = open_tab("/", browser: "laptop")
+  open_file(other, saved.body)
+  expect start_of(other) == "5. Chapel of Salt" and hidden(other) == [1, 2, 3]
+  expect exits(other, 2)[0] == "E Secret door, tunnel to shaft A (down to 4)"
+  expect toasts_on(other).is_empty()
 }
 
 test "a file that isn't a map is refused, and the map is kept" {

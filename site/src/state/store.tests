@@ -18,12 +18,16 @@ test "a saved map that can't be read gives the example and says so, which a firs
   notice = "The map that was saved in this browser couldn't be read, so this is the example."
   expect not open_tab("/", browser: "new").is_visible(notice)
 
-  tab = open_saved(each(`{"plan":{"strokes":[`, `{"title":"No plan"}`))
+  unreadable = each(`{"plan":{"strokes":[`, `{"title":"No plan"}`)
+  tab = open_saved(unreadable)
   wait(1m)
   expect tab.is_visible(notice) and numbers(tab).size == 7
   tab.type("Title", "Pit")
   tab.reload()
   expect not tab.is_visible(notice)
+
+  // Saving over it didn't lose it.
+  expect tab.stored(:local, "salt-mine-map.unread") == unreadable
 }
 
 test "a new map and the example are saved as going by today's survey" {
