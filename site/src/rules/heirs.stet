@@ -1,14 +1,40 @@
-// Keeps each chamber's words with it as the mine changes, and each door with its doorway. A tag
-// alone can't, since the pieces of a divided loop are counted afresh at each survey.
-import ./document { Note }
+// Carries a map over to a changed mine. Each chamber's words and the players' start stay with their
+// chamber, and each door with its doorway. A tag alone can't do that, since the pieces of a divided
+// loop are counted afresh at each survey.
+import ./document { Document, Note }
 import ./doors { Opening }
 import ./doorways { Sill }
 import ./mine { Mine }
 import ./players { start_in }
 import ./rooms { Chamber, Tag, no_chamber }
 
+// The chamber that the players started in, or so many doors.
+pub type Loss = start | doors(Int)
+
+// Moves all that's saved by a chamber or a doorway of `before` to its place in `after`, and returns
+// what had nowhere to go. Anything new that's saved in that way has to be handed down here too.
+pub fn carry_over(edit written: Document, before: Mine, after: Mine) -> List<Loss> {
+  claim identical(written.plan, old written.plan) and written.title == old written.title
+  claim written.notes.size == (old written.notes).size
+  claim every i, note in old written.notes {
+    is_handed_down(before.chambers, after, note, written.notes[i])
+  }
+
+  old_openings = doors.openings(before, written.doors)
+  new_openings = hand_down_doors(old_openings, doors.openings(after, []))
+  written.doors = doors.to_save(new_openings)
+  written.notes = hand_down(written.notes, before.chambers, after)
+  written.start = hand_down_start(written.start, before.chambers, after)
+
+  var losses = List<Loss>()
+  if written.start is none and not before.chambers.is_empty() { losses.push(:start) }
+  gone = lost_doors(old_openings, new_openings)
+  if gone > 0 { losses.push(:doors(gone)) }
+  losses
+}
+
 // The notes as they should be once the chambers in `before` have become those of `after`.
-pub fn hand_down(notes: [Note], before: [Chamber], after: Mine) -> List<Note> {
+fn hand_down(notes: [Note], before: [Chamber], after: Mine) -> List<Note> {
   // No words are lost or copied, and they never turn up in a chamber that they weren't written for.
   claim result.size == notes.size
   claim every i, note in notes { is_handed_down(before, after, note, result[i]) }
@@ -30,7 +56,7 @@ pub fn follow(tag: Tag, before: [Chamber], after: Mine) -> Tag? {
 }
 
 // The players' start as it should be saved, or none if they had no chamber or it has gone.
-pub fn hand_down_start(chosen: Tag?, before: [Chamber], after: Mine) -> Tag? {
+fn hand_down_start(chosen: Tag?, before: [Chamber], after: Mine) -> Tag? {
   // Chosen or not, it stays with its chamber for as long as any of that is left.
   claim match (start_in(before, chosen), result) {
     (some(i), some(next)) => any it in after.chambers {
@@ -77,7 +103,7 @@ fn heir_tag(home: Chamber, tag: Tag, after: Mine) -> Tag? {
 }
 
 // Gives each opening in `after` the hardest door of those in `before` that it has come from.
-pub fn hand_down_doors(before: [Opening], after: [Opening]) -> List<Opening> {
+fn hand_down_doors(before: [Opening], after: [Opening]) -> List<Opening> {
   claim result.size == after.size
   claim every i, later in after {
     result[i].level == later.level and result[i].doorway == later.doorway
@@ -107,7 +133,7 @@ pub fn hand_down_doors(before: [Opening], after: [Opening]) -> List<Opening> {
 }
 
 // How many doors have no doorway left to go to.
-pub fn lost_doors(before: [Opening], after: [Opening]) -> Int {
+fn lost_doors(before: [Opening], after: [Opening]) -> Int {
   before.count(it => it.door is not none and not after.any(later => lives_on(it, later)))
 }
 

@@ -1,5 +1,4 @@
 import random { Rng }
-import ./document { Document }
 import ./doors { Kind }
 import ./moves
 import ./plan { Bore, Plan, Stroke }
@@ -8,7 +7,7 @@ import ./sketches { backfill, cell, hung, line, ring }
 fn add_stroke(edit written: Document, stroke: Stroke) {
   before = Mine(written.plan)
   moves.make(edit written.plan, :draw(stroke))
-  written.notes = hand_down(written.notes, before.chambers, Mine(written.plan))
+  _ = carry_over(edit written, before, Mine(written.plan))
 }
 
 fn names_in(written: Document) -> List<Text> {

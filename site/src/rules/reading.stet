@@ -1,7 +1,6 @@
 // Reads a map that was saved, in the browser or in a file.
 import json
 import ./document { Document }
-import ./doors
 import ./heirs
 import ./mine { Mine }
 
@@ -11,7 +10,8 @@ pub fn read(text: Str) -> Document? {
 }
 
 // Its tags and sills are those of the survey that it was saved with. So its words, doors and start
-// follow their chambers from that one to today's, as they do after a stroke.
+// follow their chambers from that one to today's, as they do after a stroke. Nothing is said of any
+// that are lost.
 fn brought_up_to_date(saved: Document) -> Document {
   claim identical(result.plan, saved.plan) and result.title == saved.title
   claim result.notes.size == saved.notes.size
@@ -19,13 +19,7 @@ fn brought_up_to_date(saved: Document) -> Document {
     result.notes[i].name == note.name and result.notes[i].text == note.text
   }
 
-  (before, after) = (Mine(saved.plan, edition: :first), Mine(saved.plan))
-  openings = heirs.hand_down_doors(doors.openings(before, saved.doors), doors.openings(after, []))
-  Document {
-    ..saved,
-    edition: :second,
-    notes: heirs.hand_down(saved.notes, before.chambers, after),
-    doors: doors.to_save(openings),
-    start: heirs.hand_down_start(saved.start, before.chambers, after),
-  }
+  var updated = Document { ..saved, edition: :second }
+  _ = heirs.carry_over(edit updated, Mine(saved.plan, edition: :first), Mine(saved.plan))
+  updated
 }

@@ -6,7 +6,7 @@ import ../rules/depths
 import ../rules/document { Document, Note }
 import ../rules/doors
 import ../rules/example
-import ../rules/heirs
+import ../rules/heirs { Loss }
 import ../rules/key { Key }
 import ../rules/mine { Mine }
 import ../rules/moves { Move }
@@ -45,12 +45,18 @@ pub live current = @saved.value
 pub live can_undo = @history.can_undo() and not @is_for_players
 pub live can_redo = @history.can_redo() and not @is_for_players
 
-// The plan that a move is about to save.
-var proposed: Plan? = none
+data Survey { plan: Plan, mine: Mine }
+
+// A move has to survey its new plan before it can be saved. That's slow, so it isn't done again.
+var latest_survey: Survey? = none
 
 // The plan, doors and start are values of their own, so that typing a word doesn't redraw the mine.
-pub live drawn = @proposed else @current.plan
-pub live surveyed = Mine(@drawn)
+live drawn = @current.plan
+pub live surveyed = match @latest_survey {
+  some(made) if made.plan == @drawn => made.mine
+  else => Mine(@drawn)
+}
+
 live hung = @current.doors
 pub live openings = doors.openings(@surveyed, @hung)
 live saved_start = @current.start
@@ -90,43 +96,28 @@ pub fn make(move: Move) {
 }
 
 // The notes, doors and start follow in the same save, so another tab never sees a secret doorway
-// without its door. They wait for the page's own survey, to save making a second.
+// without its door.
 fn change_plan(move: Move) {
-  (chambers, before) = (copy @surveyed.chambers, copy @openings)
   var next = copy @current
   moves.make(edit next.plan, move)
   if next.plan == @drawn { return }
 
-  @proposed = next.plan
-  next.notes = heirs.hand_down(next.notes, chambers, @surveyed)
-  next.start = heirs.hand_down_start(next.start, chambers, @surveyed)
-  after = heirs.hand_down_doors(before, @openings)
-  next.doors = doors.to_save(after)
+  after = Mine(next.plan)
+  losses = heirs.carry_over(edit next, @surveyed, after)
+  @latest_survey = Survey { plan: next.plan, mine: after }
   change(it => it = copy next)
-  @proposed = none
-
-  if not chambers.is_empty() and next.start is none { report_new_start() }
-  lost = heirs.lost_doors(before, after)
-  if lost > 0 {
-    toasts.show(
-      if lost == 1 {
-        "A door has gone with its doorway."
-      } else {
-        "{lost} doors have gone with their doorways."
-      },
-      kind: :warning,
-    )
-  }
+  for loss in losses { toasts.show(warning_of(loss), kind: :warning) }
 }
 
-fn report_new_start() {
-  toasts.show(
-    match @surveyed.chambers.first() {
+fn warning_of(loss: Loss) -> Text {
+  match loss {
+    :start => match @surveyed.chambers.first() {
       some(first) => "The players now start in 1, {@current.note(first.tags).heading()}."
       none => "The players have no chamber left to start in, so their copy shows the whole mine."
-    },
-    kind: :warning,
-  )
+    }
+    :doors(1) => "A door has gone with its doorway."
+    :doors(count) => "{count} doors have gone with their doorways."
+  }
 }
 
 pub fn type_in(field: Field, text: Str) {
