@@ -81,7 +81,7 @@ pub fn place_numbers(scene: Scene, mine: Mine) -> List<Number> {
 fn blocked_corners(scene: Scene, level: Level, cell: Cell) -> Int {
   compass_rose.count(toward => {
     corner = grid.nearest_cell(center(cell) + toward * 18.0)
-    scene.layers[level].ground(corner) != :chamber or scene.is_covered(level, corner)
+    scene.floors[level].ground(corner) != :chamber or scene.is_covered(level, corner)
   })
 }
 

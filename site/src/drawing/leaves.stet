@@ -16,7 +16,7 @@ pub fn on_level(scene: Scene, level: Level) -> List<Leaf> {
   claim are_leaves_of(scene.openings, level, result)
 
   shut = scene.openings.filter(it => it.level == level and it.door is not none)
-  thresholds = walls.thresholds(scene.layers[level], shut.map(it => it.doorway))
+  thresholds = walls.thresholds(scene.floors[level], shut.map(it => it.doorway))
   List.filled_by(shut.size, i => leaf(scene, shut[i], thresholds[i]))
 }
 

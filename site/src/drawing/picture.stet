@@ -41,7 +41,7 @@ pub fn Picture.new(mine: Mine, levels: [Level], openings: [Opening] = []) -> Pic
   claim every it in result.storeys { leaves.are_leaves_of(openings, it.level, it.doors) }
 
   scene = Scene {
-    layers: mine.workings.layers,
+    floors: mine.workings.layers.map(it => it.floor),
     shafts: mine.workings.shafts,
     entrances: mine.entrances,
     pillars: mine.pillars,
@@ -62,7 +62,7 @@ pub fn Picture.for_players(chart: Chart, levels: [Level]) -> Picture {
   claim every it in result.storeys { leaves.are_leaves_of(chart.openings, it.level, it.doors) }
 
   scene = Scene {
-    layers: chart.layers,
+    floors: chart.floors.map(it => it),
     shafts: chart.shafts,
     entrances: chart.entrances,
     pillars: chart.pillars,
@@ -90,7 +90,7 @@ fn draw(scene: Scene, take numbers: List<Number>) -> Picture {
 
 fn storey(scene: Scene, level: Level) -> Storey {
   walled = scene.walled.filter(it => it.level == level).flat_map(it => it.doorway.sills)
-  outlines = walls.of_floor(scene.layers[level], walled: walled)
+  outlines = walls.of_floor(scene.floors[level], walled: walled)
   hidden = outlines.flat_map(
     outline => walls.hidden_stretches(outline, point => scene.hides_wall(level, point))
   )
@@ -98,7 +98,7 @@ fn storey(scene: Scene, level: Level) -> Storey {
   Storey {
     level,
     floor: paths.all_closed(outlines),
-    chambers: paths.all_closed(walls.of_chambers(scene.layers[level], walled: walled)),
+    chambers: paths.all_closed(walls.of_chambers(scene.floors[level], walled: walled)),
     pillars: pillars.map(center),
     hidden_walls: paths.all_open(hidden),
     hidden_pillars: pillars.filter(cell => scene.is_covered(level, cell)).map(center),

@@ -1,41 +1,41 @@
 // Traces the outline of a floor. Outlines pass between cells and never over one, and cells that
 // only share a corner are kept apart, so the drawing is joined up just where the survey is.
 import ../rules/doorways { Doorway, Sill }
+import ../rules/floor { Floor }
 import ../rules/grid { Cell, Point, Side, beside, cell_count, cell_size }
-import ../rules/layer { Layer }
 
 // The side of a floor cell that faces something else.
 data Face { cell: Cell, side: Side }
 
 // A wall runs across each of the `walled` sills, with an outline on both sides of it.
-pub fn of_floor(layer: Layer, walled: [Sill] = []) -> List<List<Point>> {
-  outlines(layer, walled, cell => layer.is_floor(cell))
+pub fn of_floor(floor: Floor, walled: [Sill] = []) -> List<List<Point>> {
+  outlines(floor, walled, cell => floor.has(cell))
 }
 
-pub fn of_chambers(layer: Layer, walled: [Sill] = []) -> List<List<Point>> {
-  outlines(layer, walled, cell => layer.ground(cell) == :chamber)
+pub fn of_chambers(floor: Floor, walled: [Sill] = []) -> List<List<Point>> {
+  outlines(floor, walled, cell => floor.ground(cell) == :chamber)
 }
 
-pub fn of_region(layer: Layer, seed: Cell) -> List<List<Point>> {
-  outlines(layer, [], cell => layer.region(cell) == seed)
+pub fn of_region(floor: Floor, seed: Cell) -> List<List<Point>> {
+  outlines(floor, [], cell => floor.region(cell) == seed)
 }
 
 // For each doorway out of a chamber, the stretches of that chamber's outline that cross it.
-pub fn thresholds(layer: Layer, doorways: [Doorway]) -> List<List<List<Point>>> {
+pub fn thresholds(floor: Floor, doorways: [Doorway]) -> List<List<List<Point>>> {
   if doorways.is_empty() { return [] }
-  chambers = Shape([], cell => layer.ground(cell) == :chamber)
+  chambers = Shape([], cell => floor.ground(cell) == :chamber)
   rims = chambers.circuits()
   doorways.map(doorway => {
-    rims.filter(faces => layer.region(faces[0].cell) == doorway.from).flat_map(faces => {
+    rims.filter(faces => floor.region(faces[0].cell) == doorway.from).flat_map(faces => {
       is_open = faces.map(face => doorway.sills.has(Sill { inside: face.cell, side: face.side }))
-      stretches(round_off_doorways(layer, chambers, faces), is_open)
+      stretches(round_off_doorways(floor, chambers, faces), is_open)
     })
   })
 }
 
-fn outlines(layer: Layer, walled: [Sill], is_inside: fn(Cell) -> Bool) -> List<List<Point>> {
+fn outlines(floor: Floor, walled: [Sill], is_inside: fn(Cell) -> Bool) -> List<List<Point>> {
   shape = Shape(walled, cell => is_inside(cell))
-  shape.circuits().map(faces => with_tips(faces, round_off_doorways(layer, shape, faces)))
+  shape.circuits().map(faces => with_tips(faces, round_off_doorways(floor, shape, faces)))
 }
 
 // Where a partition ends in open floor, it runs on for half a cell, to its doorway's very edge.
@@ -125,12 +125,12 @@ fn Face.point(self, share: F64) -> Point { grid.beyond(@cell, @side, F64(cell_si
 
 // Across a doorway there's no wall to follow, so the cells' staircase is smoothed instead. Each
 // point only slides between its two cells, so the line can't stray into a neighbor.
-fn round_off_doorways(layer: Layer, shape: Shape, faces: [Face]) -> List<Point> {
-  var points = faces.map(face => face.point(reach(layer, face)))
+fn round_off_doorways(floor: Floor, shape: Shape, faces: [Face]) -> List<Point> {
+  var points = faces.map(face => face.point(reach(floor, face)))
   for _ in 0..6 {
     for i, face in faces {
       next = beside(face.cell, face.side)
-      if next == face.cell or not layer.is_floor(next) { continue }
+      if next == face.cell or not floor.has(next) { continue }
       between = points[(i + points.size - 1) % points.size].mix(points[(i + 1) % points.size], 0.5)
       outward = face.point(1.0) - face.point(0.0)
       share = (between - face.point(0.0)).dot(outward) / outward.length_squared()
@@ -148,13 +148,13 @@ fn round_off_doorways(layer: Layer, shape: Shape, faces: [Face]) -> List<Point> 
 }
 
 // How far the wall stands from the floor cell, as a share of the way to the next cell.
-fn reach(layer: Layer, face: Face) -> F64 {
+fn reach(floor: Floor, face: Face) -> F64 {
   next = beside(face.cell, face.side)
   if next == face.cell { return 1.0 }
 
   // A gap of one cell counts as a way through, so it's drawn wide enough to see.
-  is_narrow = not layer.is_floor(beside(face.cell, turned(face.side, 2)))
-  (here, there) = (layer.carving.openness[face.cell], layer.carving.openness[next])
+  is_narrow = not floor.has(beside(face.cell, turned(face.side, 2)))
+  (here, there) = (floor.openness[face.cell], floor.openness[next])
   share = if here > 0.0 and there <= 0.0 { here / (here - there) } else { 0.5 }
   share.clamp(if is_narrow { 0.6 } else { leeway }, 1.0 - leeway)
 }

@@ -115,9 +115,9 @@ pub fn carve(level_cuts: [Cut], landings: [Cell], edition: Edition = :second) ->
   carving
 }
 
-// A carving for a floor whose strokes aren't to be told. Real openness would give them away, since
-// a wall leans toward whatever is dug behind it. So this blurs the cells, and roughens that.
-pub fn from_ground(ground: Cells<Ground>) -> Carving {
+// Openness for a floor whose strokes aren't to be told. The real one would give them away, since a
+// wall leans toward whatever is dug behind it. So this blurs the cells, and roughens that.
+pub fn openness_of(ground: Cells<Ground>) -> Cells<F64> {
   var blurred = ground.map(kind => if kind == :rock { -reach } else { reach })
   for _ in 0..3 {
     blurred = List.filled_by(cell_count, cell => {
@@ -125,22 +125,15 @@ pub fn from_ground(ground: Cells<Ground>) -> Carving {
     })
   }
 
-  Carving {
-    openness: List.filled_by(cell_count, cell => {
-      rough = if blurred[cell].abs() < reach {
-        blurred[cell] + bump(cell) / 2.0
-      } else {
-        blurred[cell]
-      }
+  List.filled_by(cell_count, cell => {
+    rough = if blurred[cell].abs() < reach {
+      blurred[cell] + bump(cell) / 2.0
+    } else {
+      blurred[cell]
+    }
 
-      if ground[cell] == :rock { min(rough, -0.5) } else { max(rough, 0.5) }
-    }),
-    loop_at: List.filled(cell_count, no_loop),
-    is_buried: List.filled(cell_count, false),
-    is_looped: List.filled(cell_count, false),
-    dug_by: List.filled(cell_count, none),
-    dug_to: List.filled(cell_count, -reach),
-  }
+    if ground[cell] == :rock { min(rough, -0.5) } else { max(rough, 0.5) }
+  })
 }
 
 pub fn Carving.ground(self) -> Cells<Ground> {

@@ -1,8 +1,8 @@
 // The mine as the players may know it. Their picture is drawn from this and nothing else, so what
 // isn't here can't show in it.
 import ./doors { Opening }
+import ./floor { Floor }
 import ./grid { Cell, cell_count }
-import ./layer { Layer }
 import ./mine { Mine }
 import ./plan { Level, Shaft, level_count }
 import ./players { Area, Sight, area_at }
@@ -10,7 +10,7 @@ import ./regions { Cells, Ground }
 import ./rooms { Entrance }
 
 pub data Chart {
-  layers: List<Layer>,
+  floors: List<Floor>,
   shafts: List<Shaft>,
   entrances: List<Entrance>,
   pillars: List<List<Cell>>,
@@ -22,10 +22,10 @@ pub data Chart {
 
 pub fn Chart.new(mine: Mine, openings: [Opening], sight: Sight) -> Chart {
   // What's in sight is as it was dug, and everything else is rock.
-  claim result.layers.size == level_count
+  claim result.floors.size == level_count
   claim every level: Level {
     every cell: Cell {
-      result.layers[level].ground(cell)
+      result.floors[level].ground(cell)
         == if sight.has(area_at(mine, level, cell)) {
           mine.layer(level).ground(cell)
         } else {
@@ -63,14 +63,10 @@ pub fn Chart.new(mine: Mine, openings: [Opening], sight: Sight) -> Chart {
       })
   }
 
-  shafts = mine.workings.shafts.filter(it => sight.has(area_at(mine, it.upper, it.cell)))
   in_sight = openings.filter(it => is_in_sight(it, sight))
   Chart {
-    layers: List.filled_by(
-      level_count,
-      level => Layer.traced(level, ground_in(sight, mine, level), shafts),
-    ),
-    shafts,
+    floors: List.filled_by(level_count, level => Floor.traced(ground_in(sight, mine, level))),
+    shafts: mine.workings.shafts.filter(it => sight.has(area_at(mine, it.upper, it.cell))),
     entrances: mine.entrances.filter(it => sight.has(Area { level: it.level, seed: it.seed })),
     pillars: List.filled_by(level_count, level => {
       mine.pillars[level].filter(cell => sight.has(area_at(mine, level, cell)))

@@ -59,7 +59,7 @@ pub proof fn buttons_agree_with_key(mine: Mine, openings: [Opening], sight: Sigh
 // The players can't tell a level that's left off their chart from one that was never dug.
 pub proof fn buttons_keep_secrets(mine: Mine, openings: [Opening], sight: Sight, level: Level) {
   claim if Chart.new(mine, openings, sight) returns theirs {
-    is_left_off = every cell: Cell { theirs.layers[level].ground(cell) == :rock }
+    is_left_off = every cell: Cell { theirs.floors[level].ground(cell) == :rock }
     (dug_on(mine, level, sight) == :solid_rock) == is_left_off
   }
 }

@@ -59,7 +59,7 @@ pub fn Workings.exits(self, level: Level, room: Cell) -> List<Exit> {
 
   // Every step out of the room is part of an exit, and so is every shaft in it.
   claim every sill: Sill {
-    if is_sill(layer.regions, sill) and layer.region(sill.inside) == room {
+    if is_sill(layer.floor.regions, sill) and layer.region(sill.inside) == room {
       any exit in result { exit.way is :doorway(doorway) and doorway.sills.has(sill) }
     }
   }
@@ -120,7 +120,7 @@ fn rooms_off(layer: Layer, tunnel: Cell) -> List<Cell> {
       if layer.doorways[i].from == tunnel { rooms.has(layer.doorways[i].to) }
     }
 
-    prove is_real(layer.regions, doorway) and is_sill(layer.regions, doorway.sills[0])
+    prove is_real(layer.floor.regions, doorway) and is_sill(layer.floor.regions, doorway.sills[0])
     if doorway.from == tunnel and not rooms.has(doorway.to) { rooms.push(doorway.to) }
   }
 
@@ -143,7 +143,7 @@ fn Workings.shafts_in(self, level: Level, region: Cell) -> List<Size> {
 
 spec fn Workings.is_exit(self, level: Level, room: Cell, exit: Exit) -> Bool {
   match exit.way {
-    :doorway(doorway) => is_real(@layers[level].regions, doorway)
+    :doorway(doorway) => is_real(@layers[level].floor.regions, doorway)
       and doorway.from == room
       and @is_reach(level, doorway.sills[0].outside(), exit.beyond)
     :shaft(i) => @has_shaft(level, room, i)
@@ -173,7 +173,7 @@ pub spec fn Workings.is_reach(self, level: Level, start: Cell, reach: Reach) -> 
 
 spec fn opens_onto(layer: Layer, from: Cell, to: Cell) -> Bool {
   any sill: Sill {
-    is_sill(layer.regions, sill)
+    is_sill(layer.floor.regions, sill)
       and layer.region(sill.inside) == from
       and layer.region(sill.outside()) == to
   }

@@ -1,41 +1,28 @@
 // One level of the mine, as it's been dug.
-import ./carving { Carving, Cut }
+import ./carving { Cut }
 import ./doorways { Doorway }
+import ./floor { Floor }
 import ./grid { Cell }
 import ./parting { Cores }
 import ./plan { Edition, Level, Shaft }
-import ./regions { Cells, Ground, Regions }
+import ./regions { Cells, Ground }
 import ./tidying
 
 pub type Layer {
-  pub readonly carving: Carving,
+  pub readonly floor: Floor,
+  // The first of the plan's loops that opened each cell, counting in the order they were drawn.
+  pub readonly loop_at: Cells<Int>,
   pub readonly cores: Cores,
-  pub readonly regions: Regions,
   pub readonly doorways: List<Doorway>,
   pub readonly landings: List<Cell>,
 }
-  claim doorways.are_exact(@regions, @doorways) and doorways.are_separate(@doorways)
+  claim doorways.are_exact(@floor.regions, @doorways) and doorways.are_separate(@doorways)
 
 // Only this level's strokes are cut, so nothing on another level can join them.
 pub fn Layer.new(level: Level, cuts: [Cut], shafts: [Shaft], edition: Edition = :second) -> Layer {
   claim result.has_landings_of(level, shafts)
 
   dig_out(cuts_on(level, cuts), landings_on(level, shafts), edition)
-}
-
-// A level that has just this floor, and no trace of how it was dug.
-pub fn Layer.traced(level: Level, take ground: Cells<Ground>, shafts: [Shaft]) -> Layer {
-  claim result.regions.ground == ground
-
-  carved = carving.from_ground(ground)
-  level_regions = Regions(ground)
-  Layer {
-    doorways: doorways.find(level_regions),
-    cores: List.filled(grid.cell_count, none),
-    carving: carved,
-    regions: level_regions,
-    landings: landings_on(level, shafts),
-  }
 }
 
 pub fn cuts_on(level: Level, cuts: [Cut]) -> List<Cut> {
@@ -55,18 +42,16 @@ fn dig_out(own_cuts: [Cut], landings: [Cell], edition: Edition) -> Layer {
   level_regions = tidying.tidy(ground, cores, edition: edition)
   Layer {
     doorways: doorways.find(level_regions),
-    carving: carved,
+    floor: Floor { regions: level_regions, openness: take carved.openness },
+    loop_at: take carved.loop_at,
     cores,
-    regions: level_regions,
     landings,
   }
 }
 
-pub fn Layer.ground(self, cell: Cell) -> Ground { @regions.ground[cell] }
-pub fn Layer.is_floor(self, cell: Cell) -> Bool { @ground(cell) != :rock }
-
-// The seed of the region that a cell is in.
-pub fn Layer.region(self, cell: Cell) -> Cell { @regions.seed[cell] }
+pub fn Layer.ground(self, cell: Cell) -> Ground { @floor.ground(cell) }
+pub fn Layer.is_floor(self, cell: Cell) -> Bool { @floor.has(cell) }
+pub fn Layer.region(self, cell: Cell) -> Cell { @floor.region(cell) }
 
 // It has a landing for every shaft that opens on this level, and no other.
 pub spec fn Layer.has_landings_of(self, level: Level, shafts: [Shaft]) -> Bool {

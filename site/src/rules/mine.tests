@@ -66,7 +66,7 @@ test "a chamber on another level is reached only once there's a shaft" {
 test "a tunnel through a chamber that was filled in doesn't open a chamber" {
   passes = [225, 263, 301, 339, 377].map(y => backfill(0, [(150, y), (450, y)], bore: :gallery))
   filled: List<plan.Stroke> = [ring(0, 300, 300, 80)] + passes
-  expect Mine(Plan { strokes: filled }).layer(0).regions.floors().is_empty()
+  expect Mine(Plan { strokes: filled }).layer(0).floor.regions.floors().is_empty()
   tunnel = line(0, [(100, 320), (500, 320)])
   expect Mine(Plan { strokes: filled + [tunnel] }).chambers.size == 0
 }

@@ -1,5 +1,6 @@
 import random { Rng }
 import vectors { vec2 }
+import ./carving
 import ./heirs
 import ./key { Key }
 import ./mine { Mine }
@@ -88,7 +89,7 @@ test "without a loop, no two chambers ever become one, and nor do their words" {
     move = any_move_but_a_loop(edit rng, drawn)
     moves.make(edit drawn, move)
     mine = Mine(drawn)
-    untidied = mine.layer(0).carving.ground()
+    untidied = carving.carve(carving.cuts(drawn.strokes), mine.layer(0).landings).ground()
     followed = before.filter_map(it => heirs.follow(it.tags[0], before, mine))
     for chamber in mine.chambers {
       expect followed.count(tag => chamber.tags.has(tag)) <= 1

@@ -18,7 +18,7 @@ pub spec fn block_nothing(layer: Layer, standing: [Cell]) -> Bool {
   every pillar in standing {
     // There are five feet of clear floor between it and any part of any doorway, or any shaft.
     spares_doorways = every sill: Sill {
-      if is_sill(layer.regions, sill) { are_feet_apart(pillar, sill.inside, 5) }
+      if is_sill(layer.floor.regions, sill) { are_feet_apart(pillar, sill.inside, 5) }
     }
 
     spares_shafts = every landing in layer.landings { are_feet_apart(pillar, landing, 5) }

@@ -154,7 +154,7 @@ spec fn is_step(mine: Mine, openings: [Opening], from: Area, to: Area) -> Bool {
 spec fn is_walk(mine: Mine, openings: [Opening], from: Area, to: Area) -> Bool {
   layer = mine.layer(from.level)
   to.level == from.level and any sill: Sill {
-    is_sill(layer.regions, sill)
+    is_sill(layer.floor.regions, sill)
       and layer.region(sill.inside) == from.seed
       and layer.region(sill.outside()) == to.seed
       and not is_secret(openings, from.level, sill)
@@ -196,7 +196,7 @@ pub proof fn secret_doors_keep_a_secret(
   }
 
   require every sill: Sill {
-    if is_sill(mine.layer(vault.level).regions, sill)
+    if is_sill(mine.layer(vault.level).floor.regions, sill)
         and area_at(mine, vault.level, sill.outside()) == vault {
       is_secret(openings, vault.level, sill)
     }

@@ -67,7 +67,7 @@ pub fn chambers(layer: Layer, level: Level) -> List<Chamber> {
 
   clearance = distance.to_nearest(cell => layer.ground(cell) != :chamber)
   var found = List<Chamber>(), pieces = Map<Int, Int>()
-  floors = layer.regions.floors()
+  floors = layer.floor.regions.floors()
   for seed, cells in floors {
     invariant every done, _ in floors {
       _rest.has(done) or layer.ground(done) != :chamber or any it in found { it.seed == done }
@@ -104,7 +104,7 @@ fn loops_in(layer: Layer, cells: [Cell]) -> List<Int> {
 
   var numbers = List<Int>()
   for cell in cells {
-    number = layer.carving.loop_at[cell]
+    number = layer.loop_at[cell]
     if number != no_loop and not numbers.has(number) { numbers.push(number) }
   }
 
@@ -180,7 +180,7 @@ pub fn entrances(layer: Layer, level: Level) -> List<Entrance> {
   }
 
   var found = List<Entrance>()
-  floors = layer.regions.floors()
+  floors = layer.floor.regions.floors()
   for seed, cells in floors {
     invariant every done, _ in floors {
       _rest.has(done) or layer.ground(done) != :entrance or any it in found { it.seed == done }

@@ -52,6 +52,7 @@ var latest_survey: Survey? = none
 
 // The plan, doors and start are values of their own, so that typing a word doesn't redraw the mine.
 live drawn = @current.plan
+
 pub live surveyed = match @latest_survey {
   some(made) if made.plan == @drawn => made.mine
   else => Mine(@drawn)

@@ -56,7 +56,7 @@ view ShaftToBe(shaft: Shaft) {
 view Doorways() {
   doorways = store.openings.filter(it => it.level == brush.level).map(it => it.doorway)
 
-  for i, threshold in walls.thresholds(store.surveyed.layer(brush.level), doorways) key i {
+  for i, threshold in walls.thresholds(store.surveyed.layer(brush.level).floor, doorways) key i {
     <path class="doorway" d={paths.all_open(threshold)}/>
   }
 }
@@ -111,9 +111,9 @@ view Scribble(stroke: Stroke) {
 
 // The whole of the region is lit, even where it runs beneath another level.
 view Glow(lead: Lead) {
-  layer = store.surveyed.layer(lead.level)
+  floor = store.surveyed.layer(lead.level).floor
 
-  if layer.is_floor(lead.cell) {
-    <path class="glow" d={paths.all_closed(walls.of_region(layer, layer.region(lead.cell)))}/>
+  if floor.has(lead.cell) {
+    <path class="glow" d={paths.all_closed(walls.of_region(floor, floor.region(lead.cell)))}/>
   }
 }
