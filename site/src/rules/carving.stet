@@ -1,10 +1,11 @@
 // Cuts one level's strokes into the rock.
 import vectors { vec2 }
+import ./footprints { Footprints }
 import ./grid { Cell, Point, Side, beside, cell_at, cell_count, cell_size, center, columns, rows }
-import ./plan { Edition, Level, Plan }
+import ./plan { Edition, Stroke }
 import ./regions { Cells, Ground }
-import ./retracing
 import ./route
+import ./slivers { Trails }
 
 // A shaft has a round landing on each of its levels, so it never ends in solid rock.
 pub const landing_radius = 21.0
@@ -15,35 +16,16 @@ const roughness = 1.8
 // Openness only matters this close to a wall.
 const reach = 8.0
 
-pub const no_loop = -1
-
-pub data Carving {
-  // How far inside a wall each cell is. It's negative in rock, and puts the walls between cells.
-  openness: Cells<F64>,
-  // The first of the plan's loops that opened each cell, counting in the order they were drawn.
-  loop_at: Cells<Int>,
-  // Backfill has left it rock since a loop opened it, so it's tunnel if it's dug again. At a
-  // stroke's rim it keeps its loop all the same, since saved notes are tagged by those.
-  is_buried: Cells<Bool>,
-  // It would be floor even if only the loops had been dug. A stroke that ends where it began is all
-  // loop, including any neck that's too narrow to open as a chamber.
-  is_looped: Cells<Bool>,
-  // The stroke whose line has opened each cell furthest, by its place among the level's, and how
-  // far that was. It's none inside a loop or a landing.
-  dug_by: Cells<Size?>,
-  dug_to: Cells<F64>,
-}
-
 // A stroke's route, with the outline of each loop in it and the number of the first.
-pub data Cut { stroke: plan.Stroke, route: List<Point>, loops: List<List<Point>>, first_loop: Int }
+pub data Cut { stroke: Stroke, route: List<Point>, loops: List<List<Point>>, first_loop: Int }
 
-fn Cut.new(stroke: plan.Stroke, first_loop: Int) -> Cut {
+fn Cut.new(stroke: Stroke, first_loop: Int) -> Cut {
   line = stroke.route()
   loops = if stroke.work == :dig { route.loops(line) } else { [] }
   Cut { stroke, route: line, loops, first_loop }
 }
 
-pub fn cuts(strokes: [plan.Stroke]) -> List<Cut> {
+pub fn cuts(strokes: [Stroke]) -> List<Cut> {
   claim result.size == strokes.size
   claim every i in 0..strokes.size { is_cut_of(result, i, strokes[i]) }
 
@@ -59,7 +41,7 @@ pub fn cuts(strokes: [plan.Stroke]) -> List<Cut> {
 }
 
 // A cut comes from its own stroke alone, but for the numbers of its loops.
-pub spec fn is_cut_of(found: [Cut], index: Int, stroke: plan.Stroke) -> Bool {
+pub spec fn is_cut_of(found: [Cut], index: Int, stroke: Stroke) -> Bool {
   0 <= index < found.size
     and identical(found[index].stroke, stroke)
     and found[index].first_loop == loops_before(found, index)
@@ -72,7 +54,7 @@ spec fn loops_before(found: [Cut], index: Int) -> Int {
 }
 
 // Two plans that begin with the same strokes begin with the same cuts.
-pub proof fn earlier_cuts_stay(strokes: [plan.Stroke], before: [Cut], after: [Cut]) {
+pub proof fn earlier_cuts_stay(strokes: [Stroke], before: [Cut], after: [Cut]) {
   require every i in 0..strokes.size {
     is_cut_of(before, i, strokes[i]) and is_cut_of(after, i, strokes[i])
   }
@@ -84,35 +66,113 @@ pub proof fn earlier_cuts_stay(strokes: [plan.Stroke], before: [Cut], after: [Cu
   }
 }
 
+// A level once all its strokes and landings have been cut.
+pub data Carving {
+  // How far inside a wall each cell is. It's negative in rock.
+  openness: Cells<F64>,
+  footprints: Footprints,
+}
+
+pub fn Carving.ground(self) -> Cells<Ground> {
+  List.filled_by(cell_count, cell => {
+    if @openness[cell] <= 0.0 { return Ground.rock }
+    if grid.gap_to_edge(cell) == 0 { return Ground.entrance }
+    if @footprints.is_chamber(cell) { Ground.chamber } else { Ground.tunnel }
+  })
+}
+
 pub fn carve(level_cuts: [Cut], landings: [Cell], edition: Edition = :second) -> Carving {
-  var carving = Carving {
-    openness: List.filled(cell_count, -reach),
-    loop_at: List.filled(cell_count, no_loop),
-    is_buried: List.filled(cell_count, false),
-    is_looped: List.filled(cell_count, false),
-    dug_by: List.filled(cell_count, none),
-    dug_to: List.filled(cell_count, -reach),
+  strokes: List<read Stroke> = level_cuts.map(cut => cut.stroke)
+  var face = Workface()
+  for index, cut in level_cuts {
+    face.make_cut(cut, index)
+    if cut.stroke.work == :backfill and edition != :first { face.fill_slivers(cut.stroke, strokes) }
   }
 
-  for index, cut in level_cuts {
-    radius = cut.stroke.bore.radius
-    match cut.stroke.work {
-      :dig => {
-        is_loop = not cut.loops.is_empty() and route.is_closed(cut.route)
-        carving.dig(cut.route, radius, index, is_loop: is_loop)
-      }
-      :backfill => {
-        grazed = carving.backfill(cut.route, radius)
-        if edition != :first { carving.fill_slivers(grazed, cut.stroke, level_cuts) }
-      }
+  face.finish(landings)
+}
+
+// A level that's still being cut. Its walls are smooth until it's finished.
+type Workface { openness: Cells<F64>, footprints: Footprints, trails: Trails }
+
+fn Workface.new() -> Workface {
+  Workface { openness: List.filled(cell_count, -reach), footprints: Footprints(), trails: Trails() }
+}
+
+// `index` is the cut's place among the level's.
+fn Workface.make_cut(edit self, cut: Cut, index: Size) {
+  radius = cut.stroke.bore.radius
+  match cut.stroke.work {
+    :dig => @dig(cut, index)
+    :backfill => @backfill(cut.route, radius)
+  }
+
+  for i, outline in cut.loops { @open_chamber(outline, radius, cut.first_loop + i) }
+}
+
+fn Workface.finish(take self, landings: [Cell]) -> Carving {
+  for landing in landings {
+    each_cell_along([center(landing)], landing_radius, (cell, inside) => @widen(cell, inside, none))
+  }
+
+  for cell in 0..cell_count {
+    if @openness[cell].abs() < reach { @openness[cell] += bump(cell) }
+  }
+
+  Workface { openness, footprints, .. } = take self
+  Carving { openness, footprints }
+}
+
+fn Workface.dig(edit self, cut: Cut, index: Size) {
+  has_neck = not cut.loops.is_empty() and route.is_closed(cut.route)
+  each_cell_along(cut.route, cut.stroke.bore.radius, (cell, inside) => {
+    @widen(cell, inside, index)
+    if has_neck and @footprints.imprints[cell] is :bare | :fringe and is_open(cell, inside) {
+      @footprints.add_neck(cell)
+    }
+  })
+}
+
+fn Workface.open_chamber(edit self, outline: [Point], radius: F64, loop_number: Int) {
+  each_cell_along(outline + [outline[0]], radius, (cell, inside) => {
+    @open(cell, inside, loop_number)
+  })
+
+  each_cell_inside(outline, cell => @open(cell, radius, loop_number))
+}
+
+fn Workface.open(edit self, cell: Cell, inside: F64, loop_number: Int) {
+  @widen(cell, inside, none)
+  if inside > -roughness and not @footprints.is_core(cell) {
+    @footprints.add_loop(cell, loop_number, is_open(cell, inside))
+  }
+}
+
+fn Workface.widen(edit self, cell: Cell, inside: F64, stroke: Size?) {
+  if inside <= @openness[cell] { return }
+  @openness[cell] = inside
+  @trails.note_widened(cell, inside, stroke)
+}
+
+fn Workface.backfill(edit self, line: [Point], radius: F64) {
+  each_cell_along(line, radius, (cell, inside) => {
+    left = min(@openness[cell], -inside)
+    @openness[cell] = left
+    if inside > roughness {
+      @footprints.erase(cell)
+    } else if inside > -reach and @footprints.imprints[cell] != :bare and not is_open(cell, left) {
+      @footprints.bury(cell)
     }
 
-    for i, outline in cut.loops { carving.open_chamber(outline, radius, cut.first_loop + i) }
-  }
+    if left > -roughness { @trails.note_spared(cell, inside) }
+  })
+}
 
-  for cell in landings { carving.dig([center(cell)], landing_radius, none) }
-  carving.roughen()
-  carving
+fn Workface.fill_slivers(edit self, backfill: Stroke, strokes: [read Stroke]) {
+  for sliver in @trails.take_slivers(backfill, strokes, cell => is_open(cell, @openness[cell])) {
+    @openness[sliver] = -roughness
+    @footprints.bury(sliver)
+  }
 }
 
 // Openness for a floor whose strokes aren't to be told. The real one would give them away, since a
@@ -134,81 +194,6 @@ pub fn openness_of(ground: Cells<Ground>) -> Cells<F64> {
 
     if ground[cell] == :rock { min(rough, -0.5) } else { max(rough, 0.5) }
   })
-}
-
-pub fn Carving.ground(self) -> Cells<Ground> {
-  List.filled_by(cell_count, cell => {
-    if @openness[cell] <= 0.0 { return Ground.rock }
-    if grid.gap_to_edge(cell) == 0 { return Ground.entrance }
-    if @loop_at[cell] == no_loop or @is_buried[cell] { Ground.tunnel } else { Ground.chamber }
-  })
-}
-
-fn Carving.dig(edit self, line: [Point], radius: F64, stroke: Size?, is_loop: Bool = false) {
-  each_cell_along(line, radius, (cell, inside) => {
-    @widen(cell, inside, stroke)
-    if is_loop and not @is_looped[cell] { @is_looped[cell] = is_open(cell, inside) }
-  })
-}
-
-fn Carving.widen(edit self, cell: Cell, inside: F64, stroke: Size?) {
-  if inside <= @openness[cell] { return }
-  @openness[cell] = inside
-  @dug_by[cell] = stroke
-  @dug_to[cell] = inside
-}
-
-// Returns the cells where its wall ran close to one that was dug.
-fn Carving.backfill(edit self, line: [Point], radius: F64) -> Set<Cell> {
-  var grazed = Set<Cell>()
-  each_cell_along(line, radius, (cell, inside) => {
-    @openness[cell] = min(@openness[cell], -inside)
-    if inside > roughness { @loop_at[cell] = no_loop }
-    if @is_looped[cell] and not is_open(cell, -inside) { @is_looped[cell] = false }
-    if inside > -reach and @loop_at[cell] != no_loop and @openness[cell] + bump(cell) <= 0.0 {
-      @is_buried[cell] = true
-    }
-
-    if @openness[cell] > -roughness and @dug_to[cell] <= inside + retracing.drift {
-      grazed.add(cell)
-    }
-  })
-
-  grazed
-}
-
-// Where backfill's wall runs along a tunnel's own, the bumps in them would leave slivers of floor.
-fn Carving.fill_slivers(edit self, grazed: Set<Cell>, backfill: plan.Stroke, level_cuts: [Cut]) {
-  for cell in grazed {
-    tunnel = level_cuts[@dug_by[cell] else continue].stroke
-    if is_open(cell, @openness[cell]) and retracing.is_retraced(tunnel, backfill, center(cell)) {
-      @openness[cell] = -roughness
-      @is_looped[cell] = false
-      @is_buried[cell] = true
-    }
-  }
-}
-
-fn Carving.open_chamber(edit self, outline: [Point], radius: F64, loop_number: Int) {
-  each_cell_along(outline + [outline[0]], radius, (cell, inside) => {
-    @open(cell, inside, loop_number)
-  })
-
-  each_cell_inside(outline, cell => @open(cell, radius, loop_number))
-}
-
-fn Carving.open(edit self, cell: Cell, inside: F64, loop_number: Int) {
-  @widen(cell, inside, none)
-  if inside <= -roughness { return }
-  @is_buried[cell] = false
-  if not @is_looped[cell] { @is_looped[cell] = is_open(cell, inside) }
-  if @loop_at[cell] == no_loop { @loop_at[cell] = loop_number }
-}
-
-fn Carving.roughen(edit self) {
-  for cell in 0..cell_count {
-    if @openness[cell].abs() < reach { @openness[cell] += bump(cell) }
-  }
 }
 
 // Whether a cell that's this far inside a smooth wall is floor, once the wall has been roughened.

@@ -1,5 +1,5 @@
 import random { Rng }
-import ./plan { Bore, Spot, Stroke }
+import ./plan { Bore, Spot }
 import ./sketches { backfill, cell, line, ring }
 
 fn ground_of(strokes: [plan.Stroke]) -> Cells<Ground> { carve(cuts(strokes), []).ground() }

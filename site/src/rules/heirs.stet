@@ -96,7 +96,7 @@ fn heir_tag(home: Chamber, tag: Tag, after: Mine) -> Tag? {
     after.chambers.filter(it => it.level == home.level and it.core.any(cell => floor.has(cell)))
   heir = try heirs.max_by(it => {
     kept = home.cells.filter(cell => layer.region(cell) == it.seed)
-    (kept.count(cell => layer.loop_at[cell] == tag.loop_number), kept.size)
+    (kept.count(cell => layer.footprints.loop_at[cell] == tag.loop_number), kept.size)
   })
 
   heir.tags.first_where(it => it.loop_number == tag.loop_number) else heir.tags[0]

@@ -2,6 +2,7 @@
 import ./carving { Cut }
 import ./doorways { Doorway }
 import ./floor { Floor }
+import ./footprints { Footprints }
 import ./grid { Cell }
 import ./parting { Cores }
 import ./plan { Edition, Level, Shaft }
@@ -10,8 +11,7 @@ import ./tidying
 
 pub type Layer {
   pub readonly floor: Floor,
-  // The first of the plan's loops that opened each cell, counting in the order they were drawn.
-  pub readonly loop_at: Cells<Int>,
+  pub readonly footprints: Footprints,
   pub readonly cores: Cores,
   pub readonly doorways: List<Doorway>,
   pub readonly landings: List<Cell>,
@@ -38,12 +38,12 @@ fn dig_out(own_cuts: [Cut], landings: [Cell], edition: Edition) -> Layer {
 
   carved = carving.carve(own_cuts, landings, edition: edition)
   ground = carved.ground()
-  cores = parting.find_cores(ground, carved.is_looped)
+  cores = parting.find_cores(ground, cell => carved.footprints.is_core(cell))
   level_regions = tidying.tidy(ground, cores, edition: edition)
   Layer {
     doorways: doorways.find(level_regions),
     floor: Floor { regions: level_regions, openness: take carved.openness },
-    loop_at: take carved.loop_at,
+    footprints: take carved.footprints,
     cores,
     landings,
   }

@@ -8,8 +8,8 @@ import ./regions { Cells, Ground }
 // For each cell that's in a core, a number that it shares with the rest of that core.
 pub type Cores = Cells<Size?>
 
-pub fn find_cores(ground: Cells<Ground>, is_looped: Cells<Bool>) -> Cores {
-  pieces(cell => is_looped[cell] and ground[cell] == :chamber)
+pub fn find_cores(ground: Cells<Ground>, is_core: fn(Cell) -> Bool) -> Cores {
+  pieces(cell => is_core(cell) and ground[cell] == :chamber)
 }
 
 // Numbers the pieces that some cells make, by the first cell of each.

@@ -1,8 +1,8 @@
 // Measures the chambers and entrances of a level.
 import json { Json }
 import vectors { vec2 }
-import ./carving { no_loop }
 import ./distance
+import ./footprints { no_loop }
 import ./grid { Cell, Point, Side, center, column, row }
 import ./layer { Layer }
 import ./pillars
@@ -104,7 +104,7 @@ fn loops_in(layer: Layer, cells: [Cell]) -> List<Int> {
 
   var numbers = List<Int>()
   for cell in cells {
-    number = layer.loop_at[cell]
+    number = layer.footprints.loop_at[cell]
     if number != no_loop and not numbers.has(number) { numbers.push(number) }
   }
 

@@ -1,16 +1,14 @@
 import random
 import ./carving { carve, cuts }
 import ./grid { cell_at }
+import ./layer { Layer }
 import ./plan { Stroke }
 import ./sketches { backfill, cell, line, ring }
 
-fn tidied(strokes: [Stroke]) -> Cells<Ground> {
-  carved = carve(cuts(strokes), [])
-  tidy(carved.ground(), parting.find_cores(carved.ground(), carved.is_looped)).ground
-}
+fn tidied(strokes: [Stroke]) -> Cells<Ground> { Layer(0, cuts(strokes), []).floor.regions.ground }
 
 fn tidied_ground(ground: Cells<Ground>) -> Cells<Ground> {
-  tidy(ground, parting.find_cores(ground, ground.map(kind => kind == :chamber))).ground
+  tidy(ground, parting.find_cores(ground, _ => true)).ground
 }
 
 test "a stub is part of its chamber, but a longer dead end is a tunnel" {
