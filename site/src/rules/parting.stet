@@ -2,7 +2,9 @@
 // themselves. The rest is its fringe: a cell or so of each tunnel that leaves it, and what tidying
 // gives it. Where a wall is thin, two chambers' fringes would otherwise run together.
 import graph
+import ./crumbs { least_chamber_cells }
 import ./grid { Cell, Side, beside, cell_count }
+import ./pinches
 import ./regions { Cells, Ground }
 
 // For each cell that's in a core, a number that it shares with the rest of that core.
@@ -25,9 +27,22 @@ fn pieces(is_in: fn(Cell) -> Bool) -> Cells<Size?> {
   List.filled_by(cell_count, cell => if is_in(cell) { some(joined.find(cell)) } else { none })
 }
 
-// The cells of each stretch of fringe that touches two cores. A core that would have fewer than
-// `least_cells`, even with the fringe beside it, is no chamber's, and counts as fringe itself.
-pub fn bridges(ground: Cells<Ground>, cores: Cores, least_cells: Int) -> List<Cell> {
+// Whatever joins two chambers, and wasn't opened by a loop, is a tunnel between them. To close a
+// pinch in that would join them again, so the tunnel takes over one of the chambers' cells instead.
+pub fn part_chambers(take ground: Cells<Ground>, cores: Cores) -> Cells<Ground> {
+  var given_up = bridges(ground, cores)
+  while not given_up.is_empty() {
+    for cell in given_up { ground[cell] = :tunnel }
+    ground = crumbs.clear(ground)
+    given_up = pinches.cells_in_the_way(ground)
+  }
+
+  ground
+}
+
+// The cells of each stretch of fringe that touches two cores. A core that would be a crumb, even
+// with the fringe beside it, is no chamber's, and counts as fringe itself.
+fn bridges(ground: Cells<Ground>, cores: Cores) -> List<Cell> {
   var sizes = List.filled(cell_count, 0)
   for cell in 0..cell_count {
     if ground[cell] != :chamber { continue }
@@ -39,14 +54,15 @@ pub fn bridges(ground: Cells<Ground>, cores: Cores, least_cells: Int) -> List<Ce
   }
 
   stretches = pieces(cell => {
-    ground[cell] == :chamber and not (cores[cell] is some(core) and sizes[core] >= least_cells)
+    ground[cell] == :chamber
+      and not (cores[cell] is some(core) and sizes[core] >= least_chamber_cells)
   })
 
   var touched = Map<Size, Set<Size>>()
   for cell in 0..cell_count {
     stretch = stretches[cell] else continue
     for core in cores_beside(cores, cell) {
-      if sizes[core] >= least_cells { touched.get_or_insert(stretch, Set()).add(core) }
+      if sizes[core] >= least_chamber_cells { touched.get_or_insert(stretch, Set()).add(core) }
     }
   }
 

@@ -1,6 +1,6 @@
 import random
 import ./carving { carve, cuts }
-import ./grid { cell_at }
+import ./grid { Side, beside, cell_at }
 import ./layer { Layer }
 import ./plan { Stroke }
 import ./sketches { backfill, cell, line, ring }
