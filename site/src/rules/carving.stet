@@ -2,7 +2,7 @@
 import vectors { vec2 }
 import ./footprints { Footprints }
 import ./grid { Cell, Point, Side, beside, cell_at, cell_count, cell_size, center, columns, rows }
-import ./plan { Edition, Stroke }
+import ./plan { Stroke }
 import ./regions { Cells, Ground }
 import ./route
 import ./slivers { Trails }
@@ -81,26 +81,26 @@ pub fn Carving.ground(self) -> Cells<Ground> {
   })
 }
 
-pub fn carve(level_cuts: [Cut], landings: [Cell], edition: Edition = :second) -> Carving {
+pub fn carve(level_cuts: [Cut], landings: [Cell]) -> Carving {
   strokes: List<read Stroke> = level_cuts.map(cut => cut.stroke)
   var face = Workface()
   for index, cut in level_cuts {
     face.make_cut(cut, index)
-    if cut.stroke.work == :backfill and edition != :first { face.fill_slivers(cut.stroke, strokes) }
+    if cut.stroke.work == :backfill { face.fill_slivers(cut.stroke, strokes) }
   }
 
   face.finish(landings)
 }
 
 // A level that's still being cut. Its walls are smooth until it's finished.
-type Workface { openness: Cells<F64>, footprints: Footprints, trails: Trails }
+pub type Workface { openness: Cells<F64>, footprints: Footprints, trails: Trails }
 
-fn Workface.new() -> Workface {
+pub fn Workface.new() -> Workface {
   Workface { openness: List.filled(cell_count, -reach), footprints: Footprints(), trails: Trails() }
 }
 
 // `index` is the cut's place among the level's.
-fn Workface.make_cut(edit self, cut: Cut, index: Size) {
+pub fn Workface.make_cut(edit self, cut: Cut, index: Size) {
   radius = cut.stroke.bore.radius
   match cut.stroke.work {
     :dig => @dig(cut, index)
@@ -110,7 +110,7 @@ fn Workface.make_cut(edit self, cut: Cut, index: Size) {
   for i, outline in cut.loops { @open_chamber(outline, radius, cut.first_loop + i) }
 }
 
-fn Workface.finish(take self, landings: [Cell]) -> Carving {
+pub fn Workface.finish(take self, landings: [Cell]) -> Carving {
   for landing in landings {
     each_cell_along([center(landing)], landing_radius, (cell, inside) => @widen(cell, inside, none))
   }

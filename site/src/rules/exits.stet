@@ -4,23 +4,27 @@ import ./carving
 import ./doorways { Doorway, Sill, is_real, is_sill }
 import ./grid { Cell }
 import ./layer { Layer }
-import ./plan { Edition, Level, Shaft, Stroke, level_count }
+import ./plan { Level, Shaft, Stroke, level_count }
 
 pub type Workings { pub readonly layers: List<Layer>, pub readonly shafts: List<Shaft> }
   where layers.size == level_count
   claim every level: Level { @layers[level].has_landings_of(level, @shafts) }
 
-pub fn Workings.new(strokes: [Stroke], shafts: [Shaft], edition: Edition = :second) -> Workings {
+pub fn Workings.new(strokes: [Stroke], shafts: [Shaft]) -> Workings {
   claim result.shafts == shafts
   claim every level: Level {
-    identical(result.layers[level], Layer(level, carving.cuts(strokes), shafts, edition: edition))
+    identical(result.layers[level], Layer(level, carving.cuts(strokes), shafts))
   }
 
   cuts = carving.cuts(strokes)
-  Workings {
-    layers: List.filled_by(level_count, level => Layer(level, cuts, shafts, edition: edition)),
-    shafts,
-  }
+  Workings.of(List.filled_by(level_count, level => Layer(level, cuts, shafts)), shafts)
+}
+
+pub fn Workings.of(take layers: List<Layer>, shafts: [Shaft]) -> Workings {
+  proved require layers.size == level_count
+  proved require every level: Level { layers[level].has_landings_of(level, shafts) }
+
+  Workings { layers, shafts }
 }
 
 // One more stroke leaves every other level just as it was: its floor, its regions and its doorways.

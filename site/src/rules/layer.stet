@@ -1,12 +1,12 @@
 // One level of the mine, as it's been dug.
-import ./carving { Cut }
+import ./carving { Carving, Cut }
 import ./doorways { Doorway }
 import ./floor { Floor }
 import ./footprints { Footprints }
 import ./grid { Cell }
 import ./parting { Cores }
-import ./plan { Edition, Level, Shaft }
-import ./regions { Cells, Ground }
+import ./plan { Level, Shaft }
+import ./regions { Ground, Regions }
 import ./tidying
 
 pub type Layer {
@@ -19,31 +19,44 @@ pub type Layer {
   claim doorways.are_exact(@floor.regions, @doorways) and doorways.are_separate(@doorways)
 
 // Only this level's strokes are cut, so nothing on another level can join them.
-pub fn Layer.new(level: Level, cuts: [Cut], shafts: [Shaft], edition: Edition = :second) -> Layer {
+pub fn Layer.new(level: Level, cuts: [Cut], shafts: [Shaft]) -> Layer {
   claim result.has_landings_of(level, shafts)
 
-  dig_out(cuts_on(level, cuts), landings_on(level, shafts), edition)
+  dig_out(cuts_on(level, cuts), landings_on(level, shafts))
 }
 
 pub fn cuts_on(level: Level, cuts: [Cut]) -> List<Cut> {
   cuts.filter(cut => cut.stroke.level == level)
 }
 
-fn landings_on(level: Level, shafts: [Shaft]) -> List<Cell> {
+pub fn landings_on(level: Level, shafts: [Shaft]) -> List<Cell> {
   shafts.filter(shaft => shaft.opens_on(level)).map(shaft => shaft.cell)
 }
 
-fn dig_out(own_cuts: [Cut], landings: [Cell], edition: Edition) -> Layer {
+fn dig_out(own_cuts: [Cut], landings: [Cell]) -> Layer {
   claim result.landings == landings
 
-  carved = carving.carve(own_cuts, landings, edition: edition)
+  carved = carving.carve(own_cuts, landings)
   ground = carved.ground()
   cores = parting.find_cores(ground, cell => carved.footprints.is_core(cell))
-  level_regions = tidying.tidy(ground, cores, edition: edition)
+  tidied = tidying.tidy(ground, cores)
+  Layer.of(carved, cores, tidied, landings)
+}
+
+// `tidied` is the carving's ground once it has been tidied.
+pub fn Layer.of(
+  take carved: Carving,
+  take cores: Cores,
+  take tidied: Regions,
+  landings: [Cell],
+) -> Layer {
+  claim result.landings == landings
+
+  Carving { openness, footprints } = take carved
   Layer {
-    doorways: doorways.find(level_regions),
-    floor: Floor { regions: level_regions, openness: take carved.openness },
-    footprints: take carved.footprints,
+    doorways: doorways.find(tidied),
+    floor: Floor { regions: tidied, openness },
+    footprints,
     cores,
     landings,
   }

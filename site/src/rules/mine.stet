@@ -4,7 +4,7 @@ import ./exits { Reach, Workings }
 import ./grid { Cell, gap }
 import ./layer { Layer }
 import ./pillars
-import ./plan { Edition, Level, Plan, Shaft, level_count }
+import ./plan { Level, Plan, Shaft, level_count }
 import ./rooms { Chamber, Entrance }
 
 pub type Mine {
@@ -34,22 +34,31 @@ pub proof fn pillars_spare_shafts(mine: Mine, shaft: Shaft, level: Level) {
 // A pillar that was taken away stays away, even if its row has since shifted by this many cells.
 const felling_reach = 4
 
-pub fn Mine.new(drawn: Plan, edition: Edition = :second) -> Mine {
+pub fn Mine.new(drawn: Plan) -> Mine {
   claim result.workings.shafts == drawn.shafts
-  claim identical(result.workings, Workings(drawn.strokes, drawn.shafts, edition: edition))
+  claim identical(result.workings, Workings(drawn.strokes, drawn.shafts))
+  claim result.hears_wishes_of(drawn)
 
-  // A pillar that was added by hand stands, unless something is in its way.
-  claim every wish in drawn.raised {
-    pillars.is_heard(result.layer(wish.level), result.pillars[wish.level], wish.cell)
-  }
+  Mine.of(drawn, Workings(drawn.strokes, drawn.shafts))
+}
 
-  workings = Workings(drawn.strokes, drawn.shafts, edition: edition)
+// Finds the rooms and stands the pillars in workings that have been dug from this plan.
+pub fn Mine.of(drawn: Plan, take workings: Workings) -> Mine {
+  claim identical(result.workings, old workings) and result.hears_wishes_of(drawn)
+
   chambers = find_chambers(workings)
   standing = List.filled_by(level_count, level => {
     pillars.raise(workings.layers[level], pillar_wishes(drawn, level, chambers))
   })
 
   Mine { entrances: find_entrances(workings), workings, chambers, pillars: standing }
+}
+
+// A pillar that was added by hand stands, unless something is in its way.
+spec fn Mine.hears_wishes_of(self, drawn: Plan) -> Bool {
+  every wish in drawn.raised {
+    pillars.is_heard(@layer(wish.level), @pillars[wish.level], wish.cell)
+  }
 }
 
 fn find_chambers(workings: Workings) -> List<Chamber> {

@@ -1,6 +1,7 @@
 // Reads a map that was saved, in the browser or in a file.
 import json
 import ./document { Document }
+import ./first_edition
 import ./heirs
 import ./mine { Mine }
 
@@ -20,6 +21,6 @@ fn brought_up_to_date(saved: Document) -> Document {
   }
 
   var updated = Document { ..saved, edition: :second }
-  _ = heirs.carry_over(edit updated, Mine(saved.plan, edition: :first), Mine(saved.plan))
+  _ = heirs.carry_over(edit updated, first_edition.survey(saved.plan), Mine(saved.plan))
   updated
 }

@@ -5,20 +5,20 @@ import ./doorways { Doorway }
 import ./grid { Cell, cell_count, center }
 import ./parting { Cores }
 import ./pinches
-import ./plan { Edition }
 import ./regions { Cells, Ground, Regions }
 
 // A dead end that goes no further than this from its doorway, in map units, is part of the chamber.
 const alcove_depth = 24.0
 
-pub fn tidy(take ground: Cells<Ground>, cores: Cores, edition: Edition = :second) -> Regions {
-  cleared = pinches.close(crumbs.clear(ground))
-  parted = if edition == :first { cleared } else { parting.part_chambers(cleared, cores) }
-  Regions(settle_dead_ends(Regions(parted)))
+pub fn tidy(take ground: Cells<Ground>, cores: Cores) -> Regions {
+  settle(parting.part_chambers(clear_up(ground), cores))
 }
 
+pub fn clear_up(take ground: Cells<Ground>) -> Cells<Ground> { pinches.close(crumbs.clear(ground)) }
+
 // An alcove joins its chamber, and a sealed crumb of floor is filled in.
-fn settle_dead_ends(level: Regions) -> Cells<Ground> {
+pub fn settle(take ground: Cells<Ground>) -> Regions {
+  level = Regions(ground)
   openings = doorways.find(level)
   var kind_by_seed = List.filled(cell_count, Ground.rock)
   for seed, cells in level.floors() {
@@ -36,7 +36,7 @@ fn settle_dead_ends(level: Regions) -> Cells<Ground> {
     }
   }
 
-  level.seed.map(seed => kind_by_seed[seed])
+  Regions(level.seed.map(seed => kind_by_seed[seed]))
 }
 
 fn is_just_inside(doorway: Doorway, cell: Cell) -> Bool {
