@@ -2,7 +2,7 @@
 import json
 import test_tabs { BrowserTab, css, open_tab }
 import ./hands {
-  choose_start, click_at, draw, dug, hang, open_file, open_with, save_picture, square,
+  choose_start, click_at, draw, dug, hang, older_save, open_file, open_with, save_picture, square,
 }
 import ./rules/document { Document }
 import ./rules/plan { Plan }
@@ -87,7 +87,7 @@ test "the buttons follow New map, Example and Open" {
   expect dug(tab) == on_example
 
   drawn = Plan { strokes: [line(0, [(-30, 300), (300, 300)]), ring(3, 600, 300, 50)] }
-  open_file(tab, json.encode(Document { plan: drawn }))
+  open_file(tab, if each(false, true) { older_save(drawn) } else { json.encode(Document(drawn)) })
   expect dug(tab) == ["Tunnels only", "Solid rock", "Solid rock", "1 chamber"]
 }
 

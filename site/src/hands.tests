@@ -17,7 +17,7 @@ pub fn open_saved(text: Str) -> BrowserTab {
   tab
 }
 
-pub fn open_with(drawn: Plan) -> BrowserTab { open_saved(json.encode(Document { plan: drawn })) }
+pub fn open_with(drawn: Plan) -> BrowserTab { open_saved(json.encode(Document(drawn))) }
 
 // A map as the page saved it before saves gave their edition. `more` has any other fields, as JSON.
 pub fn older_save(drawn: Plan, more: [Text] = []) -> Text {

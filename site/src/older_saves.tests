@@ -1,7 +1,7 @@
 // Maps that were saved by earlier versions of the page.
 import test_tabs { BrowserTab, css, open_tab }
 import ./hands {
-  doors_on, exits, hidden, older_save, open_file, open_saved, open_with, square, toasts_on, words,
+  doors_on, exits, hidden, older_save, open_file, open_saved, square, toasts_on, words,
 }
 import ./rules/plan { Plan }
 import ./rules/sketches { backfill, line, ring }
@@ -101,7 +101,7 @@ test "a saved map loses its sliver, and the door that hung in it, without a word
 }
 
 test "a saved map whose backfill only crosses or narrows its tunnels has the same walls" {
-  tab = open_with(Plan {
+  tab = open_saved(older_save(Plan {
     strokes: [
       ring(0, 300, 300, 80),
       ring(0, 700, 300, 60),
@@ -112,7 +112,7 @@ test "a saved map whose backfill only crosses or narrows its tunnels has the sam
       backfill(0, [(600, 500), (640, 360)], bore: :crawl),
       backfill(0, [(580, 285), (660, 285)]),
     ],
-  })
+  }))
 
   expect walls_on(tab, [0]) == backfilled_walls.utf8()
 }

@@ -1,7 +1,7 @@
 // Chambers' names and notes, and where they go as the mine changes.
 import json
 import test_tabs { BrowserTab, css }
-import ./hands { draw, numbers, open_saved, open_with, square, words }
+import ./hands { draw, numbers, older_save, open_saved, open_with, square, words }
 import ./rules/document { Document, Note }
 import ./rules/plan { Plan }
 import ./rules/rooms { Tag }
@@ -83,7 +83,15 @@ test "a chamber that's filled in leaves its words on the page, even after a relo
 
 test "a saved note that belongs to no chamber is shown, and doesn't turn up in one later" {
   stray = Note { tag: Tag { loop_number: 0, piece: 1 }, text: "Rats." }
-  tab = open_saved(json.encode(Document { plan: three_chambers(), notes: [stray] }))
+  tab = open_saved(
+    each(
+      json.encode(Document(three_chambers(), notes: [stray])),
+      older_save(three_chambers(), more: [
+        `"notes":[{"tag":{"loop_number":0,"piece":1},"text":"Rats."}]`,
+      ]),
+    )
+  )
+
   expect tab.screen().contains("Rats.")
   fill_in(tab, [(120, 300), (280, 300)])
   expect words(tab) == ["|", "|", "|", "|"] and tab.screen().contains("Rats.")

@@ -265,7 +265,7 @@ test "the random mines' keys say every kind of thing" {
     Key(mines[i], openings: openings, sight: Sight(mines[i], openings, none))
   })
 
-  text = keys.map(it => handout.text(Document { plan: plan.Plan {} }, it)).join("")
+  text = keys.map(it => handout.text(Document(plan.Plan {}), it)).join("")
   phrases: List<Text> = [
     "Dead end",
     "Straight into",

@@ -2,25 +2,41 @@
 import json { Json }
 import ./doors { Door }
 import ./names
-import ./plan { Edition, Plan }
+import ./plan { Plan }
 import ./rooms { Tag }
 
 // It's tied to a tag and not to a number, since numbers change when chambers merge or split.
 pub data Note { tag: Tag, name: Text = "", text: Text = "" }
 
-// The plan has no default, so that some other JSON file isn't opened as an empty map. `start` is
-// the chamber that the players start in, or none for chamber 1. `edition` is the survey that the
-// tags and doors go by. Older saves don't give it, so a new map has to.
-pub data Document {
-  title: Text = "",
-  plan: Plan,
-  notes: List<Note> = [],
-  doors: List<Door> = [],
-  start: Tag? = none,
+// Which survey a save's tags and doors go by. first_edition.stet has the first, and the second is
+// today's.
+type Edition = first | second
+
+// Other files can only make one with `Document.new`, so these defaults are for what a save leaves
+// out. The plan has none, so that some other JSON file isn't opened as an empty map.
+pub type Document {
+  pub title: Text = "",
+  pub plan: Plan,
+  pub notes: List<Note> = [],
+  pub doors: List<Door> = [],
+  // A tag of the chamber that the players start in, which each change of the plan saves even if
+  // nobody chose it. While there's none, they start in chamber 1.
+  pub start: Tag? = none,
   edition: Edition = :first,
 }
 
 pub Document is Json
+
+pub fn Document.new(take drawn: Plan, title: Str = "", notes: [Note] = []) -> Document {
+  claim not result.is_first_edition()
+
+  Document { title, plan: drawn, notes, edition: :second }
+}
+
+pub fn Document.is_first_edition(self) -> Bool { @edition == :first }
+
+// Call this once its tags and doors have been carried over to today's survey.
+pub fn Document.mark_up_to_date(edit self) { @edition = :second }
 
 pub const untitled = "Untitled Mine"
 

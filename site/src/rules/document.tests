@@ -1,4 +1,4 @@
-fn heading_of(title: Str) -> Text { Document { title, plan: Plan {} }.heading() }
+fn heading_of(title: Str) -> Text { Document(Plan {}, title: title).heading() }
 
 // This is the rule for a character in section 2.2 of XML 1.0.
 fn is_legal_xml(code: u32) -> Bool {

@@ -7,15 +7,10 @@ import ./plan { Bore, Level, Plan, Shaft, Spot, Stroke }
 import ./rooms { Tag }
 
 pub fn document() -> Document {
-  Document {
-    title: "The Old Salt Works",
-    plan: plan(),
-    edition: :second,
-    notes: [
-      note(0, "Forty lamps on forty hooks. One is still warm."),
-      note(4, "Every saint is carved from salt, and every one has been licked."),
-    ],
-  }
+  Document(plan(), title: "The Old Salt Works", notes: [
+    note(0, "Forty lamps on forty hooks. One is still warm."),
+    note(4, "Every saint is carved from salt, and every one has been licked."),
+  ])
 }
 
 fn plan() -> Plan {

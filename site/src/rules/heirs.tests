@@ -15,7 +15,7 @@ fn names_in(written: Document) -> List<Text> {
 }
 
 fn named(strokes: List<Stroke>, names: [Text]) -> Document {
-  var written = Document { plan: Plan { strokes } }
+  var written = Document(Plan { strokes })
   chambers = Mine(written.plan).chambers
   for i, name in names {
     written.set_note(chambers[i].tags, Note { tag: chambers[i].tags[0], name })
@@ -69,7 +69,7 @@ fn note_lines(written: Document, chamber: Chamber) -> List<Text> {
 
 test "each line of a note stays in one chamber, on some of the floor that it was written for" {
   set_time_limit(5m)
-  var rng = random.new(each(0..12)), written = Document { plan: Plan {} }, mine = Mine(written.plan)
+  var rng = random.new(each(0..12)), written = Document(Plan {}), mine = Mine(written.plan)
   for step in 0..24 {
     (earlier, before) = (copy written, copy mine.chambers)
     moves.make(edit written.plan, :draw(any_stroke(edit rng)))

@@ -58,7 +58,3 @@ pub data Plan {
 }
 
 pub Plan is Json
-
-// The rules that a plan is surveyed by. The first let a tunnel merge two chambers, and let backfill
-// leave slivers. It's only used to find what the tags in an older save refer to.
-pub type Edition = first | second

@@ -7,7 +7,7 @@ import ./mine { Mine }
 
 pub fn read(text: Str) -> Document? {
   saved = try json.try_decode<Document>(text)
-  if saved.edition == :first { brought_up_to_date(saved) } else { saved }
+  if saved.is_first_edition() { brought_up_to_date(saved) } else { saved }
 }
 
 // Its tags and sills are those of the survey that it was saved with. So its words, doors and start
@@ -20,7 +20,8 @@ fn brought_up_to_date(saved: Document) -> Document {
     result.notes[i].name == note.name and result.notes[i].text == note.text
   }
 
-  var updated = Document { ..saved, edition: :second }
+  var updated = copy saved
   _ = heirs.carry_over(edit updated, first_edition.survey(saved.plan), Mine(saved.plan))
+  updated.mark_up_to_date()
   updated
 }

@@ -12,7 +12,7 @@ import ./brush
 import ./camera
 import ./store
 
-fn blank() -> Document { Document { plan: Plan {}, edition: :second } }
+fn blank() -> Document { Document(Plan {}) }
 
 pub fn start_blank() { await replace_with(blank()) }
 pub fn show_example() { await replace_with(example.document()) }

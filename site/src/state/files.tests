@@ -1,8 +1,8 @@
 import json
 import test_tabs { css, open_tab }
 import ../hands {
-  choose_start, copied_key, draw, dug, exits, hang, hidden, numbers, open_file, open_with,
-  save_file, save_picture, square, start_of, toasts_on,
+  choose_start, copied_key, draw, dug, exits, hang, hidden, numbers, older_save, open_file,
+  open_saved, open_with, save_file, save_picture, square, start_of, toasts_on,
 }
 import ../rules/sketches { line, ring, shaft }
 
@@ -127,9 +127,9 @@ fn large_mine(stroke_count: Int) -> Plan {
   }
 }
 
-test "a saved file of over 5,000,000 bytes opens as the same map" {
+test "an older save of over 5,000,000 bytes is saved as a file, which opens as the same map" {
   set_time_limit(3m)
-  tab = open_with(large_mine(3000))
+  tab = open_saved(older_save(large_mine(3000)))
   saved = save_file(tab)
   expect saved.body.size > 5_000_000 and numbers(tab).size == 8
 
@@ -144,7 +144,7 @@ test "a map of any size opens and is saved again whole, even if the browser can'
   (spot_count, is_kept) = each((1000, true), (285_000, true), (320_000, false), (600_000, false))
   var large = small_mine()
   large.strokes.push(line(2, List.filled(spot_count, (100, 100))))
-  file = json.encode(Document { ..blank(), plan: large })
+  file = json.encode(Document(large))
 
   tab = open_tab("/")
   tab.click("New map")
@@ -157,6 +157,6 @@ test "a map of any size opens and is saved again whole, even if the browser can'
   expect numbers(tab).size == 3
   tab.click("Undo")
   tab.type("Title", "P")
-  is_whole = save_file(tab).text() == json.encode(Document { ..blank(), title: "P", plan: large })
+  is_whole = save_file(tab).text() == json.encode(Document(large, title: "P"))
   expect is_whole
 }

@@ -1,5 +1,4 @@
 // Keeping the map in the browser.
-import json
 import test_tabs { css, open_tab, wait }
 import ../hands { draw, numbers, open_saved, open_with, square, storage_key }
 import ../rules/plan { Plan }
@@ -34,5 +33,5 @@ test "a new map and the example are saved as going by today's survey" {
   tab = open_tab("/")
   if each(false, true) { tab.click("New map") }
   tab.type("Title", "Pit")
-  expect json.decode<Document>(tab.stored(:local, storage_key) else "").edition == :second
+  expect (tab.stored(:local, storage_key) else "").ends_with(`"edition":"second"}`)
 }
