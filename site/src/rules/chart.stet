@@ -5,9 +5,10 @@ import ./floor { Floor }
 import ./grid { Cell, cell_count }
 import ./mine { Mine }
 import ./plan { Level, Shaft, level_count }
-import ./players { Area, Sight, area_at }
+import ./players { Sight }
 import ./regions { Cells, Ground }
 import ./rooms { Entrance }
+import ./walking { Area, area_at }
 
 pub data Chart {
   floors: List<Floor>,

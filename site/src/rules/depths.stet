@@ -5,7 +5,8 @@ import ./grid { Cell, cell_count }
 import ./key { Key }
 import ./mine { Mine }
 import ./plan { Level }
-import ./players { Sight, area_at, area_of }
+import ./players { Sight }
+import ./walking { area_at, area_of }
 
 pub type Dug = solid_rock | tunnels_only | chambers(Int)
 

@@ -9,6 +9,7 @@ import ./places { Place }
 import ./plan { Level }
 import ./players { Sight }
 import ./rooms { Chamber, Tag }
+import ./walking { Area, area_of }
 
 // Where a line of the key leads: the first step beyond the exit.
 pub data Lead { level: Level, cell: Cell }
@@ -50,7 +51,7 @@ pub fn Key.new(mine: Mine, openings: [Opening] = [], sight: Sight = :everything)
     entry.number == i + 1
       and entry.inside == Lead { level: chamber.level, cell: chamber.seed }
       and entry.tags == chamber.tags
-      and entry.is_hidden == not sight.has(players.area_of(chamber))
+      and entry.is_hidden == not sight.has(area_of(chamber))
       and are_lines_for(mine, openings, chamber.level, chamber.seed, entry.lines)
   }
 
@@ -69,7 +70,13 @@ pub fn Key.new(mine: Mine, openings: [Opening] = [], sight: Sight = :everything)
       and is_landing_line(mine, i, mine.workings.reach(shaft.lower, shaft.cell), lines[1])
   }
 
-  joined = if mine.chambers.is_empty() { Set() } else { mine.reachable_from(mine.chambers[0]) }
+  // A door doesn't cut a chamber off, even if it's secret.
+  joined = if mine.chambers.first() is some(first) {
+    walking.explore(mine, [], area_of(first))
+  } else {
+    Set()
+  }
+
   chambers = List.filled_by(mine.chambers.size, i => {
     chamber = mine.chambers[i]
     (across, down) = chamber.feet()
@@ -78,8 +85,8 @@ pub fn Key.new(mine: Mine, openings: [Opening] = [], sight: Sight = :everything)
       inside: Lead { level: chamber.level, cell: chamber.seed },
       tags: chamber.tags,
       size: "{across} × {down} ft",
-      is_cut_off: not joined.has(:room(chamber.level, chamber.seed)),
-      is_hidden: not sight.has(players.area_of(chamber)),
+      is_cut_off: not joined.has(area_of(chamber)),
+      is_hidden: not sight.has(area_of(chamber)),
       lines: exit_lines(mine, openings, chamber.level, chamber.seed, center(chamber.heart)),
     }
   })
@@ -163,7 +170,7 @@ fn door_line(
   back: [Text],
 ) -> Line {
   lead = Lead { level: beyond.level, cell: doorway.sills[0].outside() }
-  onward = places.in_reach(mine, beyond, :room(beyond.level, room))
+  onward = places.in_reach(mine, beyond, :room(Area { level: beyond.level, seed: room }))
 
   // An entrance's line may go straight into a chamber, and then only by its own doorway.
   ways_in = if is_tunnel(mine, lead) {
@@ -288,7 +295,12 @@ spec fn is_line_for(mine: Mine, openings: [Opening], room: Cell, exit: Exit, lin
     :doorway(doorway) => doorway.sills.size > 0
       and line.lead == Lead { level: exit.beyond.level, cell: doorway.sills[0].outside() }
       and line.door == doors.door_in(openings, exit.beyond.level, doorway)
-      and places.are_in_reach(mine, exit.beyond, :room(exit.beyond.level, room), line.onward)
+      and places.are_in_reach(
+        mine,
+        exit.beyond,
+        :room(Area { level: exit.beyond.level, seed: room }),
+        line.onward,
+      )
     :shaft(index) => is_landing_line(mine, index, exit.beyond, line)
   }
 }

@@ -1,6 +1,5 @@
 // The whole mine, surveyed from a plan. The map and its key are both made from this.
-import graph
-import ./exits { Reach, Workings }
+import ./exits { Workings }
 import ./grid { Cell, gap }
 import ./layer { Layer }
 import ./pillars
@@ -130,28 +129,3 @@ fn pillar_wishes(drawn: Plan, level: Level, chambers: [Chamber]) -> List<Cell> {
 }
 
 pub fn Mine.layer(self, level: Level) -> read Layer { @workings.layers[level] }
-
-// A chamber's or an entrance's level and seed, or a shaft's position in the plan.
-pub type Stop = room(Level, Cell) | shaft(Size)
-
-// Every room and shaft that someone in this chamber can get to.
-pub fn Mine.reachable_from(self, chamber: Chamber) -> Set<Stop> {
-  graph.reachable([Stop.room(chamber.level, chamber.seed)], stop => @next_stops(stop))
-}
-
-fn Mine.next_stops(self, stop: Stop) -> List<Stop> {
-  match stop {
-    :room(level, seed) => @workings.exits(level, seed).flat_map(exit => match exit.way {
-      :doorway(_) => stops_in(exit.beyond)
-      :shaft(index) => [Stop.shaft(index)]
-    })
-    :shaft(index) => {
-      shaft = @workings.shafts[index]
-      [shaft.upper, shaft.lower].flat_map(level => stops_in(@workings.reach(level, shaft.cell)))
-    }
-  }
-}
-
-fn stops_in(reach: Reach) -> List<Stop> {
-  reach.rooms.map(seed => Stop.room(reach.level, seed)) + reach.shafts.map(i => Stop.shaft(i))
-}

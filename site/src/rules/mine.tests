@@ -55,14 +55,6 @@ test "entrances know their sides" {
     == [(:west, cell(0, 300)), (:south, cell(500, 720))]
 }
 
-test "a chamber on another level is reached only once there's a shaft" {
-  strokes = [ring(0, 200, 300, 50), ring(1, 600, 300, 50), line(1, [(600, 300), (200, 300)])]
-  is_joined = each(false, true)
-  shafts: List<plan.Shaft> = if is_joined { [shaft(200, 300, 0, 1)] } else { [] }
-  mine = Mine(Plan { strokes, shafts })
-  expect mine.reachable_from(mine.chambers[0]).has(:room(1, mine.chambers[1].seed)) == is_joined
-}
-
 test "a tunnel through a chamber that was filled in doesn't open a chamber" {
   passes = [225, 263, 301, 339, 377].map(y => backfill(0, [(150, y), (450, y)], bore: :gallery))
   filled: List<plan.Stroke> = [ring(0, 300, 300, 80)] + passes

@@ -1,11 +1,15 @@
 // Turns what's beyond an exit into the places that the key names.
 import ./exits { Reach }
 import ./grid { Cell }
-import ./mine { Mine, Stop }
+import ./mine { Mine }
 import ./plan { Level }
+import ./walking { Area, area_of }
 
 // Each goes by its position in the mine's list, from which it gets its number or letter.
 pub type Place = chamber(Size) | entrance(Size) | shaft(Size)
+
+// A chamber or an entrance, or a shaft by its position in the plan.
+pub type Stop = room(Area) | shaft(Size)
 
 // The chambers come first, then the entrances and then the shafts. Where one set out is left out.
 pub fn in_reach(mine: Mine, reach: Reach, start: Stop) -> List<Place> {
@@ -17,7 +21,7 @@ pub fn in_reach(mine: Mine, reach: Reach, start: Stop) -> List<Place> {
       found.has(place) == (is_before(place, 0, i) and is_in_reach(mine, reach, start, place))
     }
 
-    if is_arrival(reach, start, it.level, it.seed) { found.push(:chamber(i)) }
+    if is_arrival(reach, start, area_of(it)) { found.push(:chamber(i)) }
   }
 
   for i, it in mine.entrances {
@@ -25,7 +29,9 @@ pub fn in_reach(mine: Mine, reach: Reach, start: Stop) -> List<Place> {
       found.has(place) == (is_before(place, 1, i) and is_in_reach(mine, reach, start, place))
     }
 
-    if is_arrival(reach, start, it.level, it.seed) { found.push(:entrance(i)) }
+    if is_arrival(reach, start, Area { level: it.level, seed: it.seed }) {
+      found.push(:entrance(i))
+    }
   }
 
   for i in 0..mine.workings.shafts.size {
@@ -39,8 +45,8 @@ pub fn in_reach(mine: Mine, reach: Reach, start: Stop) -> List<Place> {
   found
 }
 
-fn is_arrival(reach: Reach, start: Stop, level: Level, seed: Cell) -> Bool {
-  level == reach.level and reach.rooms.has(seed) and start != :room(level, seed)
+fn is_arrival(reach: Reach, start: Stop, room: Area) -> Bool {
+  room.level == reach.level and reach.rooms.has(room.seed) and start != :room(room)
 }
 
 // The list has each place that's in reach once, but for the start, and has no other.
@@ -65,12 +71,12 @@ spec fn is_before(place: Place, list: Int, position: Int) -> Bool {
 spec fn stop_at(mine: Mine, place: Place) -> Stop? {
   match place {
     :chamber(i) => if i < mine.chambers.size {
-      Stop.room(mine.chambers[i].level, mine.chambers[i].seed)
+      Stop.room(Area { level: mine.chambers[i].level, seed: mine.chambers[i].seed })
     } else {
       none
     }
     :entrance(i) => if i < mine.entrances.size {
-      Stop.room(mine.entrances[i].level, mine.entrances[i].seed)
+      Stop.room(Area { level: mine.entrances[i].level, seed: mine.entrances[i].seed })
     } else {
       none
     }
@@ -80,7 +86,7 @@ spec fn stop_at(mine: Mine, place: Place) -> Stop? {
 
 spec fn has_stop(reach: Reach, stop: Stop) -> Bool {
   match stop {
-    :room(level, seed) => level == reach.level and reach.rooms.has(seed)
+    :room(area) => area.level == reach.level and reach.rooms.has(area.seed)
     :shaft(i) => reach.shafts.has(i)
   }
 }

@@ -1,6 +1,6 @@
 import ./doors { Kind }
 import ./example
-import ./plan { Plan }
+import ./plan { Level, Plan }
 import ./sketches { hung, line, ring, shaft }
 
 // The numbers of the chambers that are hidden from players who start in this one.
