@@ -5,7 +5,7 @@ import ./exits { Exit, Reach }
 import ./grid { Cell, Point, center }
 import ./mine { Mine }
 import ./names { capitalized, listed, numeral, shaft_letter }
-import ./places { Place }
+import ./places { Place, Stop }
 import ./plan { Level }
 import ./players { Sight }
 import ./rooms { Chamber, Tag }
@@ -77,6 +77,7 @@ pub fn Key.new(mine: Mine, openings: [Opening] = [], sight: Sight = :everything)
     Set()
   }
 
+  guide = Guide { mine, openings }
   chambers = List.filled_by(mine.chambers.size, i => {
     chamber = mine.chambers[i]
     (across, down) = chamber.feet()
@@ -87,14 +88,14 @@ pub fn Key.new(mine: Mine, openings: [Opening] = [], sight: Sight = :everything)
       size: "{across} × {down} ft",
       is_cut_off: not joined.has(area_of(chamber)),
       is_hidden: not sight.has(area_of(chamber)),
-      lines: exit_lines(mine, openings, chamber.level, chamber.seed, center(chamber.heart)),
+      lines: guide.exit_lines(area_of(chamber), center(chamber.heart)),
     }
   })
 
   Key {
     chambers,
-    shafts: List.filled_by(mine.workings.shafts.size, i => shaft_entry(mine, openings, i)),
-    entrances: List.filled_by(mine.entrances.size, i => entrance_entry(mine, openings, i)),
+    shafts: List.filled_by(mine.workings.shafts.size, i => guide.shaft_entry(i)),
+    entrances: List.filled_by(mine.entrances.size, i => guide.entrance_entry(i)),
   }
 }
 
@@ -107,29 +108,39 @@ pub fn Key.tally(self) -> Text {
   ].join(" · ")
 }
 
-// The doorways go clockwise from north, and the shafts come after them.
-fn exit_lines(
-  mine: Mine,
-  openings: [Opening],
-  level: Level,
-  room: Cell,
-  heart: Point,
-) -> List<Line> {
-  claim are_lines_for(mine, openings, level, room, result)
+// Gives directions round one mine, with its doors.
+data Guide { mine: read Mine, openings: [Opening] }
 
-  ordered = mine.workings.exits(level, room).sorted_by(exit => rank(exit, heart))
+fn Guide.shaft_entry(self, index: Size) -> Entry {
+  shaft = @mine.workings.shafts[index]
+  lines = [shaft.upper, shaft.lower].map(level => {
+    line = @landing_line(@mine.workings.by_shaft(shaft.other_end(level), index))
+    Line { ..line, words: capitalized(line.words) }
+  })
+
+  Entry { title: "Shaft {shaft_letter(index)}", lines }
+}
+
+fn Guide.entrance_entry(self, index: Size) -> Entry {
+  entrance = @mine.entrances[index]
+
+  // Its bearings are taken from outside, where someone would stand to go in.
+  outside = grid.beyond(entrance.middle, entrance.side, 100.0)
+  Entry {
+    title: "{capitalized(names.entrance_name(@mine.entrances, index))}, level {numeral(entrance.level)}",
+    lines: @exit_lines(Area { level: entrance.level, seed: entrance.seed }, outside),
+  }
+}
+
+// The doorways go clockwise from north, and the shafts come after them.
+fn Guide.exit_lines(self, room: Area, heart: Point) -> List<Line> {
+  claim are_lines_for(@mine, @openings, room.level, room.seed, result)
+
+  ordered = @mine.workings.exits(room.level, room.seed).sorted_by(exit => rank(exit, heart))
   labels = names.compass_points(ordered.filter_map(exit => bearing_of(exit, heart)))
   List.filled_by(ordered.size, i => match ordered[i].way {
-    :doorway(doorway) => door_line(
-      mine,
-      openings,
-      room,
-      doorway,
-      ordered[i].beyond,
-      labels[i],
-      ways_back(mine, ordered, labels, i),
-    )
-    :shaft(index) => shaft_line(mine, openings, level, index, ordered[i].beyond)
+    :doorway(doorway) => @door_line(ordered[i], doorway, labels[i], @ways_back(ordered, labels, i))
+    :shaft(index) => @shaft_line(ordered[i], index, room.level)
   })
 }
 
@@ -144,11 +155,9 @@ fn rank(exit: Exit, heart: Point) -> Int {
 }
 
 // The room's other exits that open on the same tunnel. A way back through another room isn't one.
-fn ways_back(mine: Mine, ordered: [Exit], labels: [Text], index: Size) -> List<Text> {
+fn Guide.ways_back(self, ordered: [Exit], labels: [Text], index: Size) -> List<Text> {
   :doorway(doorway) = ordered[index].way else return []
-  if not is_tunnel(mine, Lead { level: ordered[index].beyond.level, cell: doorway.to }) {
-    return []
-  }
+  if not @is_tunnel(Lead { level: ordered[index].beyond.level, cell: doorway.to }) { return [] }
 
   var found = List<Text>()
   for i, exit in ordered {
@@ -160,109 +169,89 @@ fn ways_back(mine: Mine, ordered: [Exit], labels: [Text], index: Size) -> List<T
   found
 }
 
-fn door_line(
-  mine: Mine,
-  openings: [Opening],
-  room: Cell,
-  doorway: Doorway,
-  beyond: Reach,
-  label: Str,
-  back: [Text],
-) -> Line {
-  lead = Lead { level: beyond.level, cell: doorway.sills[0].outside() }
-  onward = places.in_reach(mine, beyond, :room(Area { level: beyond.level, seed: room }))
+fn Guide.door_line(self, exit: Exit, doorway: Doorway, label: Str, back: [Text]) -> Line {
+  proved require exit.way == :doorway(doorway)
+  claim is_line_for(@mine, @openings, doorway.from, exit, result)
 
-  // An entrance's line may go straight into a chamber, and then only by its own doorway.
-  ways_in = if is_tunnel(mine, lead) {
-    openings_onto(mine, openings, lead)
-  } else {
-    openings.filter(it => it.is_across(lead.level, doorway.sills[0].inside, lead.cell))
-  }
-
-  named = onward.map(place => match place {
-    :shaft(index) => shaft_and_beyond(mine, openings, beyond.level, index)
-    else => name_of(mine, ways_in, place)
+  Outlook { lead, onward, named } = @look_through(exit)
+  in_full = List.filled_by(onward.size, i => match onward[i] {
+    :shaft(index) => "{named[i]} ({@along_shaft(lead.level, index)})"
+    else => named[i]
   })
 
-  door = doors.door_in(openings, lead.level, doorway)
-  way = passage(mine, lead, named + back)
+  door = doors.door_in(@openings, lead.level, doorway)
+  way = @passage(lead, in_full + back)
   words = if door is some(kind) { "{kind.noun}, {way}" } else { way }
   Line { label, words: capitalized(words), lead, onward, door }
 }
 
-fn shaft_line(mine: Mine, openings: [Opening], level: Level, index: Size, beyond: Reach) -> Line {
-  line = landing_line(mine, openings, index, beyond)
-  climb = "{capitalized(direction(level, beyond.level))} to level {numeral(beyond.level)}"
+// Such as "down to 5 and 6".
+fn Guide.along_shaft(self, from: Level, index: Size) -> Text {
+  far_end = @look_through(@mine.workings.by_shaft(from, index))
+  ends = if far_end.named.is_empty() { "a dead end" } else { listed(far_end.named) }
+  "{direction(from, far_end.lead.level)} to {ends}"
+}
+
+fn Guide.shaft_line(self, exit: Exit, index: Size, from: Level) -> Line {
+  proved require exit.way == :shaft(index)
+  claim is_landing_line(@mine, index, exit.beyond, result)
+
+  line = @landing_line(exit)
+  climb = "{capitalized(direction(from, line.lead.level))} to level {numeral(line.lead.level)}"
   Line { ..line, label: "Shaft {shaft_letter(index)}", words: "{climb}: {line.words}" }
 }
 
 // Where someone can walk to after stepping out of a shaft.
-fn landing_line(mine: Mine, openings: [Opening], index: Size, reach: Reach) -> Line {
-  lead = Lead { level: reach.level, cell: mine.workings.shafts[index].cell }
-  onward = places.in_reach(mine, reach, :shaft(index))
-  ways_in = openings_onto(mine, openings, lead)
-  words = passage(mine, lead, onward.map(place => name_of(mine, ways_in, place)))
-  Line { label: "Level {numeral(reach.level)}", words, lead, onward }
+fn Guide.landing_line(self, exit: Exit) -> Line {
+  Outlook { lead, onward, named } = @look_through(exit)
+  Line { label: "Level {numeral(lead.level)}", words: @passage(lead, named), lead, onward }
 }
 
-fn shaft_entry(mine: Mine, openings: [Opening], index: Size) -> Entry {
-  shaft = mine.workings.shafts[index]
-  lines = [shaft.upper, shaft.lower].map(level => {
-    line = landing_line(mine, openings, index, mine.workings.reach(level, shaft.cell))
-    Line { ..line, words: capitalized(line.words) }
-  })
-
-  Entry { title: "Shaft {shaft_letter(index)}", lines }
-}
-
-fn entrance_entry(mine: Mine, openings: [Opening], index: Size) -> Entry {
-  entrance = mine.entrances[index]
-
-  // Its bearings are taken from outside, where someone would stand to go in.
-  outside = grid.beyond(entrance.middle, entrance.side, 100.0)
-  Entry {
-    title: "{capitalized(names.entrance_name(mine.entrances, index))}, level {numeral(entrance.level)}",
-    lines: exit_lines(mine, openings, entrance.level, entrance.seed, outside),
-  }
-}
-
-fn passage(mine: Mine, lead: Lead, onward: [Text]) -> Text {
+fn Guide.passage(self, lead: Lead, onward: [Text]) -> Text {
   if onward.is_empty() { return "dead end" }
-  if is_tunnel(mine, lead) {
-    "tunnel to {listed(onward)}"
-  } else {
-    "straight into {listed(onward)}"
+  if @is_tunnel(lead) { "tunnel to {listed(onward)}" } else { "straight into {listed(onward)}" }
+}
+
+fn Guide.is_tunnel(self, lead: Lead) -> Bool {
+  @mine.layer(lead.level).ground(lead.cell) == :tunnel
+}
+
+// The first step beyond an exit, the places that it leads to, and what each of them is called.
+data Outlook { lead: Lead, onward: List<Place>, named: List<Text> }
+
+fn Guide.look_through(self, exit: Exit) -> Outlook {
+  level = exit.beyond.level
+  (cell, start) = match exit.way {
+    :doorway(it) => (it.sills[0].outside(), Stop.room(Area { level, seed: it.from }))
+    :shaft(index) => (@mine.workings.shafts[index].cell, Stop.shaft(index))
   }
+
+  lead = Lead { level, cell }
+  onward = places.in_reach(@mine, exit.beyond, start)
+  ways_in = @ways_in(exit, lead)
+  Outlook { lead, named: onward.map(place => @name_of(place, ways_in)), onward }
 }
 
-fn is_tunnel(mine: Mine, lead: Lead) -> Bool { mine.layer(lead.level).ground(lead.cell) == :tunnel }
+// The chambers' doorways that someone may go in by, after taking this exit. There are none for a
+// shaft that lands inside a chamber.
+fn Guide.ways_in(self, exit: Exit, lead: Lead) -> List<Opening> {
+  // An entrance's line may go straight into a chamber, and then only by its own doorway.
+  if exit.way is :doorway(doorway) and not @is_tunnel(lead) {
+    return @openings.filter(it => it.is_across(lead.level, doorway.sills[0].inside, lead.cell))
+  }
 
-// Such as "shaft A (down to 5 and 6)".
-fn shaft_and_beyond(mine: Mine, openings: [Opening], level: Level, index: Size) -> Text {
-  beyond = mine.workings.by_shaft(level, index).beyond
-  landing = Lead { level: beyond.level, cell: mine.workings.shafts[index].cell }
-  ways_in = openings_onto(mine, openings, landing)
-  onward = places.in_reach(mine, beyond, :shaft(index)).map(place => name_of(mine, ways_in, place))
-  ends = if onward.is_empty() { "a dead end" } else { listed(onward) }
-  "shaft {shaft_letter(index)} ({direction(level, beyond.level)} to {ends})"
+  tunnel = @mine.layer(lead.level).region(lead.cell)
+  @openings.filter(it => it.level == lead.level and it.doorway.to == tunnel)
 }
 
-// The chambers' doorways that open on the tunnel here. There are none if it's inside a chamber.
-fn openings_onto(mine: Mine, openings: [Opening], lead: Lead) -> List<Opening> {
-  tunnel = mine.layer(lead.level).region(lead.cell)
-  openings.filter(it => it.level == lead.level and it.doorway.to == tunnel)
-}
-
-// Such as "2" or "2 [locked door]", where `ways_in` has the doorways that the line may go in by.
-fn name_of(mine: Mine, ways_in: [Opening], place: Place) -> Text {
+// Such as "2" or "2 [locked door]".
+fn Guide.name_of(self, place: Place, ways_in: [Opening]) -> Text {
   match place {
-    :chamber(i) => match doors.easiest(
-      ways_in.filter(it => it.doorway.from == mine.chambers[i].seed)
-    ) {
-      some(kind) => "{i + 1} [{kind.noun}]"
-      none => "{i + 1}"
+    :chamber(i) => {
+      door = doors.easiest(ways_in.filter(it => it.doorway.from == @mine.chambers[i].seed))
+      if door is some(kind) { "{i + 1} [{kind.noun}]" } else { "{i + 1}" }
     }
-    :entrance(i) => "the {names.entrance_name(mine.entrances, i)}"
+    :entrance(i) => "the {names.entrance_name(@mine.entrances, i)}"
     :shaft(i) => "shaft {shaft_letter(i)}"
   }
 }
