@@ -238,8 +238,8 @@ pub spec fn are_wheels_of(shafts: [Shaft], levels: [Level], wheels: [Wheel]) -> 
     and every i, shaft in shown { identical(wheels[i].at, center(shaft.cell)) }
 }
 
-// Each entrance that's shown has a sign, whose arrow points at the middle of its own opening. There
-// are no other signs.
+// Each entrance that's shown has a sign, whose arrow points at its `middle`, a cell of its own
+// opening. There are no other signs.
 pub spec fn are_signs_of(entrances: [Entrance], levels: [Level], signs: [Sign]) -> Bool {
   shown = entrances.filter(entrance => levels.has(entrance.level))
   signs.size == shown.size and every i, entrance in shown {

@@ -46,9 +46,9 @@ fn hand_down(notes: [Note], before: [Chamber], after: Mine) -> List<Note> {
 pub fn follow(tag: Tag, before: [Chamber], after: Mine) -> Tag? {
   claim match (home_of(before, tag), result) {
     (some(home), some(next)) => any it in after.chambers {
-      shares_floor(home, it) and it.tags.has(next)
+      reaches_core_of(home, it) and it.tags.has(next)
     }
-    (some(home), none) => not any it in after.chambers { shares_floor(home, it) }
+    (some(home), none) => not any it in after.chambers { reaches_core_of(home, it) }
     (none, _) => result is none
   }
 
@@ -57,12 +57,12 @@ pub fn follow(tag: Tag, before: [Chamber], after: Mine) -> Tag? {
 
 // The players' start as it should be saved, or none if they had no chamber or it has gone.
 fn hand_down_start(chosen: Tag?, before: [Chamber], after: Mine) -> Tag? {
-  // Chosen or not, it stays with its chamber for as long as any of that is left.
+  // Chosen or not, it stays with its chamber for as long as any of that is in a core.
   claim match (start_in(before, chosen), result) {
     (some(i), some(next)) => any it in after.chambers {
-      shares_floor(before[i], it) and it.tags.has(next)
+      reaches_core_of(before[i], it) and it.tags.has(next)
     }
-    (some(i), none) => not any it in after.chambers { shares_floor(before[i], it) }
+    (some(i), none) => not any it in after.chambers { reaches_core_of(before[i], it) }
     (none, _) => result is none
   }
 
@@ -86,8 +86,8 @@ fn home_of(chambers: [Chamber], tag: Tag) -> read Chamber? {
 // The heir has most of the floor that the tag's own loop opened, or else most of the chamber's.
 fn heir_tag(home: Chamber, tag: Tag, after: Mine) -> Tag? {
   claim match result {
-    some(next) => any it in after.chambers { shares_floor(home, it) and it.tags.has(next) }
-    none => not any it in after.chambers { shares_floor(home, it) }
+    some(next) => any it in after.chambers { reaches_core_of(home, it) and it.tags.has(next) }
+    none => not any it in after.chambers { reaches_core_of(home, it) }
   }
 
   layer = after.layer(home.level)
@@ -161,18 +161,18 @@ spec fn is_near(earlier: Opening, later: Opening) -> Bool {
   }
 }
 
-// Only the later one's core counts. So if backfill leaves a scrap of one chamber as an alcove of
-// the next, the two haven't merged.
-spec fn shares_floor(earlier: Chamber, later: Chamber) -> Bool {
+// Some of the earlier one's floor is in the later one's core. So if backfill leaves a scrap of one
+// chamber as an alcove of the next, the two haven't merged.
+spec fn reaches_core_of(earlier: Chamber, later: Chamber) -> Bool {
   earlier.level == later.level and any cell in earlier.cells { later.core.has(cell) }
 }
 
-// It has the same words, on a chamber with some of the same floor. If there's no such chamber, it
-// has the tag that no chamber ever has.
+// It has the same words, on a chamber with some of the same floor in its core. If there's no such
+// chamber, it has the tag that no chamber ever has.
 spec fn is_handed_down(before: [Chamber], after: Mine, note: Note, heir: Note) -> Bool {
   heir.name == note.name and heir.text == note.text and match home_of(before, note.tag) {
-    some(home) if after.chambers.any(it => shares_floor(home, it)) => any it in after.chambers {
-      shares_floor(home, it) and it.tags.has(heir.tag)
+    some(home) if after.chambers.any(it => reaches_core_of(home, it)) => any it in after.chambers {
+      reaches_core_of(home, it) and it.tags.has(heir.tag)
     }
     else => heir.tag == no_chamber
   }

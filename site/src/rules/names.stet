@@ -12,16 +12,18 @@ pub table numeral(level: Level) -> Str {
 }
 
 // A to Z, and then AA, AB and so on.
-pub fn shaft_letter(index: Size) -> Text {
+fn letters(index: Size) -> Text {
   last = "{Char(u8('A') + u8(index % 26))}"
-  if index < 26 { last } else { shaft_letter(index / 26 - 1) + last }
+  if index < 26 { last } else { letters(index / 26 - 1) + last }
 }
+
+pub fn shaft_letter(index: Size) -> Text { letters(index) }
 
 // Entrances have small letters, but only on a side that has several.
 pub fn entrance_letter(entrances: [Entrance], index: Size) -> Text? {
   side = entrances[index].side
   if entrances.count(it => it.side == side) == 1 { return none }
-  shaft_letter(entrances[..index].count(it => it.side == side)).lower_ascii()
+  letters(entrances[..index].count(it => it.side == side)).lower_ascii()
 }
 
 // Such as "west entrance" or "west entrance b".

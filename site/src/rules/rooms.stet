@@ -33,6 +33,8 @@ pub data Chamber {
   pillar_rows: List<Cell>,
 }
 
+// `middle` is halfway through its cells in reading order. If it goes round a corner of the sheet,
+// that can be at one end of the opening.
 pub data Entrance { level: Level, seed: Cell, middle: Cell, side: Side }
 
 // Pillars stand in rows this many cells apart, and at least this many map units from a wall.
